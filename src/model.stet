@@ -1,0 +1,117 @@
+// The block model: what the ground holds, and which blocks lie on which.
+
+pub type Money = Decimal(2)
+
+// Rock has a profit if its value is positive, and a cost of removal if it's negative.
+pub type Block = rock(Money) | protected
+
+// Protected ground is never dug, so it adds nothing to any pit.
+pub fn Block.cents(self) -> Int {
+  match self {
+    :rock(value) => value.units
+    :protected => 0
+  }
+}
+
+// Each coordinate counts from 0, and level 0 is the surface. A place may be outside the model.
+pub data Place { level: Int, row: Int, column: Int }
+
+// How many blocks of the level above have to come off before a block can be dug.
+pub table Slope | block_count: Size {
+  three         | 3
+  five          | 5
+  nine          | 9
+}
+
+// The slope rule, as the claims state it. The code works from `Slope.steps` instead.
+pub spec fn Slope.requires(self, lower: Place, upper: Place) -> Bool {
+  rows_apart = max(upper.row - lower.row, lower.row - upper.row)
+  columns_apart = max(upper.column - lower.column, lower.column - upper.column)
+  is_near = match self {
+    :three => rows_apart == 0 and columns_apart <= 1
+    :five => rows_apart + columns_apart <= 1
+    :nine => rows_apart <= 1 and columns_apart <= 1
+  }
+
+  lower.level > 0 and upper.level == lower.level - 1 and is_near
+}
+
+// A move to the level above, and sideways by this many rows and columns.
+pub data Step { rows: Int, columns: Int }
+
+const steps_by_distance: [Step; 9] = [
+  Step { rows: 0, columns: 0 },
+  Step { rows: 0, columns: -1 },
+  Step { rows: 0, columns: 1 },
+  Step { rows: -1, columns: 0 },
+  Step { rows: 1, columns: 0 },
+  Step { rows: -1, columns: -1 },
+  Step { rows: -1, columns: 1 },
+  Step { rows: 1, columns: -1 },
+  Step { rows: 1, columns: 1 },
+]
+
+// The steps from a block that's below the surface to each block that it requires.
+pub fn Slope.steps(self) -> [Step] { steps_by_distance[..@block_count] }
+
+pub fn Place.up(self, step: Step) -> Place {
+  Place { level: @level - 1, row: @row + step.rows, column: @column + step.columns }
+}
+
+pub type Extent = Size where it >= 1
+pub data Shape { columns: Extent, rows: Extent, levels: Extent }
+
+// The blocks are in reading order: level by level from the top, and row by row within a level.
+// Elsewhere, a block is named by its index in that list.
+pub type Model {
+  pub readonly shape: Shape,
+  pub readonly slope: Slope,
+  pub readonly blocks: List<Block>,
+}
+  claim @blocks.size == @shape.levels * @shape.rows * @shape.columns
+
+// Returns none unless the blocks fill the shape exactly.
+pub fn Model.of(shape: Shape, slope: Slope, take blocks: List<Block>) -> Model? {
+  lines = try shape.levels.checked_mul(shape.rows)
+  if lines.checked_mul(shape.columns) != blocks.size { return none }
+  Model { shape, slope, blocks }
+}
+
+pub fn Model.blocks_per_level(self) -> Size { @shape.rows * @shape.columns }
+
+pub fn Model.contains(self, place: Place) -> Bool {
+  0 <= place.level < @shape.levels
+    and 0 <= place.row < @shape.rows
+    and 0 <= place.column < @shape.columns
+}
+
+pub fn Model.index_of(self, place: Place) -> Size {
+  require @contains(place)
+  claim result < @blocks.size
+
+  (place.level * @shape.rows + place.row) * @shape.columns + place.column
+}
+
+pub fn Model.place_of(self, block: Size) -> Place {
+  require block < @blocks.size
+  claim @contains(result) and @index_of(result) == block
+
+  line = block / @shape.columns
+  Place { level: line / @shape.rows, row: line % @shape.rows, column: block % @shape.columns }
+}
+
+// No two places share a block.
+pub proof fn places_are_distinct(model: Model, place: Place) {
+  require model.contains(place)
+  claim model.place_of(model.index_of(place)) == place
+}
+
+// Whether a block can't be dug whatever else is: it's protected, or it requires ground that lies
+// outside the model.
+pub fn Model.is_off_limits(self, block: Size) -> Bool {
+  require block < @blocks.size
+
+  place = @place_of(block)
+  @blocks[block] is :protected
+    or (place.level > 0 and @slope.steps().any(step => not @contains(place.up(step))))
+}

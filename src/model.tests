@@ -1,0 +1,53 @@
+fn waste(columns: Extent, rows: Extent, levels: Extent, slope: Slope) -> Model {
+  blocks = List.filled(columns * rows * levels, Block.rock(-1))
+  Model { shape: Shape { columns, rows, levels }, slope, blocks }
+}
+
+fn off_limits(model: Model) -> List<Int> {
+  List.filled_by(model.blocks.size, block => block).filter(block => model.is_off_limits(block))
+}
+
+test "blocks are numbered in reading order" {
+  model = waste(4, 3, 2, :five)
+  var block = 0
+  for level in 0..2 {
+    for row in 0..3 {
+      for column in 0..4 {
+        expect model.place_of(block) == Place { level, row, column }
+        expect model.index_of(Place { level, row, column }) == block
+        block += 1
+      }
+    }
+  }
+}
+
+// The blocks that the middle of the second level requires, in a model that's three blocks square.
+fn pattern(slope: Slope) -> List<Int> {
+  model = waste(3, 3, 2, slope)
+  middle = Place { level: 1, row: 1, column: 1 }
+  slope.steps().map(step => Int(model.index_of(middle.up(step)))).sorted()
+}
+
+test "each slope requires its own pattern of blocks" {
+  expect pattern(:three) == [3, 4, 5]
+  expect pattern(:five) == [1, 3, 4, 5, 7]
+  expect pattern(:nine) == [0, 1, 2, 3, 4, 5, 6, 7, 8]
+}
+
+test "below the surface, a block is off limits if it requires ground outside the model" {
+  expect off_limits(waste(3, 3, 2, :three)) == [9, 11, 12, 14, 15, 17]
+  expect off_limits(waste(3, 3, 2, each(:five, :nine))) == [9, 10, 11, 12, 14, 15, 16, 17]
+}
+
+test "protected ground is off limits" {
+  var model = waste(3, 1, 1, :three)
+  model.blocks[1] = :protected
+  expect off_limits(model) == [1]
+}
+
+test "the blocks have to fill the shape" {
+  blocks = List.filled(6, Block.protected)
+  expect Model.of(Shape { columns: 3, rows: 1, levels: 2 }, :three, blocks) is not none
+  expect Model.of(Shape { columns: 3, rows: 1, levels: each(1, 3) }, :three, blocks) is none
+  expect Model.of(Shape { columns: 1 << 40, rows: 1 << 40, levels: 6 }, :three, blocks) is none
+}
