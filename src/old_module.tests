@@ -1,0 +1,57 @@
+// These tests call the real C code, in its sandbox.
+import ./model { Slope }
+import ./samples { cents_of, drawn, medium_model, required_above, section }
+
+fn old_pit(levels: [Str]) -> Text {
+  model = section(levels)
+  drawn(model, propose_pit(model))
+}
+
+test "a cone is dug only if it makes a profit" {
+  expect old_pit(["-1 -1 -1", "0 3.01 0"]) == "### .#."
+  expect old_pit(["-1 -1 -1", "0 3 0"]) == "... ..."
+}
+
+test "two cones that would only pay together are missed" {
+  expect old_pit(["-1 -1 -1 -1", "0 2.5 2.5 0"]) == ".... ...."
+}
+
+test "a cone is tried again after its neighbor has been dug" {
+  expect old_pit(["-1 -1 -1 -1", "0 2 4 0"]) == "#### .##."
+}
+
+test "a cone is left if it reaches protected ground or the side" {
+  expect old_pit(["-1 -1 X", "0 99 0"]) == "... ..."
+  expect old_pit(["-1 -1 -1", "99 0 99"]) == "... ..."
+}
+
+// The pit with one more cone dug, or none if that cone may not be dug.
+fn with_cone(model: Model, dug: [Bool], apex: Int) -> List<Bool>? {
+  var wider = copy dug, waiting: List<Int> = [apex]
+  while waiting.pop() is some(block) {
+    if wider[block] { continue }
+    wider[block] = true
+    waiting.append(try required_above(model, block))
+  }
+
+  wider
+}
+
+fn plain_cones(model: Model) -> List<Bool> {
+  var dug = List.filled(model.blocks.size, false)
+  loop {
+    before = copy dug
+    for apex, block in model.blocks {
+      if block.cents() <= 0 { continue }
+      wider = with_cone(model, dug, apex) else continue
+      if cents_of(model, wider) > cents_of(model, dug) { dug = wider }
+    }
+
+    if dug == before { return dug }
+  }
+}
+
+test "it digs what a plain version does, block by block" (slope: Slope, seed: u64) {
+  model = medium_model(slope, seed)
+  expect propose_pit(model) == plain_cones(model)
+}

@@ -1,0 +1,72 @@
+// Models for the tests to share, and a plain version of the slope rule to judge pits by.
+import random
+import ./model { Block, Extent, Model, Money, Shape, Slope }
+import ./model_file
+
+// A model with one row on each level, such as `section(["-1 -1 -1", "0 5 0"])`.
+pub fn section(levels: [Str]) -> Model {
+  columns = levels[0].words().count()
+  model_file.parse("size {columns} 1 {levels.size}\nslope three\n{levels.join("\n")}")
+}
+
+// Draws a pit with a # for each block that's dug, and a space between rows.
+pub fn drawn(model: Model, dug: [Bool]) -> Text {
+  var picture = ""
+  for block, is_dug in dug {
+    if block > 0 and block % model.shape.columns == 0 { picture.push(' ') }
+    picture.push(if is_dug { '#' } else { '.' })
+  }
+
+  picture
+}
+
+// The values are small, so that pits often tie, and the seed also decides how rich the ground is.
+pub fn random_model(shape: Shape, slope: Slope, seed: u64) -> Model {
+  var rng = random.new(seed), blocks = List<Block>()
+  ore_percent = 5 + rng.below(45)
+  top_grade = 2 + rng.below(40)
+  protected_in_thousand = [0, 5, 40][rng.below(3)]
+  for _ in 0..shape.levels * shape.rows * shape.columns {
+    cents = if rng.below(100) < ore_percent { rng.below(top_grade) } else { -Int(rng.below(4)) }
+    is_protected = rng.below(1000) < protected_in_thousand
+    blocks.push(if is_protected { :protected } else { :rock(Money.units(cents)) })
+  }
+
+  Model.of(shape, slope, blocks) else panic("there's a block for each place")
+}
+
+// A model of up to 14 by 14 by 7 blocks.
+pub fn medium_model(slope: Slope, seed: u64) -> Model {
+  var rng = random.new(seed)
+  shape = Shape { columns: 1 + rng.below(14), rows: 1 + rng.below(14), levels: 1 + rng.below(7) }
+  random_model(shape, slope, seed +% 1)
+}
+
+// The blocks that are required directly above one. Returns none if it may never be dug.
+pub fn required_above(model: Model, block: Int) -> List<Int>? {
+  Shape { columns, rows, .. } = model.shape
+  if model.blocks[block] is :protected { return none }
+  if block < rows * columns { return [] }
+
+  var required = List<Int>()
+  for down in -1..=1 {
+    for across in -1..=1 {
+      if model.slope is :three and down != 0 { continue }
+      if model.slope is :five and down != 0 and across != 0 { continue }
+      if not (0 <= block % columns + across < columns) { return none }
+      if not (0 <= block / columns % rows + down < rows) { return none }
+      required.push(block - rows * columns + down * columns + across)
+    }
+  }
+
+  required
+}
+
+pub fn cents_of(model: Model, dug: [Bool]) -> Int {
+  var cents = 0
+  for index, block in model.blocks {
+    if dug[index] and block is :rock(value) { cents += value.units }
+  }
+
+  cents
+}
