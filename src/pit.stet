@@ -1,0 +1,76 @@
+// What makes a pit safe, and what it's worth. Both methods' answers have to come through here.
+import ./model { Model, Money, Place, places_are_distinct }
+
+// `dug` says for each block of the model whether it's dug.
+pub type Pit { pub readonly dug: List<Bool>, pub readonly value: Money }
+
+// Every place that's required above this block is in the model, and is dug.
+pub spec fn is_uncovered(model: Model, dug: [Bool], block: Int) -> Bool {
+  require dug.size == model.blocks.size, 0 <= block < dug.size
+
+  every upper: Place {
+    if model.slope.requires(model.place_of(block), upper) {
+      model.contains(upper) and dug[model.index_of(upper)]
+    }
+  }
+}
+
+// **No block is dug unless every block required above it is, and protected ground isn't touched.**
+pub spec fn is_safe(model: Model, dug: [Bool]) -> Bool {
+  dug.size == model.blocks.size and every block in 0..dug.size {
+    if dug[block] {
+      model.blocks[block] is not :protected and is_uncovered(model, dug, block)
+    }
+  }
+}
+
+// The exact sum of the dug blocks, in cents.
+pub spec fn worth(model: Model, dug: [Bool]) -> Int {
+  range_list(0, dug.size)
+    .sum(block => if dug[block] and model.blocks[block] is :rock(value) { value.units } else { 0 })
+}
+
+pub spec fn Pit.is_sound(self, model: Model) -> Bool {
+  is_safe(model, @dug) and @value.units == worth(model, @dug)
+}
+
+fn may_dig(model: Model, dug: [Bool], block: Size) -> Bool {
+  require dug.size == model.blocks.size, block < dug.size
+  claim result == (model.blocks[block] is not :protected and is_uncovered(model, dug, block))
+
+  if model.is_off_limits(block) { return false }
+  place = model.place_of(block)
+  place.level == 0 or model.slope.steps().all(step => dug[model.index_of(place.up(step))])
+}
+
+// Values a proposed pit, or returns none if it isn't safe.
+pub fn Pit.checked(model: Model, dug: [Bool]) -> Pit? {
+  claim (result is not none) == is_safe(model, dug)
+  claim if result is some(pit) { pit.dug == dug and pit.is_sound(model) }
+
+  if dug.size != model.blocks.size { return none }
+  var cents = 0
+  for block in 0..dug.size {
+    if not dug[block] { continue }
+    if not may_dig(model, dug, block) { return none }
+    cents += model.blocks[block].cents()
+  }
+
+  Pit { dug, value: Money.units(cents) }
+}
+
+// Nobody tunnels under a protected building, or under any other ground that's left standing.
+pub proof fn nothing_is_undermined(model: Model, dug: [Bool], place: Place, level: Int) {
+  require is_safe(model, dug), model.contains(place), dug[model.index_of(place)]
+  require 0 <= level <= place.level
+  claim dug[model.index_of(Place { ..place, level })]
+  claim model.blocks[model.index_of(Place { ..place, level })] is not :protected
+  decreases place.level
+
+  if level < place.level {
+    upper = Place { ..place, level: place.level - 1 }
+    places_are_distinct(model, place)
+    prove model.slope.requires(place, upper)
+    nothing_is_undermined(model, dug, upper, level)
+  }
+}

@@ -1,0 +1,46 @@
+import sim
+import ./model { Slope }
+import ./old_module
+import ./samples { cents_of, medium_model, required_above, section }
+
+// Judges a pit that's drawn with a # for each dug block.
+fn value_of(model: Model, picture: Str) -> Money? {
+  dug = picture.replace(" ", "").bytes.map(mark => mark == '#')
+  Pit.checked(model, dug)?.value
+}
+
+test "a safe pit is worth the exact sum of its blocks" {
+  model = section(["-0.1 -0.2 -0.3 X", "9 0.7 9 9"])
+  expect value_of(model, "###. .#..") == 0.1
+  expect value_of(model, ".#.. ....") == -0.2
+  expect value_of(model, ".... ....") == 0
+}
+
+test "an unsafe pit is refused" {
+  model = section(["-1 -1 -1 X", "9 9 9 9"])
+  expect value_of(model, each(".##. .#..", "#.#. .#..", "##.. .#..")) is none  // It overhangs.
+  expect value_of(model, "...# ....") is none  // It's in protected ground.
+  expect value_of(model, "###. ..#.") is none  // It undercuts protected ground.
+  expect value_of(model, "###. #...") is none  // It runs past the side.
+}
+
+test "a pit of another size is refused" {
+  expect value_of(section(["1 1"]), each("", "#", "##.")) is none
+}
+
+test "changing one block of a pit is judged as the plain rule judges it" (slope: Slope, seed: u64) {
+  model = medium_model(slope, seed)
+  var dug = old_module.propose_pit(model)
+  changed = Sim.below(dug.size)
+  dug[changed] = not dug[changed]
+
+  var is_allowed = true
+  for block, is_dug in dug {
+    if not is_dug { continue }
+    is_uncovered_plainly = required_above(model, block)?.all(upper => dug[upper]) else false
+    if not is_uncovered_plainly { is_allowed = false }
+  }
+
+  expected = if is_allowed { Money.units(cents_of(model, dug)) } else { none }
+  expect Pit.checked(model, dug)?.value == expected
+}
