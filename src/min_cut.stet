@@ -1,0 +1,251 @@
+// Finds the maximum closure as a minimum cut, by Hochbaum's pseudoflow algorithm.
+//
+// The flow is money. A block pays its profit towards the blocks that it requires, which may pass it
+// on upwards, and a payment can be taken back and sent elsewhere. When no spare money can reach an
+// unpaid cost, the blocks that it can still reach are the best pit.
+//
+// Payments are only made along the links of a forest, so each block stores just one, and the
+// slope's edges are never stored at all. Only the root of a tree has money to spare or a cost left
+// to pay.
+import ./model { Model }
+
+pub data Payment { payer: Size, payee: Size, cents: Int }
+
+// The payments are the evidence that no pit is better than this one.
+pub data Cut { dug: List<Bool>, payments: List<Payment> }
+
+type Node {
+  balance: Int,
+  // What the lower of this block and its parent pays the upper.
+  payment: Int = 0,
+  parent: Size? = none,
+  first_child: Size? = none,
+  previous_sibling: Size? = none,
+  next_sibling: Size? = none,
+  // The required blocks before this one have been ruled out, until the block's label rises.
+  next_step: Size = 0,
+}
+
+type Forest {
+  nodes: List<Node>,
+  // How far back in the model each required block is, from a block that's below the surface.
+  offsets: List<Int>,
+  surface_size: Size,
+  // A label is a lower bound on how many moves money needs to get from a block to an unpaid cost.
+  // No block's label is below its parent's.
+  labels: List<Size>,
+  label_counts: List<Size>,
+  // The roots that have money to spare, by label. There are none below `lowest_label`.
+  rich_roots: List<Deque<Size>>,
+  lowest_label: Size = 0,
+}
+
+// No amount of ore pays for a block that's off limits, so no cut includes one.
+const unpayable = Int.min_value()
+
+fn Forest.new(model: Model) -> Forest {
+  size = model.blocks.size
+  var forest = Forest {
+    nodes: List.filled_by(size, block => Node {
+      balance: if model.is_off_limits(block) { unpayable } else { model.blocks[block].cents() },
+    }),
+    offsets: model.slope.steps()
+      .map(step => model.blocks_per_level() - step.rows * model.shape.columns - step.columns),
+    surface_size: model.blocks_per_level(),
+    labels: List.filled(size, 0),
+    label_counts: [size],
+    rich_roots: [Deque()],
+  }
+
+  for block in 0..size {
+    if forest.nodes[block].balance > 0 { forest.enqueue(block) }
+  }
+
+  forest
+}
+
+fn Forest.enqueue(edit self, root: Size) {
+  @rich_roots[@labels[root]].push_back(root)
+  @lowest_label = min(@lowest_label, @labels[root])
+}
+
+// Returns none when the flow is at its maximum. That's so once no block has the label just below
+// the lowest rich root's, since a move lowers a label by at most 1, and unpaid costs are at 0.
+fn Forest.next_rich_root(edit self) -> Size? {
+  while @lowest_label < @rich_roots.size {
+    if @lowest_label > 0 and @label_counts[@lowest_label - 1] == 0 { return none }
+    if @rich_roots[@lowest_label].pop_front() is some(root) { return root }
+    @lowest_label += 1
+  }
+
+  none
+}
+
+fn Forest.raise_label(edit self, block: Size) {
+  label = @labels[block] + 1
+  if label == @label_counts.size {
+    @label_counts.push(0)
+    @rich_roots.push(Deque())
+  }
+
+  @label_counts[label - 1] -= 1
+  @label_counts[label] += 1
+  @labels[block] = label
+  @nodes[block].next_step = 0
+}
+
+fn Forest.attach(edit self, child: Size, parent: Size, payment: Int) {
+  sibling = @nodes[parent].first_child
+  if sibling is some(next) { @nodes[next].previous_sibling = child }
+  @nodes[parent].first_child = child
+
+  edit node = @nodes[child]
+  node.parent = parent
+  node.payment = payment
+  node.previous_sibling = none
+  node.next_sibling = sibling
+}
+
+fn Forest.detach(edit self, child: Size, parent: Size) {
+  previous = @nodes[child].previous_sibling
+  next = @nodes[child].next_sibling
+  match previous {
+    some(sibling) => @nodes[sibling].next_sibling = next
+    none => @nodes[parent].first_child = next
+  }
+
+  if next is some(sibling) { @nodes[sibling].previous_sibling = previous }
+  @nodes[child].parent = none
+}
+
+// Hangs the payer's tree from the payee, by reversing the links from the payer to its old root.
+fn Forest.merge(edit self, payer: Size, payee: Size) {
+  var block = payer, new_parent = payee, payment = 0
+  while @nodes[block].parent is some(old_parent) {
+    old_payment = @nodes[block].payment
+    @detach(block, old_parent)
+    @attach(block, new_parent, payment)
+    (block, new_parent, payment) = (old_parent, block, old_payment)
+  }
+
+  @attach(block, new_parent, payment)
+}
+
+// Sends a block's money towards its root. Any amount can go up a level, but only a refund can go
+// down. Where that's too little, the tree splits, and the rest stays with the new root.
+fn Forest.send_to_root(edit self, start: Size) {
+  var block = start, cents = replace(edit @nodes[start].balance, 0)
+  while @nodes[block].parent is some(parent) {
+    payment = @nodes[block].payment
+    if parent < block {
+      @nodes[block].payment += cents
+    } else if cents <= payment {
+      @nodes[block].payment -= cents
+    } else {
+      @detach(block, parent)
+      @nodes[block].balance = cents - payment
+      @enqueue(block)
+      cents = payment
+      if cents == 0 { return }
+    }
+
+    block = parent
+  }
+
+  was_rich = @nodes[block].balance > 0
+  @nodes[block].balance += cents
+  if @nodes[block].balance > 0 and not was_rich { @enqueue(block) }
+}
+
+// Finds a required block that's one move nearer to an unpaid cost.
+fn Forest.find_payee(edit self, block: Size) -> Size? {
+  if block < @surface_size { return none }
+  for step in @nodes[block].next_step..@offsets.size {
+    upper = block - @offsets[step]
+    if @labels[upper] + 1 == @labels[block] {
+      @nodes[block].next_step = step
+      return upper
+    }
+  }
+
+  @nodes[block].next_step = @offsets.size
+  none
+}
+
+fn Forest.first_with_label(self, siblings: Size?, label: Size) -> Size? {
+  var block = try siblings
+  while @labels[block] != label { block = try @nodes[block].next_sibling }
+  block
+}
+
+// Searches the blocks that share the root's label, depth first, for one that can pay into another
+// tree. A block's label rises once neither it nor any block under it can.
+fn Forest.spend(edit self, root: Size) {
+  label = @labels[root]
+  var block = root
+  loop {
+    if @find_payee(block) is some(payee) {
+      @merge(block, payee)
+      @send_to_root(root)
+      return
+    }
+
+    var next = @first_with_label(@nodes[block].first_child, label)
+    while next is none {
+      @raise_label(block)
+      parent = @nodes[block].parent else return @enqueue(root)
+      next = @first_with_label(@nodes[block].next_sibling, label)
+      block = parent
+    }
+
+    block = next else panic("the search ended with a block")
+  }
+}
+
+fn Forest.payment_at(self, block: Size) -> Payment? {
+  parent = try @nodes[block].parent
+  cents = @nodes[block].payment
+  if cents == 0 { return none }
+  Payment { payer: max(block, parent), payee: min(block, parent), cents }
+}
+
+// The blocks that spare money can reach, by a payment or a refund. Every best pit includes them.
+fn Forest.reachable(self) -> List<Bool> {
+  var is_reached = @nodes.map(node => node.balance > 0)
+  var waiting = List<Size>(), neighbors = List<Size>()
+  for block, is_rich in is_reached {
+    if is_rich { waiting.push(block) }
+  }
+
+  while waiting.pop() is some(block) {
+    if block >= @surface_size {
+      for offset in @offsets { neighbors.push(block - offset) }
+    }
+
+    if @payment_at(block) is some(payment) { neighbors.push(payment.payer) }
+    var children = @nodes[block].first_child
+    while children is some(child) {
+      if @payment_at(child) is some(payment) { neighbors.push(payment.payer) }
+      children = @nodes[child].next_sibling
+    }
+
+    while neighbors.pop() is some(neighbor) {
+      if not replace(edit is_reached[neighbor], true) { waiting.push(neighbor) }
+    }
+  }
+
+  is_reached
+}
+
+// Proposes the smallest of the most valuable pits.
+pub fn solve(model: Model) -> Cut {
+  var forest = Forest.new(model)
+  while forest.next_rich_root() is some(root) { forest.spend(root) }
+
+  var payments = List<Payment>()
+  for block in 0..model.blocks.size {
+    if forest.payment_at(block) is some(payment) { payments.push(payment) }
+  }
+
+  Cut { dug: forest.reachable(), payments }
+}

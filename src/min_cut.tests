@@ -1,0 +1,79 @@
+import graph
+import ./model { Shape, Slope }
+import ./samples { cents_of, drawn, medium_model, random_model, required_above, section }
+
+fn best_pit(levels: [Str]) -> Text {
+  model = section(levels)
+  drawn(model, solve(model).dug)
+}
+
+test "two ore bodies share the cost of the rock above them" {
+  expect best_pit(["-1 -1 -1 -1", "0 2.5 2.5 0"]) == "#### .##."
+}
+
+test "rich ore doesn't carry a neighbor that loses money" {
+  expect best_pit(["-1 -1 -1 -1 -1", "0 9 -1 1.5 0"]) == "###.. .#..."
+}
+
+test "nothing is dug for no gain" {
+  expect best_pit(["0 0 0", "0 0 0"]) == "... ..."
+  expect best_pit(["-1 -1 -1 -1", "0 2 2 0"]) == ".... ...."
+  expect best_pit(["-1 -1 -1 -1", "0 9 1 0"]) == "###. .#.."
+}
+
+test "no profit is large enough to reach protected ground or the side" {
+  expect best_pit(["0 0 X", "0 92233720368547758.07 0"]) == "... ..."
+  expect best_pit(["0 0 0", "92233720368547758.07 0 0"]) == "... ..."
+}
+
+// Tries every safe way to finish a pit whose first blocks have been decided.
+fn best_by_search(model: Model, decided: [Bool]) -> List<Bool> {
+  if decided.size == model.blocks.size { return decided }
+  left = best_by_search(model, decided + [false])
+  required = required_above(model, decided.size) else return left
+  if not required.all(upper => decided[upper]) { return left }
+
+  dug = best_by_search(model, decided + [true])
+  if rank(model, dug) > rank(model, left) { dug } else { left }
+}
+
+fn rank(model: Model, dug: [Bool]) -> (Int, Int) {
+  (cents_of(model, dug), -Int(dug.count(is_dug => is_dug)))
+}
+
+test "it finds the pit that trying every pit finds" (slope: Slope, seed: u64) {
+  shape = if slope is :three {
+    Shape { columns: 7, rows: 1, levels: 4 }
+  } else {
+    Shape { columns: 4, rows: 3, levels: 2 }
+  }
+
+  model = random_model(shape, slope, seed)
+  expect solve(model).dug == best_by_search(model, [])
+}
+
+// The textbook network for a closure, solved by the library's algorithm, which is Dinic's.
+fn best_by_library(model: Model) -> List<Bool> {
+  (source, sink, unlimited) = (model.blocks.size, model.blocks.size + 1, 1_000_000_000)
+  var edges = List<(Int, Int, Int)>()
+  for index, block in model.blocks {
+    cents = block.cents()
+    edges.push(if cents > 0 { (source, index, cents) } else { (index, sink, -cents) })
+    for upper in required_above(model, index) else [sink] { edges.push((index, upper, unlimited)) }
+  }
+
+  network = graph.Network.from_edges(sink + 1, edges.map(edge => (edge.0, edge.1)))
+    else panic("every edge joins two nodes")
+  network.max_flow(source, sink, edges.map(edge => u32(edge.2))).is_source_side[..source]
+}
+
+test "it finds the cut that another algorithm finds" (slope: Slope, seed: u64) {
+  model = medium_model(slope, seed)
+  expect solve(model).dug == best_by_library(model)
+}
+
+test "the two algorithms agree on deeper mines" {
+  model =
+    random_model(Shape { columns: 24, rows: 22, levels: 10 }, each(Slope.all), u64(each(0..6)))
+  expect solve(model).dug == best_by_library(model)
+}
