@@ -1,0 +1,48 @@
+import ./model { Slope }
+import ./samples { cents_of, medium_model, section }
+
+fn shared_cost() -> Model { section(["-1 -1 -1 -1", "0 2.5 2.5 0"]) }
+
+fn is_certified(picture: Str, payments: [(Size, Size, Int)]) -> Bool {
+  cut = Cut {
+    dug: picture.replace(" ", "").bytes.map(mark => mark == '#'),
+    payments: payments.map(((payer, payee, cents)) => Payment { payer, payee, cents }),
+  }
+
+  certified(shared_cost(), cut) is not none
+}
+
+const fair_shares: List<(Size, Size, Int)> = [(5, 0, 100), (5, 1, 100), (6, 2, 100), (6, 3, 100)]
+
+test "the best pit passes with payments that cover its costs" {
+  expect is_certified("#### .##.", fair_shares)
+  expect not is_certified("#### .##.", fair_shares[1..])
+}
+
+test "a poorer or an unsafe pit doesn't pass" {
+  expect not is_certified(".... ....", fair_shares)
+  expect not is_certified(".... .##.", [])  // Its value does equal this ceiling.
+}
+
+test "a payment has to go to a required block" {
+  // Each of these would hide the profit, and so make the empty pit look like the best.
+  sideways: List<(Size, Size, Int)> = [(5, 4, 50), (6, 7, 50)]
+  backwards: List<(Size, Size, Int)> = [(4, 5, -50), (7, 6, -50)]
+  expect not is_certified(".... ....", fair_shares + each(sideways, backwards))
+
+  expect not is_certified(
+    "#### .##.",
+    fair_shares + [each((5, 3, 0), (5, 1, -1), (8, 4, 0), (5, 8, 0))],
+  )
+}
+
+test "the largest amounts are added exactly" {
+  model = section(["-10000000000000000 -0.01 -0.01", "0 82233720368547758.05 0"])
+  expect find(model).value == 72233720368547758.03
+}
+
+test "every cut passes its check" (slope: Slope, seed: u64) {
+  model = medium_model(slope, seed)
+  pit = find(model)
+  expect pit.value.units == cents_of(model, pit.dug)
+}
