@@ -24,11 +24,13 @@ pub spec fn is_safe(model: Model, dug: [Bool]) -> Bool {
   }
 }
 
-// The exact sum of the dug blocks, in cents.
-pub spec fn worth(model: Model, dug: [Bool]) -> Int {
-  range_list(0, dug.size)
+// The exact sum of the dug blocks from `start` up to `end`, in cents.
+pub spec fn worth_between(model: Model, dug: [Bool], start: Int, end: Int) -> Int {
+  range_list(start, end)
     .sum(block => if dug[block] and model.blocks[block] is :rock(value) { value.units } else { 0 })
 }
+
+pub spec fn worth(model: Model, dug: [Bool]) -> Int { worth_between(model, dug, 0, dug.size) }
 
 pub spec fn Pit.is_sound(self, model: Model) -> Bool {
   is_safe(model, @dug) and @value.units == worth(model, @dug)
@@ -73,4 +75,11 @@ pub proof fn nothing_is_undermined(model: Model, dug: [Bool], place: Place, leve
     prove model.slope.requires(place, upper)
     nothing_is_undermined(model, dug, upper, level)
   }
+}
+
+pub proof fn digging_nothing_is_safe(model: Model) {
+  claim any dug: [Bool] { is_safe(model, dug) and worth(model, dug) == 0 }
+
+  nothing = model.blocks.map(_ => false)
+  prove is_safe(model, nothing) and worth(model, nothing) == 0
 }

@@ -1,0 +1,78 @@
+// Both methods' pits for one model. The report is made from this alone, so it can't show a pit that
+// breaks the rules.
+import ./best_pit { is_ceiling }
+import ./model { Model, Money }
+import ./old_module
+import ./pit { Pit, digging_nothing_is_safe, worth_between }
+
+pub type Comparison {
+  pub readonly model: Model,
+  pub readonly old_pit: Pit,
+  pub readonly new_pit: Pit,
+}
+  // Both pits are safe, and each one's value is the exact sum of its blocks.
+  claim @old_pit.is_sound(@model) and @new_pit.is_sound(@model)
+  // No safe pit is worth more than the new one.
+  claim is_ceiling(@model, @new_pit.value.units)
+  // The mine is never worse off for having changed methods, or for having dug at all.
+  claim @new_pit.value >= @old_pit.value and @new_pit.value >= 0
+
+pub data UnsafeOldPit {}
+
+pub fn Comparison.of(take model: Model) -> Comparison {
+  claim if succeeds { result.model == old model }
+
+  old_pit = Pit.checked(model, old_module.propose_pit(model)) else fail UnsafeOldPit {}
+  new_pit = best_pit.find(model)
+  proof digging_nothing_is_safe(model)
+  Comparison { model, old_pit, new_pit }
+}
+
+// The figures for a part of the mine.
+pub data Tally {
+  old_blocks: Int = 0,
+  old_value: Money = 0,
+  new_blocks: Int = 0,
+  new_value: Money = 0,
+  added: Int = 0,    // The blocks that only the new pit digs.
+  dropped: Int = 0,  // The blocks that only the old pit digs.
+}
+
+fn Comparison.tally(self, start: Size, end: Size) -> Tally {
+  require start <= end <= @model.blocks.size
+  claim result.old_value.units == worth_between(@model, @old_pit.dug, start, end)
+  claim result.new_value.units == worth_between(@model, @new_pit.dug, start, end)
+
+  var tally = Tally {}
+  for block in start..end {
+    value = Money.units(@model.blocks[block].cents())
+    (in_old, in_new) = (@old_pit.dug[block], @new_pit.dug[block])
+    if in_old {
+      tally.old_blocks += 1
+      tally.old_value += value
+    }
+
+    if in_new {
+      tally.new_blocks += 1
+      tally.new_value += value
+    }
+
+    if in_new and not in_old { tally.added += 1 }
+    if in_old and not in_new { tally.dropped += 1 }
+  }
+
+  tally
+}
+
+pub fn Comparison.on_level(self, level: Size) -> Tally {
+  require level < @model.shape.levels
+
+  level_size = @model.blocks_per_level()
+  @tally(level * level_size, (level + 1) * level_size)
+}
+
+pub fn Comparison.total(self) -> Tally {
+  claim result.old_value == @old_pit.value and result.new_value == @new_pit.value
+
+  @tally(0, @model.blocks.size)
+}
