@@ -1,0 +1,48 @@
+// Lays out a comparison for the surveyors to read.
+import unicode
+import ./comparison { Comparison, Tally }
+import ./model { Money }
+
+const headings: List<Text> = [
+  "Level", "Old blocks", "Old value", "New blocks", "New value", "Added", "Dropped", "Difference",
+]
+
+fn amount(value: Money) -> Text { value.text().with_commas() }
+
+fn change(value: Money) -> Text {
+  if value > 0 { "+{amount(value)}" } else { amount(value) }
+}
+
+fn figures_row(label: Str, tally: Tally) -> List<Text> {
+  [
+    label,
+    tally.old_blocks.with_commas(),
+    amount(tally.old_value),
+    tally.new_blocks.with_commas(),
+    amount(tally.new_value),
+    tally.added.with_commas(),
+    tally.dropped.with_commas(),
+    change(tally.new_value - tally.old_value),
+  ]
+}
+
+fn verdict(comparison: Comparison) -> Text {
+  (old_value, new_value) = (comparison.old_pit.value, comparison.new_pit.value)
+  if new_value == 0 { return "No pit is worth digging." }
+
+  gain = new_value - old_value
+  margin = if gain == 0 { "the same as" } else { "{amount(gain)} more than" }
+  "The new pit is worth {amount(new_value)}, which is {margin} the old pit."
+}
+
+// Each level's blocks and values, and then the totals.
+pub fn figures(comparison: Comparison) -> Text {
+  var rows: List<List<Text>> = [headings]
+  for level in 0..comparison.model.shape.levels {
+    rows.push(figures_row("{level + 1}", comparison.on_level(level)))
+  }
+
+  rows.push(figures_row("Total", comparison.total()))
+  grid = unicode.format_table(rows, List.filled(headings.size, unicode.Align.right))
+  "{grid}\n{verdict(comparison)}\n"
+}
