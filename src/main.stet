@@ -1,4 +1,4 @@
-// pit [MODEL]
+// pit [--no-maps] [MODEL]
 //
 // Reads a block model, and prints its most valuable open pit beside the one that the old method
 // digs.
@@ -6,12 +6,14 @@ import cli
 import io
 import system
 import ./comparison { Comparison }
+import ./maps
 import ./model_file
 import ./report
 
 // Finds the most valuable open pit in a block model, and compares it with the old method's pit.
 data Options {
   model: cli.FileOrDash?,  // the block model, which is read from standard input if none is named
+  no_maps: Bool,           // print only the figures
 }
 
 Options is cli.Cli { model as "MODEL" }
@@ -38,7 +40,8 @@ fn run(options: Options) {
     }
   }
 
-  io.write_stdout(report.figures(comparison)) catch e {
+  pictures = if options.no_maps { "" } else { "{maps.draw(comparison)}\n" }
+  io.write_stdout(pictures + report.figures(comparison)) catch e {
     fail Failure { exit_code: 3, message: "the output is incomplete: {e}" }
   }
 }

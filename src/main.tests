@@ -4,6 +4,16 @@ import ./old_module
 
 const shared_cost = "size 5 1 2\nslope three\n-1000 -1000 -1000 -1000 0.5\n0 2500 2500 0 X\n"
 
+const shared_cost_maps = """
+  Level  Old pit  New pit  Difference
+      1  ....$    ####$    ++++=
+      2  .oo.X    .$$.X    .++..
+
+  Pits:        $ ore dug   # waste dug   o ore left   . waste left   X protected
+  Difference:  + new only  - old only    = both       . neither
+
+  """
+
 const shared_cost_figures = """
   Level  Old blocks  Old value  New blocks  New value  Added  Dropped  Difference
       1           1       0.50           5  -3,999.50      4        0   -4,000.00
@@ -20,10 +30,16 @@ fn with_tool(scene: fn()) {
 
 test "a model is read from a file or from standard input" with scenarios {
   with_tool(() => {
-    expected = CommandResult { stdout: shared_cost_figures }
+    expected = CommandResult { stdout: "{shared_cost_maps}\n{shared_cost_figures}" }
     expect run_command("mine") == expected
     expect run_command("", input: shared_cost) == expected
     expect run_command("-", input: shared_cost) == expected
+  })
+}
+
+test "--no-maps leaves only the figures" with scenarios {
+  with_tool(() => {
+    expect run_command("--no-maps mine") == CommandResult { stdout: shared_cost_figures }
   })
 }
 

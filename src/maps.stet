@@ -1,0 +1,51 @@
+// Draws both pits from above, a level at a time, with a third map of where they differ.
+import unicode
+import ./comparison { Comparison }
+import ./model { Block, Place }
+
+const legend = """
+  Pits:        $ ore dug   # waste dug   o ore left   . waste left   X protected
+  Difference:  + new only  - old only    = both       . neither
+  """
+
+fn pit_mark(block: Block, is_dug: Bool) -> u8 {
+  match block {
+    :protected => 'X'
+    :rock(value) if value > 0 => if is_dug { '$' } else { 'o' }
+    :rock(_) => if is_dug { '#' } else { '.' }
+  }
+}
+
+table difference_mark(in_old: Bool, in_new: Bool) -> u8 {
+  false | true  => '+'
+  true  | false => '-'
+  true  | true  => '='
+  false | false => '.'
+}
+
+// One row of blocks, in each of the three maps.
+fn draw_row(comparison: Comparison, level: Int, row: Int) -> List<Text> {
+  model = comparison.model
+  var old_map = "", new_map = "", difference_map = ""
+  for column in 0..model.shape.columns {
+    block = model.index_of(Place { level, row, column })
+    (in_old, in_new) = (comparison.old_pit.dug[block], comparison.new_pit.dug[block])
+    old_map.push(pit_mark(model.blocks[block], in_old))
+    new_map.push(pit_mark(model.blocks[block], in_new))
+    difference_map.push(difference_mark(in_old, in_new))
+  }
+
+  [if row == 0 { "{level + 1}" } else { "" }, old_map, new_map, difference_map]
+}
+
+pub fn draw(comparison: Comparison) -> Text {
+  shape = comparison.model.shape
+  var lines: List<List<Text>> = [["Level", "Old pit", "New pit", "Difference"]]
+  for level in 0..shape.levels {
+    // Levels of a single row are kept together, so that they form a cross-section.
+    if level > 0 and shape.rows > 1 { lines.push([]) }
+    for row in 0..shape.rows { lines.push(draw_row(comparison, level, row)) }
+  }
+
+  "{unicode.format_table(lines, [:right])}\n{legend}\n"
+}
