@@ -1,0 +1,17 @@
+#!/bin/sh
+# Runs the built program, $PROGRAM, on two million blocks whose best pit is known.
+#
+# A flat seam worth 120 a block lies under 49 levels of waste that costs 1 a block. No cone comes
+# near to paying by itself. The widest pit that fits has a floor of 102 by 102 blocks, which is worth
+# 1,248,480, under 1,171,296 blocks of waste. Any narrower pit loses more ore than it saves.
+set -eu
+
+awk 'BEGIN {
+  print "size 200 200 50"
+  print "slope nine"
+  for (column = 0; column < 200; column++) { waste = waste " -1"; ore = ore " 120" }
+  for (row = 0; row < 200 * 50; row++) print (row < 200 * 49 ? waste : ore)
+}' > seam
+
+"$PROGRAM" seam > out
+test "$(grep '^Total' out | tr -s ' ')" = 'Total 0 0.00 1,181,700 77,184.00 1,181,700 0 +77,184.00'
