@@ -52,6 +52,7 @@ fn pay(model: Model, edit balances: List<Int>, payment: Payment) {
     if is_safe(model, dug) { held_by(dug, before) <= held_by(dug, balances) }
   } by {
     if is_safe(model, dug) {
+      // This is why a payment can't leave a safe pit.
       prove if dug[payment.payer] { dug[payment.payee] }
       one_balance_changes(dug, before, between, payment.payer)
       one_balance_changes(dug, between, balances, payment.payee)

@@ -72,7 +72,6 @@ pub proof fn nothing_is_undermined(model: Model, dug: [Bool], place: Place, leve
   if level < place.level {
     upper = Place { ..place, level: place.level - 1 }
     places_are_distinct(model, place)
-    prove model.slope.requires(place, upper)
     nothing_is_undermined(model, dug, upper, level)
   }
 }

@@ -31,12 +31,6 @@ proof fn no_pit_holds_more(model: Model, balances: [Int], dug: [Bool]) {
   } by {
     if dug[block] { dug_is_within_limits(model, dug, block) }
   }
-
-  sum_le(
-    range_list(0, dug.size),
-    block => if dug[block] { balances[block] } else { 0 },
-    block => spare_in(model, balances, block),
-  )
 }
 
 proof fn dug_is_within_limits(model: Model, dug: [Bool], block: Int) {
