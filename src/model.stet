@@ -13,6 +13,14 @@ pub fn Block.cents(self) -> Int {
   }
 }
 
+// The block's profit or cost, without its sign.
+pub fn Block.stake(self) -> i128 { max(i128(@cents()), -i128(@cents())) }
+
+// The most that a model's profits and costs may come to, in cents and without their signs.
+pub const max_stake = Int.max_value()
+
+pub spec fn total_stake(amounts: [Int]) -> Int { amounts.sum(cents => max(cents, -cents)) }
+
 // Each coordinate counts from 0, and level 0 is the surface. A place may be outside the model.
 pub data Place { level: Int, row: Int, column: Int }
 
@@ -69,11 +77,23 @@ pub type Model {
   pub readonly blocks: List<Block>,
 }
   claim @blocks.size == @shape.levels * @shape.rows * @shape.columns
+  // No sum of blocks, and no amount that's moved between blocks, is more than this total. So the
+  // later arithmetic fits in 64 bits, including the C code's, which has no guards.
+  claim total_stake(@blocks.map(block => block.cents())) <= max_stake
 
-// Returns none unless the blocks fill the shape exactly.
+// Returns none unless the blocks fill the shape exactly, and their amounts are within the limit.
 pub fn Model.of(shape: Shape, slope: Slope, take blocks: List<Block>) -> Model? {
+  spec given = old blocks
+  claim (result is not none)
+    == (given.size == shape.levels * shape.rows * shape.columns
+      and total_stake(given.map(block => block.cents())) <= max_stake)
+  claim if result is some(model) {
+    model.shape == shape and model.slope == slope and model.blocks == given
+  }
+
   lines = try shape.levels.checked_mul(shape.rows)
   if lines.checked_mul(shape.columns) != blocks.size { return none }
+  if blocks.sum(block => block.stake()) > max_stake { return none }
   Model { shape, slope, blocks }
 }
 

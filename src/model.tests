@@ -51,3 +51,12 @@ test "the blocks have to fill the shape" {
   expect Model.of(Shape { columns: 3, rows: 1, levels: each(1, 3) }, :three, blocks) is none
   expect Model.of(Shape { columns: 1 << 40, rows: 1 << 40, levels: 6 }, :three, blocks) is none
 }
+
+test "the profits and costs together have to be within the limit" {
+  shape = Shape { columns: 3, rows: 1, levels: 1 }
+  almost_all = Block.rock(each(92233720368547758.06, -92233720368547758.06))
+  expect Model.of(shape, :three, [almost_all, :protected, :rock(each(0.01, -0.01))]) is not none
+  expect Model.of(shape, :three, [almost_all, :protected, :rock(each(0.02, -0.02))]) is none
+  expect Model.of(shape, :three, [almost_all, almost_all, almost_all]) is none
+  expect Model.of(shape, :three, [:rock(Money.units(Int.min_value())), :rock(0), :rock(0)]) is none
+}

@@ -1,5 +1,5 @@
 // Reads a model from its text, which README.md describes.
-import ./model { Block, Extent, Model, Money, Shape, Slope }
+import ./model { Block, Extent, Model, Money, Shape, Slope, max_stake }
 
 pub type Problem =
   | bad_size
@@ -76,15 +76,13 @@ fn parse_row(line: Line, columns: Extent) -> List<Block> {
 }
 
 fn parse_blocks(lines: [Line], shape: Shape) -> List<Block> {
-  // No pit's value, and no amount that's moved between blocks, is more than the profits and the
-  // costs together. So if that total fits in an Int, all of the later arithmetic does.
+  // `Model.of` keeps the limit on money too, but can't say which line went over it.
   var blocks = List<Block>(), cents_at_stake = i128(0)
   for index, line in lines {
     if index / shape.rows >= shape.levels { fail line.invalid(:too_many_rows) }
     for block in parse_row(line, shape.columns) {
-      cents = i128(block.cents())
-      cents_at_stake += max(cents, -cents)
-      if cents_at_stake > Int.max_value() { fail line.invalid(:too_much_money) }
+      cents_at_stake += block.stake()
+      if cents_at_stake > max_stake { fail line.invalid(:too_much_money) }
       blocks.push(block)
     }
   }

@@ -1,6 +1,8 @@
 // The survey office's old method, the "floating cone". It lists the blocks that must come off above
 // each profitable block, and digs that cone if it pays by itself. It never finds two cones that
 // would only pay together.
+//
+// Each sum here counts a block at most once, so the model's limit on money keeps it within 64 bits.
 #include <stdlib.h>
 #include "stet.h"
 
