@@ -1,6 +1,8 @@
 import graph
 import ./model { Shape, Slope }
-import ./samples { cents_of, drawn, medium_model, random_model, required_above, section }
+import ./samples {
+  at_the_limit, cents_of, drawn, medium_model, random_model, required_above, section,
+}
 
 fn best_pit(levels: [Str]) -> Text {
   model = section(levels)
@@ -50,6 +52,9 @@ test "it finds the pit that trying every pit finds" (slope: Slope, seed: u64) {
 
   model = random_model(shape, slope, seed)
   expect solve(model).dug == best_by_search(model, [])
+
+  richest = at_the_limit(model, seed)
+  expect solve(richest).dug == best_by_search(richest, [])
 }
 
 // The textbook network for a closure, solved by the library's algorithm, which is Dinic's.

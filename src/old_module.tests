@@ -1,6 +1,6 @@
 // These tests call the real C code, in its sandbox.
 import ./model { Slope }
-import ./samples { cents_of, drawn, medium_model, required_above, section }
+import ./samples { at_the_limit, cents_of, drawn, medium_model, required_above, section }
 
 fn old_pit(levels: [Str]) -> Text {
   model = section(levels)
@@ -23,6 +23,13 @@ test "a cone is tried again after its neighbor has been dug" {
 test "a cone is left if it reaches protected ground or the side" {
   expect old_pit(["-1 -1 X", "0 99 0"]) == "... ..."
   expect old_pit(["-1 -1 -1", "99 0 99"]) == "... ..."
+}
+
+test "one cent decides a cone at the limit on money" {
+  expect old_pit(["0 -46116860184273879.03 0", "0 46116860184273879.04 0"]) == "### .#."
+  expect old_pit(["0 -46116860184273879.04 0", "0 46116860184273879.03 0"]) == "... ..."
+  expect old_pit(["0 0 0", "0 92233720368547758.07 0"]) == "### .#."
+  expect old_pit(["0 -92233720368547758.06 0", "0 0.01 0"]) == "... ..."
 }
 
 // The pit with one more cone dug, or none if that cone may not be dug.
@@ -53,5 +60,10 @@ fn plain_cones(model: Model) -> List<Bool> {
 
 test "it digs what a plain version does, block by block" (slope: Slope, seed: u64) {
   model = medium_model(slope, seed)
+  expect propose_pit(model) == plain_cones(model)
+}
+
+test "it still does so at the limit on money" (slope: Slope, seed: u64) {
+  model = at_the_limit(medium_model(slope, seed), seed)
   expect propose_pit(model) == plain_cones(model)
 }

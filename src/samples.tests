@@ -42,6 +42,29 @@ pub fn medium_model(slope: Slope, seed: u64) -> Model {
   random_model(shape, slope, seed +% 1)
 }
 
+// The same ground, scaled up until its profits and costs come to exactly the most that's allowed.
+// The cents that are left over go to random blocks, so that the last digit decides former ties.
+pub fn at_the_limit(model: Model, seed: u64) -> Model {
+  total = model.blocks.sum(block => block.cents().abs())
+  if total == 0 { return model }
+
+  var amounts = model.blocks.map(block => block.cents() * (Int.max_value() / total))
+  var rng = random.new(seed), left_over = Int.max_value() % total
+  while left_over > 0 {
+    edit cents = amounts[rng.below(amounts.size)]
+    if cents == 0 { continue }
+    cents += cents.sign()
+    left_over -= 1
+  }
+
+  blocks = List.filled_by(amounts.size, index => match model.blocks[index] {
+    :rock(_) => Block.rock(Money.units(amounts[index]))
+    :protected => :protected
+  })
+
+  Model.of(model.shape, model.slope, blocks) else panic("the limit itself is allowed")
+}
+
 // The blocks that are required directly above one. Returns none if it may never be dug.
 pub fn required_above(model: Model, block: Int) -> List<Int>? {
   Shape { columns, rows, .. } = model.shape
