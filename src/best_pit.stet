@@ -3,16 +3,34 @@
 // Move money from a block to one that it requires, and no safe pit loses by it: a pit that has the
 // payer has the payee too. After any number of such payments, no pit is worth more than all the
 // positive balances together. So a safe pit that's worth that much is the best there is.
-part lemmas/best_pit
+//
+// To be worth that much, a pit has to hold every positive balance, and can't be paid by a block
+// that it leaves. So some blocks are in every best pit, and a best pit that has no others is the
+// smallest.
+part essential_blocks, lemmas/best_pit
 
 import ./min_cut { Cut, Payment }
-import ./model { Model }
+import ./model { Model, Place }
 import ./pit { Pit, is_safe, worth }
 
 // **No safe pit is worth more than this.**
 pub spec fn is_ceiling(model: Model, cents: Int) -> Bool {
   every dug: [Bool] {
     if is_safe(model, dug) { worth(model, dug) <= cents }
+  }
+}
+
+// No safe pit is worth this much without digging the block.
+pub spec fn is_essential(model: Model, cents: Int, block: Int) -> Bool {
+  0 <= block < model.blocks.size and every dug: [Bool] {
+    if is_safe(model, dug) and worth(model, dug) >= cents { dug[block] }
+  }
+}
+
+// **Nothing is dug for no gain.**
+pub spec fn is_smallest(model: Model, pit: Pit) -> Bool {
+  every block in 0..pit.dug.size {
+    if pit.dug[block] { is_essential(model, pit.value.units, block) }
   }
 }
 
@@ -23,6 +41,20 @@ spec fn held_by(dug: [Bool], balances: [Int]) -> Int {
 spec fn covers_every_pit(model: Model, balances: [Int]) -> Bool {
   balances.size == model.blocks.size and every dug: [Bool] {
     if is_safe(model, dug) { worth(model, dug) <= held_by(dug, balances) }
+  }
+}
+
+// What a payment brings into a pit from a block that the pit leaves.
+spec fn brought_in(dug: [Bool], payment: Payment) -> Int {
+  if dug.get(payment.payee) == true and dug.get(payment.payer) != true { payment.cents } else { 0 }
+}
+
+// A pit that's paid by a block that it leaves is worth less than the balances that it holds.
+spec fn shows_outside_payers(model: Model, balances: [Int], payments: [Payment]) -> Bool {
+  balances.size == model.blocks.size and every dug: [Bool] {
+    if is_safe(model, dug) and worth(model, dug) >= held_by(dug, balances) {
+      every payment in payments { brought_in(dug, payment) == 0 }
+    }
   }
 }
 
@@ -40,8 +72,13 @@ fn is_allowed(model: Model, payment: Payment) -> Bool {
 }
 
 fn pay(model: Model, edit balances: List<Int>, payment: Payment) {
-  proved require covers_every_pit(model, balances), is_allowed(model, payment)
-  claim covers_every_pit(model, balances)
+  proved require balances.size == model.blocks.size, is_allowed(model, payment)
+  claim balances.size == model.blocks.size
+  claim every dug: [Bool] {
+    if is_safe(model, dug) {
+      held_by(dug, balances) == held_by(dug, old balances) + brought_in(dug, payment)
+    }
+  }
 
   spec before = balances
   balances[payment.payer] -= payment.cents
@@ -49,7 +86,9 @@ fn pay(model: Model, edit balances: List<Int>, payment: Payment) {
   balances[payment.payee] += payment.cents
 
   prove every dug: [Bool] {
-    if is_safe(model, dug) { held_by(dug, before) <= held_by(dug, balances) }
+    if is_safe(model, dug) {
+      held_by(dug, balances) == held_by(dug, before) + brought_in(dug, payment)
+    }
   } by {
     if is_safe(model, dug) {
       // This is why a payment can't leave a safe pit.
@@ -60,51 +99,74 @@ fn pay(model: Model, edit balances: List<Int>, payment: Payment) {
   }
 }
 
-fn spare_cents(model: Model, balances: [Int]) -> Int {
-  proved require covers_every_pit(model, balances)
-  claim is_ceiling(model, result)
-
-  var cents = 0
-  for block, balance in balances {
-    invariant cents == range_list(0, block).sum(earlier => spare_in(model, balances, earlier))
-
-    if balance > 0 and not model.is_off_limits(block) { cents += balance }
+// What each block holds after some payments, or none if one of them isn't allowed.
+fn balances_after(model: Model, payments: [Payment]) -> List<Int>? {
+  claim if result is some(balances) {
+    covers_every_pit(model, balances) and shows_outside_payers(model, balances, payments)
   }
-
-  prove every dug: [Bool] {
-    if is_safe(model, dug) { held_by(dug, balances) <= cents }
-  } by {
-    if is_safe(model, dug) { no_pit_holds_more(model, balances, dug) }
-  }
-
-  cents
-}
-
-// The ceiling that some payments show, or none if one of them isn't allowed.
-fn ceiling(model: Model, payments: [Payment]) -> Int? {
-  claim if result is some(cents) { is_ceiling(model, cents) }
 
   var balances = model.blocks.map(block => block.cents())
-  for payment in payments {
+  for at, payment in payments {
     invariant covers_every_pit(model, balances)
+    invariant shows_outside_payers(model, balances, payments[..at])
 
     if not is_allowed(model, payment) { return none }
     pay(model, edit balances, payment)
   }
 
-  spare_cents(model, balances)
+  balances
 }
 
-// Returns none unless the cut is a safe pit, and its payments show that it's the best.
+spec fn spare_in(model: Model, balances: [Int], block: Int) -> Int {
+  require balances.size == model.blocks.size, 0 <= block < balances.size
+
+  if model.is_off_limits(block) { 0 } else { max(balances[block], 0) }
+}
+
+spec fn all_spare(model: Model, balances: [Int]) -> Int {
+  require balances.size == model.blocks.size
+
+  range_list(0, balances.size).sum(block => spare_in(model, balances, block))
+}
+
+fn has_spare(model: Model, balances: [Int], block: Size) -> Bool {
+  require balances.size == model.blocks.size, block < balances.size
+
+  balances[block] > 0 and not model.is_off_limits(block)
+}
+
+fn spare_cents(model: Model, balances: [Int]) -> Int {
+  proved require balances.size == model.blocks.size
+  claim result == all_spare(model, balances)
+
+  var cents = 0
+  for block, balance in balances {
+    invariant cents == range_list(0, block).sum(earlier => spare_in(model, balances, earlier))
+
+    if has_spare(model, balances, block) { cents += balance }
+  }
+
+  cents
+}
+
+// Returns none unless the cut is a safe pit, and its payments show that it's the smallest of the
+// best.
 fn certified(model: Model, cut: Cut) -> Pit? {
-  claim if result is some(pit) { pit.is_sound(model) and is_ceiling(model, pit.value.units) }
+  claim if result is some(pit) {
+    pit.is_sound(model) and is_ceiling(model, pit.value.units) and is_smallest(model, pit)
+  }
 
   pit = try Pit.checked(model, cut.dug)
-  if ceiling(model, cut.payments) == pit.value.units { pit } else { none }
+  balances = try balances_after(model, cut.payments)
+  if spare_cents(model, balances) != pit.value.units { return none }
+  proof spare_money_is_a_ceiling(model, balances)
+  if essential_blocks(model, balances, cut.payments) != pit.dug { return none }
+  pit
 }
 
 pub fn find(model: Model) -> Pit {
   claim result.is_sound(model) and is_ceiling(model, result.value.units)
+  claim is_smallest(model, result)
 
   certified(model, min_cut.solve(model)) else panic("the minimum cut didn't pass its check")
 }

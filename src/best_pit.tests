@@ -4,12 +4,16 @@ import ./samples { at_the_limit, cents_of, medium_model, section }
 fn shared_cost() -> Model { section(["-1 -1 -1 -1", "0 2.5 2.5 0"]) }
 
 fn is_certified(picture: Str, payments: [(Size, Size, Int)]) -> Bool {
+  is_certified_in(shared_cost(), picture, payments)
+}
+
+fn is_certified_in(model: Model, picture: Str, payments: [(Size, Size, Int)]) -> Bool {
   cut = Cut {
     dug: picture.replace(" ", "").bytes.map(mark => mark == '#'),
     payments: payments.map(((payer, payee, cents)) => Payment { payer, payee, cents }),
   }
 
-  certified(shared_cost(), cut) is not none
+  certified(model, cut) is not none
 }
 
 const fair_shares: List<(Size, Size, Int)> = [(5, 0, 100), (5, 1, 100), (6, 2, 100), (6, 3, 100)]
@@ -34,6 +38,32 @@ test "a payment has to go to a required block" {
     "#### .##.",
     fair_shares + [each((5, 3, 0), (5, 1, -1), (8, 4, 0), (5, 8, 0))],
   )
+}
+
+test "a best pit doesn't pass if it also digs air" {
+  model = section(["0 0 0 0", "0 1 0 0"])
+  expect is_certified_in(model, "###. .#..", [])
+
+  // A payment of nothing doesn't make its payer essential.
+  expect not is_certified_in(model, each("#### .#..", "#### .##."), [(6, 2, 0), (6, 3, 0)])
+}
+
+test "a best pit doesn't pass if it also digs ore that only breaks even" {
+  model = section(["-1 -1 -1 -1", "0 9 1 0"])
+  payments: List<(Size, Size, Int)> = [(5, 0, 100), (5, 1, 100), (5, 2, 100), (6, 3, 100)]
+  expect is_certified_in(model, "###. .#..", payments)
+  expect not is_certified_in(model, "#### .##.", payments)
+}
+
+test "the best pit passes when some of its ore has spent all of its profit" {
+  all_spent: List<(Size, Size, Int)> = [
+    (5, 0, 100),
+    (5, 1, 100),
+    (5, 2, 50),
+    (6, 2, 50),
+    (6, 3, 100),
+  ]
+  expect is_certified("#### .##.", all_spent)
 }
 
 test "the largest amounts are added exactly" {

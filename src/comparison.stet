@@ -1,6 +1,6 @@
 // Both methods' pits for one model. The report is made from this alone, so it can't show a pit that
 // breaks the rules.
-import ./best_pit { is_ceiling }
+import ./best_pit { is_ceiling, is_smallest }
 import ./model { Model, Money }
 import ./old_module
 import ./pit { Pit, digging_nothing_is_safe, worth_between }
@@ -14,8 +14,12 @@ pub type Comparison {
   claim @old_pit.is_sound(@model) and @new_pit.is_sound(@model)
   // No safe pit is worth more than the new one.
   claim is_ceiling(@model, @new_pit.value.units)
+  // Every other pit that's worth as much digs all of the new one, and more.
+  claim is_smallest(@model, @new_pit)
   // The mine is never worse off for having changed methods, or for having dug at all.
   claim @new_pit.value >= @old_pit.value and @new_pit.value >= 0
+  // "No pit is worth digging" is never printed under a pit.
+  claim if @new_pit.value == 0 { not @new_pit.dug.has(true) }
 
 pub data UnsafeOldPit {}
 

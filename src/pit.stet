@@ -77,7 +77,9 @@ pub proof fn nothing_is_undermined(model: Model, dug: [Bool], place: Place, leve
 }
 
 pub proof fn digging_nothing_is_safe(model: Model) {
-  claim any dug: [Bool] { is_safe(model, dug) and worth(model, dug) == 0 }
+  claim any dug: [Bool] {
+    is_safe(model, dug) and worth(model, dug) == 0 and not dug.has(true)
+  }
 
   nothing = model.blocks.map(_ => false)
   prove is_safe(model, nothing) and worth(model, nothing) == 0

@@ -1,0 +1,71 @@
+// Finds the blocks that no best pit can do without.
+part of best_pit
+
+type Search { is_found: List<Bool>, waiting: List<Size> }
+
+fn Search.add(edit self, block: Size) {
+  if not replace(edit @is_found[block], true) { @waiting.push(block) }
+}
+
+spec fn Search.has_only_essentials(self, model: Model, cents: Int) -> Bool {
+  @is_found.size == model.blocks.size
+    and (every block in @waiting { is_essential(model, cents, block) })
+    and every block in 0..@is_found.size {
+      if @is_found[block] { is_essential(model, cents, block) }
+    }
+}
+
+// A pit that's worth all of the spare money needs the blocks that hold it, and any that one of its
+// blocks requires or is paid by. Call this only once there's known to be such a pit, since
+// otherwise the search may run past the side of the model.
+fn essential_blocks(model: Model, balances: [Int], payments: [Payment]) -> List<Bool> {
+  proved require covers_every_pit(model, balances), shows_outside_payers(model, balances, payments)
+  spec cents = all_spare(model, balances)
+  claim every block in 0..result.size {
+    if result[block] { is_essential(model, cents, block) }
+  }
+
+  // Each block's incoming payments form a linked list, from the latest back.
+  var latest = List<Size?>.filled(balances.size, none), earlier = List<Size?>()
+  for at, payment in payments { earlier.push(replace(edit latest[payment.payee], at)) }
+
+  var search = Search { is_found: List.filled(balances.size, false), waiting: [] }
+  for block in 0..balances.size {
+    invariant search.has_only_essentials(model, cents)
+
+    if has_spare(model, balances, block) {
+      search.add(block)
+      proof spare_money_is_essential(model, balances, block)
+    }
+  }
+
+  while search.waiting.pop() is some(block) {
+    invariant search.has_only_essentials(model, cents)
+
+    place = model.place_of(block)
+    if place.level > 0 {
+      for step in model.slope.steps() {
+        invariant search.has_only_essentials(model, cents)
+
+        search.add(model.index_of(place.up(step)))
+        proof cover_is_essential(model, cents, block, place.up(step))
+      }
+    }
+
+    var incoming = latest[block]
+    while incoming is some(at) {
+      invariant search.has_only_essentials(model, cents)
+
+      // Nothing is proved about the links, so this tests the payee again.
+      payment = payments[at]
+      if payment.payee == block and payment.cents > 0 {
+        search.add(payment.payer)
+        proof payer_is_essential(model, balances, payments, at)
+      }
+
+      incoming = earlier[at]
+    }
+  }
+
+  search.is_found
+}
