@@ -42,10 +42,24 @@ pub data Tally {
   dropped: Int = 0,  // The blocks that only the old pit digs.
 }
 
+// Whether these are the figures for exactly the blocks from `start` up to `end`.
+pub spec fn Tally.describes(self, comparison: Comparison, start: Int, end: Int) -> Bool {
+  require 0 <= start <= end <= comparison.model.blocks.size
+
+  blocks = range_list(start, end)
+  (in_old, in_new) = (comparison.old_pit.dug, comparison.new_pit.dug)
+  @old_value.units == worth_between(comparison.model, in_old, start, end)
+    and @new_value.units == worth_between(comparison.model, in_new, start, end)
+    and @old_blocks == blocks.count(block => in_old[block])
+    and @new_blocks == blocks.count(block => in_new[block])
+    and @added == blocks.count(block => in_new[block] and not in_old[block])
+    and @dropped == blocks.count(block => in_old[block] and not in_new[block])
+}
+
 fn Comparison.tally(self, start: Size, end: Size) -> Tally {
   require start <= end <= @model.blocks.size
-  claim result.old_value.units == worth_between(@model, @old_pit.dug, start, end)
-  claim result.new_value.units == worth_between(@model, @new_pit.dug, start, end)
+  claim result.describes(self, start, end)
+  claim result.old_blocks + result.added - result.dropped == result.new_blocks
 
   var tally = Tally {}
   for block in start..end {
@@ -70,13 +84,17 @@ fn Comparison.tally(self, start: Size, end: Size) -> Tally {
 
 pub fn Comparison.on_level(self, level: Size) -> Tally {
   require level < @model.shape.levels
+  claim result.describes(self, @model.level_start(level), @model.level_start(level + 1))
+  claim result.old_blocks + result.added - result.dropped == result.new_blocks
 
   level_size = @model.blocks_per_level()
   @tally(level * level_size, (level + 1) * level_size)
 }
 
 pub fn Comparison.total(self) -> Tally {
+  claim result.describes(self, 0, @model.blocks.size)
   claim result.old_value == @old_pit.value and result.new_value == @new_pit.value
+  claim result.old_blocks + result.added - result.dropped == result.new_blocks
 
   @tally(0, @model.blocks.size)
 }

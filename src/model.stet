@@ -126,6 +126,16 @@ pub proof fn places_are_distinct(model: Model, place: Place) {
   claim model.place_of(model.index_of(place)) == place
 }
 
+pub spec fn Model.level_start(self, level: Int) -> Int { level * @shape.rows * @shape.columns }
+
+// The blocks from one level's start to the next one's are those on that level, and no others. So
+// each block is counted on exactly one level.
+pub proof fn levels_are_runs(model: Model, block: Size, level: Int) {
+  require block < model.blocks.size
+  claim (model.place_of(block).level == level)
+    == (model.level_start(level) <= block < model.level_start(level + 1))
+}
+
 // Whether a block can't be dug whatever else is: it's protected, or it requires ground that lies
 // outside the model.
 pub fn Model.is_off_limits(self, block: Size) -> Bool {

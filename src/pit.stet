@@ -84,3 +84,30 @@ pub proof fn digging_nothing_is_safe(model: Model) {
   nothing = model.blocks.map(_ => false)
   prove is_safe(model, nothing) and worth(model, nothing) == 0
 }
+
+spec fn worth_on_level(model: Model, dug: [Bool], level: Int) -> Int {
+  require dug.size == model.blocks.size, 0 <= level < model.shape.levels
+
+  worth_between(model, dug, model.level_start(level), model.level_start(level + 1))
+}
+
+// No cent is lost or counted twice when a pit's value is divided among the levels.
+pub proof fn levels_add_up(model: Model, dug: [Bool]) {
+  require dug.size == model.blocks.size
+  claim range_list(0, model.shape.levels).sum(level => worth_on_level(model, dug, level))
+    == worth(model, dug)
+
+  top_levels_add_up(model, dug, model.shape.levels)
+}
+
+proof fn top_levels_add_up(model: Model, dug: [Bool], levels: Int) {
+  require dug.size == model.blocks.size, 0 <= levels <= model.shape.levels
+  claim range_list(0, levels).sum(level => worth_on_level(model, dug, level))
+    == worth_between(model, dug, 0, model.level_start(levels))
+  decreases levels
+
+  if levels > 0 {
+    top_levels_add_up(model, dug, levels - 1)
+    range_list_join(0, model.level_start(levels - 1), model.level_start(levels))
+  }
+}
