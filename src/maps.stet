@@ -23,8 +23,43 @@ table difference_mark(in_old: Bool, in_new: Bool) -> u8 {
   false | false => '.'
 }
 
+// Whether someone who reads a pit's mark by the legend learns the truth about its block.
+spec fn tells_of_block(mark: u8, block: Block, is_dug: Bool) -> Bool {
+  mark is '$' | '#' | 'o' | '.' | 'X'
+    and (mark is '$' | '#') == is_dug
+    and (mark is '$' | 'o') == (block is :rock(value) and value > 0)
+    and (mark == 'X') == (block is :protected)
+}
+
+spec fn tells_of_difference(mark: u8, in_old: Bool, in_new: Bool) -> Bool {
+  mark is '+' | '-' | '=' | '.' and (mark is '-' | '=') == in_old and (mark is '+' | '=') == in_new
+}
+
+spec fn tells_of_place(comparison: Comparison, place: Place, marks: (u8, u8, u8)) -> Bool {
+  require comparison.model.contains(place)
+
+  block = comparison.model.index_of(place)
+  tells_of_block(marks.0, comparison.model.blocks[block], comparison.old_pit.dug[block])
+    and tells_of_block(marks.1, comparison.model.blocks[block], comparison.new_pit.dug[block])
+    and tells_of_difference(marks.2, comparison.old_pit.dug[block], comparison.new_pit.dug[block])
+}
+
 // One row of blocks, in each of the three maps.
 fn draw_row(comparison: Comparison, level: Int, row: Int) -> List<Text> {
+  require comparison.model.contains(Place { level, row, column: 0 })
+  spec columns = comparison.model.shape.columns
+  claim result is [_, old_map, new_map, difference_map]
+    and old_map.size == columns
+    and new_map.size == columns
+    and difference_map.size == columns
+    and every column in 0..columns {
+      tells_of_place(
+        comparison,
+        Place { level, row, column },
+        (old_map[column], new_map[column], difference_map[column]),
+      )
+    }
+
   model = comparison.model
   var old_map = "", new_map = "", difference_map = ""
   for column in 0..model.shape.columns {
