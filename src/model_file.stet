@@ -1,5 +1,5 @@
 // Reads a model from its text, which README.md describes.
-import ./model { Block, Extent, Model, Money, Shape, Slope, max_stake }
+import ./model { Block, Extent, Model, Money, Place, Shape, Slope, max_stake }
 
 pub type Problem =
   | bad_size
@@ -64,9 +64,29 @@ fn parse_block(word: Str) -> Block? {
   if word is "X" | "x" { :protected } else { :rock(try Money.read(word)) }
 }
 
+// Whether a word of the file stands for this block.
+spec fn spells(word: [u8], block: Block) -> Bool {
+  match block {
+    :protected => word == "X" or word == "x"
+    :rock(value) => word.utf8() is some(text) and Money.read(text) == value
+  }
+}
+
+// Whether a line's words are these blocks, in order.
+spec fn spells_row(line: Line, row: [Block]) -> Bool {
+  words = line.text.word_list()
+  words.size == row.size and every column, block in row { spells(words[column], block) }
+}
+
 fn parse_row(line: Line, columns: Extent) -> List<Block> {
+  claim if succeeds { result.size == columns and spells_row(line, result) }
+
   var row = List<Block>()
+  spec words = line.text.word_list()
   for word in line.text.words() {
+    invariant row.size <= words.size and _rest.remaining() == words[row.size..]
+    invariant every column, block in row { spells(words[column], block) }
+
     block = parse_block(word) else fail line.invalid(:bad_block(row.size + 1))
     row.push(block)
   }
@@ -75,22 +95,50 @@ fn parse_row(line: Line, columns: Extent) -> List<Block> {
   row
 }
 
+// Whether these lines are the blocks, with a row of them on each line.
+spec fn spells_rows(lines: [Line], columns: Int, blocks: [Block]) -> Bool {
+  require columns >= 1
+
+  blocks.size == lines.size * columns and every index, line in lines {
+    spells_row(line, blocks[index * columns..index * columns + columns])
+  }
+}
+
 fn parse_blocks(lines: [Line], shape: Shape) -> List<Block> {
+  claim if succeeds { spells_rows(lines, shape.columns, result) }
+
   // `Model.of` keeps the limit on money too, but can't say which line went over it.
   var blocks = List<Block>(), cents_at_stake = i128(0)
   for index, line in lines {
+    invariant spells_rows(lines[..index], shape.columns, blocks)
+
     if index / shape.rows >= shape.levels { fail line.invalid(:too_many_rows) }
-    for block in parse_row(line, shape.columns) {
-      cents_at_stake += block.stake()
-      if cents_at_stake > max_stake { fail line.invalid(:too_much_money) }
-      blocks.push(block)
-    }
+    row = parse_row(line, shape.columns)
+    cents_at_stake += row.sum(block => block.stake())
+    if cents_at_stake > max_stake { fail line.invalid(:too_much_money) }
+    blocks.extend(row)
   }
 
   blocks
 }
 
+// **Each value and each X lands on the block where it's written, and no word is left over.**
+spec fn spells_model(lines: [Line], model: Model) -> Bool {
+  Shape { columns, rows, levels } = model.shape
+  lines.size == 2 + levels * rows
+    and parse_size(lines[0].text) == model.shape
+    and parse_slope(lines[1].text) == model.slope
+    and every place: Place {
+      if model.contains(place) {
+        words = lines[2 + place.level * rows + place.row].text.word_list()
+        words.size == columns and spells(words[place.column], model.blocks[model.index_of(place)])
+      }
+    }
+}
+
 pub fn parse(text: Str) -> Model {
+  claim if succeeds { spells_model(lines_of(text), result) }
+
   lines = lines_of(text)
   end = Line { number: (lines.last()?.number else 0) + 1, text: "" }
 

@@ -65,6 +65,41 @@ pub fn at_the_limit(model: Model, seed: u64) -> Model {
   Model.of(model.shape, model.slope, blocks) else panic("the limit itself is allowed")
 }
 
+fn pick(edit rng: random.Rng, choices: [Str]) -> Text { choices[rng.below(choices.size)] }
+
+fn written_block(block: Block, edit rng: random.Rng) -> Text {
+  :rock(value) = block else return pick(edit rng, ["X", "x"])
+  cents = value.units.abs()
+  sign = if value < 0 { "-" } else { pick(edit rng, ["", "", "+"]) }
+  digits = "{cents / 100}.{(cents % 100).zero_pad(2)}"
+  sign + pick(edit rng, [digits, digits.without_trailing_zeros()])
+}
+
+// A model's file, laid out as untidily as README.md allows. The comments look like blocks.
+pub fn written(model: Model, seed: u64) -> Text {
+  Shape { columns, rows, levels } = model.shape
+  var rng = random.new(seed)
+  var lines: List<Text> = ["size {columns} {rows} {levels}", "slope {model.slope.name}"]
+  for row in model.blocks.chunks(columns) {
+    var line = pick(edit rng, ["", " ", "\t"])
+    for column, block in row {
+      if column > 0 { line.add(pick(edit rng, [" ", " ", "   ", "\t"])) }
+      line.add(written_block(block, edit rng))
+    }
+
+    lines.push(line)
+  }
+
+  var text = ""
+  for line in lines {
+    text.add(pick(edit rng, ["", "", "\n", " \t\r\n", "# 9 X 9\n", "  # 9 # 9\n"]))
+    text.add(line)
+    text.add(pick(edit rng, ["\n", "\r\n", " \n", "#X\n", " # 9 # 9\n"]))
+  }
+
+  text
+}
+
 // The blocks that are required directly above one. Returns none if it may never be dug.
 pub fn required_above(model: Model, block: Int) -> List<Int>? {
   Shape { columns, rows, .. } = model.shape
