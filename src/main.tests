@@ -1,6 +1,10 @@
 // These tests run the real main, and the real C code, on a simulated machine.
 import server/scenarios { CommandResult, run_command, start_command, write_file }
+import ./min_cut
+import ./model { Model, Shape, Slope }
 import ./old_module
+import ./samples { at_the_limit, marginal_model, medium_model, random_model, written }
+import ./surveyor { PrintedPits }
 
 const shared_cost = "size 5 1 2\nslope three\n-1000 -1000 -1000 -1000 0.5\n0 2500 2500 0 X\n"
 
@@ -77,6 +81,36 @@ test "amounts at the limit on money are printed to the cent" with scenarios {
       "",
       "The new pit is worth 0.01, which is 0.01 more than the old pit.",
     ]
+  })
+}
+
+// Takes a model from its file to the printed page, which has to show each method's own pit.
+fn audited_pits(model: Model, seed: u64) -> PrintedPits {
+  run = run_command("", input: written(model, seed))
+  expect run.exit_code == 0 and run.stderr == ""
+
+  pits = surveyor.audit(model, run.stdout)
+  expect pits.old_pit == old_module.propose_pit(model) and pits.new_pit == min_cut.solve(model).dug
+  pits
+}
+
+test "the printed pits are safe, and add up to the printed figures" (slope: Slope, seed: u64)
+    with scenarios {
+  with_tool(() => {
+    marginal = marginal_model(slope, seed)
+    for model in [medium_model(slope, seed), marginal, at_the_limit(marginal, seed)] {
+      _ = audited_pits(model, seed)
+    }
+  })
+}
+
+test "a deep mine is printed in full, with blocks added and dropped" with scenarios {
+  with_tool(() => {
+    model = random_model(Shape { columns: 30, rows: 22, levels: 11 }, each(Slope.all), 4)
+    PrintedPits { old_pit, new_pit } = audited_pits(model, 0)
+    blocks = List.filled_by(model.blocks.size, block => block)
+    expect blocks.any(block => new_pit[block] and not old_pit[block])
+    expect blocks.any(block => old_pit[block] and not new_pit[block])
   })
 }
 

@@ -42,6 +42,23 @@ pub fn medium_model(slope: Slope, seed: u64) -> Model {
   random_model(shape, slope, seed +% 1)
 }
 
+// A model whose ore is buried, and barely pays for its cover. The two methods seldom differ on a
+// `medium_model`, but on these they often do.
+pub fn marginal_model(slope: Slope, seed: u64) -> Model {
+  var rng = random.new(seed), blocks = List<Block>()
+  rows = if slope is :three { 2 + rng.below(3) } else { 9 + rng.below(3) }
+  shape = Shape { columns: 12 + rng.below(5), rows, levels: 3 + rng.below(2) }
+  for level in 0..shape.levels {
+    for _ in 0..shape.rows * shape.columns {
+      is_ore = level > 0 and rng.below(100) < 45
+      cents = if is_ore { 1 + rng.below(6 + slope.block_count) } else { -1 - Int(rng.below(3)) }
+      blocks.push(if rng.below(200) == 0 { :protected } else { :rock(Money.units(cents)) })
+    }
+  }
+
+  Model.of(shape, slope, blocks) else panic("there's a block for each place")
+}
+
 // The same ground, scaled up until its profits and costs come to exactly the most that's allowed.
 // The cents that are left over go to random blocks, so that the last digit decides former ties.
 pub fn at_the_limit(model: Model, seed: u64) -> Model {
