@@ -1,5 +1,5 @@
 import ./model { Slope }
-import ./samples { at_the_limit, cents_of, medium_model, section }
+import ./samples { at_the_limit, cents_of, marginal_model, medium_model, section }
 
 fn shared_cost() -> Model { section(["-1 -1 -1 -1", "0 2.5 2.5 0"]) }
 
@@ -72,13 +72,13 @@ test "the largest amounts are added exactly" {
 }
 
 test "every cut passes its check" (slope: Slope, seed: u64) {
-  model = medium_model(slope, seed)
+  model = each(medium_model(slope, seed), marginal_model(slope, seed))
   pit = find(model)
   expect pit.value.units == cents_of(model, pit.dug)
 }
 
 test "no payment overflows at the limit on money" (slope: Slope, seed: u64) {
-  model = at_the_limit(medium_model(slope, seed), seed)
+  model = at_the_limit(each(medium_model(slope, seed), marginal_model(slope, seed)), seed)
   pit = find(model)
   expect pit.value.units == cents_of(model, pit.dug)
 }

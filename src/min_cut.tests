@@ -1,7 +1,8 @@
 import graph
 import ./model { Shape, Slope }
 import ./samples {
-  at_the_limit, cents_of, drawn, medium_model, random_model, required_above, section,
+  at_the_limit, cents_of, drawn, marginal_model, medium_model, random_model, required_above,
+  section,
 }
 
 fn best_pit(levels: [Str]) -> Text {
@@ -73,7 +74,7 @@ fn best_by_library(model: Model) -> List<Bool> {
 }
 
 test "it finds the cut that another algorithm finds" (slope: Slope, seed: u64) {
-  model = medium_model(slope, seed)
+  model = each(medium_model(slope, seed), marginal_model(slope, seed))
   expect solve(model).dug == best_by_library(model)
 }
 

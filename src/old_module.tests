@@ -1,6 +1,8 @@
 // These tests call the real C code, in its sandbox.
 import ./model { Slope }
-import ./samples { at_the_limit, cents_of, drawn, medium_model, required_above, section }
+import ./samples {
+  at_the_limit, cents_of, drawn, marginal_model, medium_model, required_above, section,
+}
 
 fn old_pit(levels: [Str]) -> Text {
   model = section(levels)
@@ -59,11 +61,11 @@ fn plain_cones(model: Model) -> List<Bool> {
 }
 
 test "it digs what a plain version does, block by block" (slope: Slope, seed: u64) {
-  model = medium_model(slope, seed)
+  model = each(medium_model(slope, seed), marginal_model(slope, seed))
   expect propose_pit(model) == plain_cones(model)
 }
 
 test "it still does so at the limit on money" (slope: Slope, seed: u64) {
-  model = at_the_limit(medium_model(slope, seed), seed)
+  model = at_the_limit(each(medium_model(slope, seed), marginal_model(slope, seed)), seed)
   expect propose_pit(model) == plain_cones(model)
 }
