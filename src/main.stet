@@ -29,7 +29,28 @@ fn read_text(file: cli.FileOrDash?) -> Text {
   bytes.utf8_lossy()
 }
 
+fn whole_page(comparison: Comparison, no_maps: Bool) -> Text {
+  pictures = if no_maps { "" } else { "{maps.draw(comparison)}\n" }
+  pictures + report.figures(comparison)
+}
+
 fn run(options: Options) {
+  // Nothing is printed until both pits have passed their checks, and then only the page for the
+  // model that was read. So a crash or a failed check can't leave a part of a report behind.
+  claim before io.write_stdout(page) {
+    any read_text(_) returned text {
+      any Comparison.of(_) returned comparison {
+        model_file.parse(text) returns model
+          and comparison.model == model
+          and page == whole_page(comparison, options.no_maps).bytes
+      }
+    }
+  }
+
+  claim never uses Stdout except [io.write_stdout]
+  claim io.write_stdout.calls.size <= 1
+  claim if succeeds { io.write_stdout returned _ }
+
   text = read_text(options.model)
   model = model_file.parse(text) catch e { fail Failure { exit_code: 1, message: e.message() } }
 
@@ -40,8 +61,7 @@ fn run(options: Options) {
     }
   }
 
-  pictures = if options.no_maps { "" } else { "{maps.draw(comparison)}\n" }
-  io.write_stdout(pictures + report.figures(comparison)) catch e {
+  io.write_stdout(whole_page(comparison, options.no_maps)) catch e {
     fail Failure { exit_code: 3, message: "the output is incomplete: {e}" }
   }
 }
