@@ -24,7 +24,16 @@ Build it with `stet build -o tmp/pit`, which needs a C compiler. Keep the folder
 
 "Added" counts the blocks that only the new pit digs, and "Dropped" those that only the old one does. examples/road.txt is a model in three dimensions. `--no-maps` prints only the figures. With no file, or with `-`, the model is read from standard input.
 
-The exit code is 1 for a mistake in the model, 2 for a wrong option or a file that can't be read, 3 if output was lost, and 4 if the old module's pit isn't safe.
+| Exit code | Meaning |
+|-|-|
+| 1 | There's a mistake in the model. |
+| 2 | An option is wrong, or the file can't be read. |
+| 3 | Output was lost. |
+| 4 | The old module's pit isn't safe. |
+| 101 | The C code crashed, the minimum cut didn't pass its check, or the program met another bug of its own. Standard error says which. |
+| 102 | Memory ran out. If that happens in the C code, it counts as a crash. |
+
+With 1, 2, 4 or 101, nothing is written to standard output.
 
 Two million blocks take about 250 MB. They take a second or so if the ore lies in a few bodies, and 10 to 30 seconds if it's a wide seam or scattered at random.
 
