@@ -3,7 +3,7 @@
 import ./best_pit { is_ceiling, is_smallest }
 import ./model { Model, Money }
 import ./old_module
-import ./pit { Pit, digging_nothing_is_safe, worth_between }
+import ./pit { Pit, digging_nothing_is_safe, is_safe, worth_between }
 
 pub type Comparison {
   pub readonly model: Model,
@@ -25,6 +25,13 @@ pub data UnsafeOldPit {}
 
 pub fn Comparison.of(take model: Model) -> Comparison {
   claim if succeeds { result.model == old model }
+
+  // The old pit is the C code's own answer, which is refused only if it's unsafe.
+  claim any old_module.propose_pit(asked) returned dug {
+    asked == old model
+      and succeeds == is_safe(asked, dug)
+      and if succeeds { result.old_pit.dug == dug }
+  }
 
   old_pit = Pit.checked(model, old_module.propose_pit(model)) else fail UnsafeOldPit {}
   new_pit = best_pit.find(model)
