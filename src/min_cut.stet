@@ -75,6 +75,9 @@ fn Forest.next_rich_root(edit self) -> Size? {
   while @lowest_label < @rich_roots.size {
     if @lowest_label > 0 and @label_counts[@lowest_label - 1] == 0 { return none }
     if @rich_roots[@lowest_label].pop_front() is some(root) { return root }
+
+    // The same roots pass through label after label, so empty queues mustn't keep their room.
+    @rich_roots[@lowest_label].shrink_to_fit()
     @lowest_label += 1
   }
 
