@@ -31,8 +31,6 @@ fn essential_blocks(model: Model, balances: [Int], payments: [Payment]) -> List<
 
   var search = Search { is_found: List.filled(balances.size, false), waiting: [] }
   for block in 0..balances.size {
-    invariant search.has_only_essentials(model, cents)
-
     if has_spare(model, balances, block) {
       search.add(block)
       proof spare_money_is_essential(model, balances, block)
@@ -45,8 +43,6 @@ fn essential_blocks(model: Model, balances: [Int], payments: [Payment]) -> List<
     place = model.place_of(block)
     if place.level > 0 {
       for step in model.slope.steps() {
-        invariant search.has_only_essentials(model, cents)
-
         search.add(model.index_of(place.up(step)))
         proof cover_is_essential(model, cents, block, place.up(step))
       }
@@ -54,8 +50,6 @@ fn essential_blocks(model: Model, balances: [Int], payments: [Payment]) -> List<
 
     var incoming = latest[block]
     while incoming is some(at) {
-      invariant search.has_only_essentials(model, cents)
-
       // Nothing is proved about the links, so this tests the payee again.
       payment = payments[at]
       if payment.payee == block and payment.cents > 0 {

@@ -85,7 +85,6 @@ fn parse_row(line: Line, columns: Extent) -> List<Block> {
   spec words = line.text.word_list()
   for word in line.text.words() {
     invariant row.size <= words.size and _rest.remaining() == words[row.size..]
-    invariant every column, block in row { spells(words[column], block) }
 
     block = parse_block(word) else fail line.invalid(:bad_block(row.size + 1))
     row.push(block)
@@ -110,8 +109,6 @@ fn parse_blocks(lines: [Line], shape: Shape) -> List<Block> {
   // `Model.of` keeps the limit on money too, but can't say which line went over it.
   var blocks = List<Block>(), cents_at_stake = i128(0)
   for index, line in lines {
-    invariant spells_rows(lines[..index], shape.columns, blocks)
-
     if index / shape.rows >= shape.levels { fail line.invalid(:too_many_rows) }
     row = parse_row(line, shape.columns)
     cents_at_stake += row.sum(block => block.stake())

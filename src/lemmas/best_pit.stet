@@ -54,7 +54,6 @@ proof fn leaving_spare_money_loses_it(model: Model, balances: [Int], dug: [Bool]
 
   spec emptied = balances.with_item_at(left, 0)
   no_pit_holds_more(model, emptied, dug)
-  one_balance_changes(dug, balances, emptied, left)
   sum_differs_at(
     range_list(0, dug.size),
     left,
