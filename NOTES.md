@@ -11,7 +11,9 @@
 3. A pit's value is the exact sum of its blocks.
 4. No pit that keeps rules 1 and 2 is worth more than the new pit.
 5. The new pit is never worth less than the old pit.
+6. Of several equally valuable pits, the new pit is the smallest, so nothing is dug for no gain.
+7. The printed maps and figures show those two pits, in the ground that the file describes.
 
 ## Other rules
-- Of several equally valuable pits, the new pit is the smallest, so nothing is dug for no gain.
+- An amount may have a `+`, an exponent or extra zeros, as in `+5`, `1.5e3` or `1.500`, if it comes to a whole number of cents.
 - The old module tries the cone above each profitable block: level by level from the top, row by row, and from left to right. It digs a cone if what's left of it is worth more than zero, and starts again until no cone pays.

@@ -35,7 +35,7 @@ Build it with `stet build -o tmp/pit`, which needs a C compiler. Keep the folder
 
 With 1, 2, 4 or 101, nothing is written to standard output.
 
-Two million blocks take about 250 MB. They take a second or so if the ore lies in a few bodies, and 10 to 30 seconds if it's a wide seam or scattered at random.
+Two million blocks take about 220 MB. They take a second or so if the ore lies in a few bodies, and 7 to 35 seconds if it's a wide seam or scattered at random.
 
 ## The model
 
@@ -67,11 +67,24 @@ The C code and the minimum cut only propose pits. Their answers are **checked on
 - Neither pit touches protected ground, or digs directly beneath it.
 - Each pit's total value is the exact sum of its blocks.
 - No pit that keeps the slope and leaves protected ground alone is worth more than the new pit.
-- The new pit is never worth less than the old pit, or less than zero.
+- Any such pit that's worth as much digs every block of the new pit, so nothing is dug for no gain.
+- The new pit is never worth less than the old pit, or less than zero. If it's worth zero, it's empty.
 
-If a check fails, the program stops without printing a pit.
+These are proved of the code around those checks:
+
+| Part | What's proved | Where the proof stops |
+|-|-|-|
+| Reading | If a file is accepted, each value and each `X` lands on the block where it's written, and no word is left over. | It starts from the lines without their comments, and from the size and the slope as they were read. It doesn't say which files are accepted. |
+| The limit on money | No model is over it, however the model was made. The C code is only given amounts within it, and lists that match the size. | Nothing is proved about the C code itself, or that the later sums fit. Outside C, an overflow is caught at run time, and exits with 101. |
+| The old pit | It's the C code's answer, unchanged, and is refused only if it's unsafe. | It doesn't say that the C code was given the right values, or dug the right cones. |
+| The figures | For each level and for the total, both values, both counts of blocks, "Added" and "Dropped" are exact. The levels' values add up to the total. | It ends at the numbers, before they're put in the table. The "Difference" column and the last line come after it. |
+| The maps | In a row of the maps, each mark says truly whether its block is dug, is ore or is protected, and which pits dig it. | It ends before the rows are put in order and labeled. |
+| Printing | The report is written once, only after both pits have passed their checks, and is made from the pits of the model that was read. | It doesn't say what the report looks like. |
 
 ## What's only tested
-- That the minimum cut finishes, passes its check, and picks the smallest of equally good pits. It's compared with trying every pit, and with another flow algorithm.
+- That the minimum cut finishes and passes its check. It's compared with trying every pit, and with another flow algorithm.
 - That the C code digs just the cones that pay. It's compared with a plain version.
-- Reading the model, counting blocks, dividing the values among the levels, and printing the maps and figures.
+- That a valid file is accepted, with its comments, its size and its slope, and that a bad one is refused with its line's number. Random models are written out untidily and read back.
+- The printed page. On random models, a test reads the maps back as a surveyor would. Both pits have to keep the slope, leave protected ground alone, and add up to every printed figure.
+- That amounts at the limit on money pass through the C code, the minimum cut and the report to the cent.
+- Exit codes 1 to 4, and 101 when the C code dies, for which a script kills its process. Bad cuts are tested against the check, but no test sends one through the whole program, and none runs it out of memory.

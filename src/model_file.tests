@@ -40,6 +40,11 @@ test "the size and the slope have to come first" {
   }
 }
 
+test "an amount may be spelled in any way that comes to whole cents" {
+  expect parse("size 4 1 1\nslope five\n+5 1.5e3 1.500 -.5").blocks
+    == [:rock(5), :rock(1500), :rock(1.5), :rock(-0.5)]
+}
+
 test "an amount is never rounded or guessed" {
   expect complaint("size 2 1 1\nslope five\n1 " + each("0.001", "1,000", "nan", "1e30", "-"))
     == "line 3: block 2 should be X, or an amount with at most two decimal places"
