@@ -1,22 +1,18 @@
 #!/bin/sh
 # Shows what the user of the built program, $PROGRAM, gets if the C code dies partway through.
 #
-# Each cone in this row pays only after the one to its right has been dug, so the C code needs a
-# sweep for each, and minutes in all. A limit on processor time kills its process long before that.
+# The C code needs about twice as much memory for this row as its process is given, so it aborts.
 set -eu
 
 awk 'BEGIN {
-  columns = 200000
-  print "size", columns, 1, 2
+  columns = 8000000
+  print "size", columns, 1, 1
   print "slope three"
-  for (column = 0; column < columns; column++) printf "-1 "
-  printf "\n0 "
-  for (column = 3; column < columns; column++) printf "1.5 "
-  print "4 0"
-}' > chain
+  for (column = 0; column < columns; column++) printf "1 "
+}' > row
 
 code=0
-(ulimit -t 2 && exec "$PROGRAM" chain) > out 2> err || code=$?
+STET_FOREIGN_MB=256 "$PROGRAM" row > out 2> err || code=$?
 cat err
 
 test "$code" = 101
