@@ -29,3 +29,41 @@ write_section() {
 # Each cone pays only after the one to its right has been dug.
 write_section -1 1.5 4
 expect_total '399,998 99,999.50 399,998 99,999.50 0 0 0.00'
+
+# Writes a strip with room for one line of ore, which pays for its cover if the cone beside it has
+# been dug. The digging can only start from one or two rich blocks. The seed picks their places, the
+# slope, the depth, and whether the strip runs along the rows or the columns.
+write_strip() {
+  awk -v state="$1" '
+    function below(limit) { state = state * 48271 % 2147483647; return state % limit }
+    BEGIN {
+      split("three five nine", slopes)
+      slope = slopes[1 + state % 3]
+      levels = 2 + below(4)
+      width = slope == "three" ? 1 : 2 * levels - 1
+      span = int(600000 / levels / width)
+      is_turned = width > 1 && below(2)
+      columns = is_turned ? width : span
+      rows = is_turned ? span : width
+      cover = width == 1 ? levels - 1 : levels * levels - 1
+      for (rich = below(2); rich < 2; rich++) is_rich[levels + below(span - 2 * levels)] = 1
+
+      print "size", columns, rows, levels
+      print "slope", slope
+      for (line = 0; line < levels * rows; line++) {
+        for (column = 0; column < columns; column++) {
+          ore = (is_turned ? line % rows : column) in is_rich ? 999 : cover + 0.5
+          printf "%s ", (line < (levels - 1) * rows ? -1 : ore)
+        }
+        print ""
+      }
+    }' > seam
+}
+
+# Wherever the old method starts, it has to dig the whole seam in time, as the new one does.
+for seed in $(seq 24); do
+  write_strip "$seed"
+  echo "seed $seed:" $(head -n 2 seam)
+  dig_in_time
+  grep -q 'which is the same as the old pit' out
+done
