@@ -2,6 +2,7 @@
 import ./model { Slope }
 import ./samples {
   at_the_limit, cents_of, drawn, marginal_model, medium_model, required_above, section,
+  sparse_model,
 }
 
 fn old_pit(levels: [Str]) -> Text {
@@ -20,6 +21,17 @@ test "two cones that would only pay together are missed" {
 
 test "a cone is tried again after its neighbor has been dug" {
   expect old_pit(["-1 -1 -1 -1", "0 2 4 0"]) == "#### .##."
+}
+
+// The deep ore on the left pays at once. That lets the shallow ore pay on the second round, and
+// then each cone takes one block off the edge of the next.
+test "a cone is tried again wherever its neighbor lies" {
+  margin = "0 ".repeat(each(0..3))
+  expect old_pit([
+    margin + "0 0 0 0 -1 0 -1 0 0 0 -1 0 0 0 0",
+    margin + "0 0 0 0 0 2 0 0 0 0 0 0 0 0 0",
+    margin + "0 0 9 0 0 0 0 0 2 0 0 0 1 0 0",
+  ]).ends_with("..#.....#...#..")
 }
 
 test "a cone is left if it reaches protected ground or the side" {
@@ -62,6 +74,11 @@ fn plain_cones(model: Model) -> List<Bool> {
 
 test "it digs what a plain version does, block by block" (slope: Slope, seed: u64) {
   model = each(medium_model(slope, seed), marginal_model(slope, seed))
+  expect propose_pit(model) == plain_cones(model)
+}
+
+test "it does so where cones only touch at their edges" (slope: Slope, seed: u64) {
+  model = sparse_model(slope, seed)
   expect propose_pit(model) == plain_cones(model)
 }
 

@@ -59,6 +59,32 @@ pub fn marginal_model(slope: Slope, seed: u64) -> Model {
   Model.of(shape, slope, blocks) else panic("there's a block for each place")
 }
 
+// A wide, shallow model with lone ore blocks, each of which nearly pays for its cone, or only just
+// does. So a cone often pays once another has taken a single block off its edge.
+pub fn sparse_model(slope: Slope, seed: u64) -> Model {
+  var rng = random.new(seed), blocks = List<Block>(), cover = 0
+  levels = 2 + rng.below(2)
+  rows = if slope is :three { 1 + rng.below(3) } else { 12 + rng.below(12) }
+  shape = Shape { columns: 12 + rng.below(12), rows, levels }
+  max_shortfall = 3 + rng.below(10)
+  for level in 0..levels {
+    layer = match slope {
+      :three => 2 * level + 1
+      :five => 2 * level * (level + 1) + 1
+      :nine => (2 * level + 1) * (2 * level + 1)
+    }
+
+    cover += layer
+    for _ in 0..shape.rows * shape.columns {
+      is_ore = level > 0 and rng.below(layer + 1) == 0
+      cents = if is_ore { 2 * (cover - 1) + 1 - rng.below(max_shortfall) } else { -2 }
+      blocks.push(:rock(Money.units(cents)))
+    }
+  }
+
+  Model.of(shape, slope, blocks) else panic("there's a block for each place")
+}
+
 // The same ground, scaled up until its profits and costs come to exactly the most that's allowed.
 // The cents that are left over go to random blocks, so that the last digit decides former ties.
 pub fn at_the_limit(model: Model, seed: u64) -> Model {
