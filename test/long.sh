@@ -30,6 +30,10 @@ write_section() {
 write_section -1 1.5 4
 expect_total '399,998 99,999.50 399,998 99,999.50 0 0 0.00'
 
+# Each ore block has a cent to spare, and the minimum cut has to carry them all to the two ends.
+write_section -10000 10000.01 10000.01
+expect_total '0 0.00 0 0.00 0 0 0.00'
+
 # Writes a strip with room for one line of ore, which pays for its cover if the cone beside it has
 # been dug. The digging can only start from one or two rich blocks. The seed picks their places, the
 # slope, the depth, and whether the strip runs along the rows or the columns.
