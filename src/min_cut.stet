@@ -35,10 +35,13 @@ type Forest {
   // No block's label is below its parent's.
   labels: List<Size>,
   label_counts: List<Size>,
-  // The roots that have money to spare, by label. There are none below `lowest_label`.
+  // The roots that have money to spare, by label. There are none above `highest_label`.
   rich_roots: List<Deque<Size>>,
-  lowest_label: Size = 0,
+  highest_label: Size = 0,
 }
+
+// The label of a block whose money can't reach any unpaid cost. No other label comes near it.
+const stranded = 1 << 56
 
 // No amount of ore pays for a block that's off limits, so no cut includes one.
 const unpayable = Int.min_value()
@@ -66,22 +69,40 @@ fn Forest.new(model: Model) -> Forest {
 
 fn Forest.enqueue(edit self, root: Size) {
   @rich_roots[@labels[root]].push_back(root)
-  @lowest_label = min(@lowest_label, @labels[root])
+  @highest_label = max(@highest_label, @labels[root])
 }
 
-// Returns none when the flow is at its maximum. That's so once no block has the label just below
-// the lowest rich root's, since a move lowers a label by at most 1, and unpaid costs are at 0.
+// Returns none when the flow is at its maximum. The farthest money goes first, so that it gathers
+// up the rest on its way.
 fn Forest.next_rich_root(edit self) -> Size? {
-  while @lowest_label < @rich_roots.size {
-    if @lowest_label > 0 and @label_counts[@lowest_label - 1] == 0 { return none }
-    if @rich_roots[@lowest_label].pop_front() is some(root) { return root }
+  loop {
+    label = @highest_label
+    while @rich_roots[label].pop_front() is some(root) {
+      // A move lowers a label by at most 1, and unpaid costs are at 0, so no money gets past a
+      // label that no block has.
+      if label == 0 or @label_counts[label - 1] > 0 { return root }
+      @strand(root)
+    }
 
     // The same roots pass through label after label, so empty queues mustn't keep their room.
-    @rich_roots[@lowest_label].shrink_to_fit()
-    @lowest_label += 1
+    @rich_roots[label].shrink_to_fit()
+    if label == 0 { return none }
+    @highest_label -= 1
   }
+}
 
-  none
+// Takes a whole tree out of the search. Its root keeps its money.
+fn Forest.strand(edit self, root: Size) {
+  var waiting: List<Size> = [root]
+  while waiting.pop() is some(block) {
+    @label_counts[@labels[block]] -= 1
+    @labels[block] = stranded
+    var children = @nodes[block].first_child
+    while children is some(child) {
+      waiting.push(child)
+      children = @nodes[child].next_sibling
+    }
+  }
 }
 
 fn Forest.raise_label(edit self, block: Size) {

@@ -2,7 +2,7 @@ import graph
 import ./model { Shape, Slope }
 import ./samples {
   at_the_limit, cents_of, drawn, marginal_model, medium_model, random_model, required_above,
-  section,
+  section, sparse_model,
 }
 
 fn best_pit(levels: [Str]) -> Text {
@@ -74,7 +74,7 @@ fn best_by_library(model: Model) -> List<Bool> {
 }
 
 test "it finds the cut that another algorithm finds" (slope: Slope, seed: u64) {
-  model = each(medium_model(slope, seed), marginal_model(slope, seed))
+  model = each(medium_model(slope, seed), marginal_model(slope, seed), sparse_model(slope, seed))
   expect solve(model).dug == best_by_library(model)
 }
 
