@@ -67,6 +67,11 @@ fn run(options: Options) {
 }
 
 fn main() -> u8 {
+  // Nothing is printed but one report or the help, and a failed run never exits with 0.
+  claim never uses Stdout except [run, cli.read, cli.report]
+  claim run.calls.size <= 1
+  claim if result == 0 { run returned _ or cli.report returned 0 }
+
   options = cli.read<Options>("pit") catch e { return cli.report(e) }
   run(options) catch failure {
     return io.report(failure.exit_code, "pit: {system.unquoted_line(failure.message)}")

@@ -22,14 +22,29 @@ spec fn Ground.is_fit_for_c(self) -> Bool {
     and total_stake(@cents) <= max_stake
 }
 
+// Whether the C code is told the truth about the model.
+spec fn Ground.describes(self, model: Model) -> Bool {
+  (@columns, @rows, @levels) == (model.shape.columns, model.shape.rows, model.shape.levels)
+    and @blocks_required == model.slope.block_count
+    and @cents.size == model.blocks.size
+    and @is_protected.size == model.blocks.size
+    and every index, block in model.blocks {
+      match block {
+        :rock(value) => not @is_protected[index] and @cents[index] == value.units
+        :protected => @is_protected[index]
+      }
+    }
+}
+
 pub port OldModule {
   // Digs every cone that pays by itself, and returns whether each block was dug.
   dig_cones(ground: Ground) readonly -> List<Bool>
+    proved require ground.is_fit_for_c()
 }
 
 // Nothing is known about this answer until it has been checked.
 pub fn propose_pit(model: Model) -> List<Bool> {
-  claim before OldModule.dig_cones(ground) { ground.is_fit_for_c() }
+  claim any OldModule.dig_cones(ground) returned dug { ground.describes(model) and result == dug }
 
   OldModule.dig_cones(Ground {
     columns: model.shape.columns,
