@@ -27,15 +27,15 @@ Build it with `stet build -o tmp/pit`, which needs a C compiler. Keep the folder
 | Exit code | Meaning |
 |-|-|
 | 1 | There's a mistake in the model. |
-| 2 | An option is wrong, or the file can't be read. |
-| 3 | Output was lost. |
+| 2 | An option is wrong, the file can't be read, or the folder pit.foreign is missing. |
+| 3 | The report couldn't be written in full. |
 | 4 | The old module's pit isn't safe. |
 | 101 | The C code crashed, the minimum cut didn't pass its check, or the program met another bug of its own. Standard error says which. |
 | 102 | Memory ran out. If that happens in the C code, it counts as a crash. |
 
 With 1, 2, 4 or 101, nothing is written to standard output.
 
-Two million blocks take about 220 MB. They take a second or so if the ore lies in a few bodies, and 7 to 35 seconds if it's a wide seam or scattered at random.
+Two million blocks take about 220 MB. They take a few seconds if the ore lies in a few bodies, and up to 30 if it's a wide seam or scattered at random. A very long seam that pays for its cover by a few cents can take longer, since the time then grows with the square of its length: under a second for 10,000 columns on two levels, but 80 seconds for 100,000.
 
 ## The model
 
@@ -50,7 +50,7 @@ Two million blocks take about 220 MB. They take a second or so if the ore lies i
 
 After the size and the slope, there's a line for each row of blocks: all the rows of the top level, then those of the next, and so on. Blank lines and anything after a `#` are ignored.
 
-A block is a profit or, if it's negative, a cost, with at most two decimal places. `X` or `x` is protected ground. Write air as `0`, which counts as a block of waste. The profits and costs together, without their signs, can't be more than 92,233,720,368,547,758.07.
+A block is a profit or, if it's negative, a cost, in whole cents. A point is always a decimal point, so `12.000` is twelve, and `12.345` and `12,000` are refused. `X` or `x` is protected ground. Write air as `0`, which counts as a block of waste. The profits and costs together, without their signs, can't be more than 92,233,720,368,547,758.07.
 
 | Slope | A block requires, on the level above |
 |-|-|
@@ -58,7 +58,7 @@ A block is a profit or, if it's negative, a cost, with at most two decimal place
 | `five` | the block over it, and the four that share a side with that one |
 | `nine` | the block over it, and all eight around that one |
 
-A block that requires ground outside the model is never dug, so leave room around the ore.
+A block that requires ground outside the model is never dug, so leave room around the ore. Under `five` or `nine`, that rules out everything below the surface of a model with fewer than three rows.
 
 ## What's proved
 The C code and the minimum cut only propose pits. Their answers are **checked on every run**, and it's proved that two pits which pass those checks keep these rules, for any model:
@@ -76,15 +76,16 @@ These are proved of the code around those checks:
 |-|-|-|
 | Reading | If a file is accepted, each value and each `X` lands on the block where it's written, and no word is left over. | It starts from the lines without their comments, and from the size and the slope as they were read. It doesn't say which files are accepted. |
 | The limit on money | No model is over it, however the model was made. The C code is only given amounts within it, and lists that match the size. | Nothing is proved about the C code itself, or that the later sums fit. Outside C, an overflow is caught at run time, and exits with 101. |
-| The old pit | It's the C code's answer, unchanged, and is refused only if it's unsafe. | It doesn't say that the C code was given the right values, or dug the right cones. |
+| The old pit | The C code is given the model's own size, slope, values and protected ground. The old pit is its answer, unchanged, and is refused only if it's unsafe. | It doesn't say that the C code dug the right cones. |
 | The figures | For each level and for the total, both values, both counts of blocks, "Added" and "Dropped" are exact. The levels' values add up to the total. | It ends at the numbers, before they're put in the table. The "Difference" column and the last line come after it. |
 | The maps | In a row of the maps, each mark says truly whether its block is dug, is ore or is protected, and which pits dig it. | It ends before the rows are put in order and labeled. |
-| Printing | The report is written once, only after both pits have passed their checks, and is made from the pits of the model that was read. | It doesn't say what the report looks like. |
+| Printing | The report is written once, only after both pits have passed their checks, and is made from the pits of the model that was read. A run that fails doesn't exit with 0. | It doesn't say what the report looks like. |
 
 ## What's only tested
 - That the minimum cut finishes and passes its check. It's compared with trying every pit, and with another flow algorithm.
 - That the C code digs just the cones that pay. It's compared with a plain version.
+- That the old method is quick on a long seam, whichever way it has to dig along it. The minimum cut is timed on the same seams, and on one that nearly breaks even.
 - That a valid file is accepted, with its comments, its size and its slope, and that a bad one is refused with its line's number. Random models are written out untidily and read back.
 - The printed page. On random models, a test reads the maps back as a surveyor would. Both pits have to keep the slope, leave protected ground alone, and add up to every printed figure.
 - That amounts at the limit on money pass through the C code, the minimum cut and the report to the cent.
-- Exit codes 1 to 4, and 101 when the C code dies, for which a script kills its process. Bad cuts are tested against the check, but no test sends one through the whole program, and none runs it out of memory.
+- Exit codes 1 to 4, and 101 when the C code dies, for which a script gives it too little memory. Bad cuts are tested against the check, but no test sends one through the whole program. None tests exit code 102, or how much memory is used.
