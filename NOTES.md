@@ -1,11 +1,7 @@
 # Notes
 
 ## Open questions
-- **May a pit's wall run past the side of the model?** The spec doesn't say. Nobody has surveyed that ground, so we take the safer answer, and never dig a block that requires one outside the model. The report doesn't say when that has cost ore: a rich cross-section with `slope five` just gets "No pit is worth digging." The alternatives are a warning, or to treat the ground outside as air.
-- **Which blocks are required above a block?** The spec gives no slope. The model's file chooses one of the three usual patterns, of 3, 5 or 9 blocks, for the whole mine.
-- **Is our C module the office's own?** Its source wasn't supplied, so it's written from the spec's description. The order in which it tries cones can change the old pit, but never the new one.
-- **Could a survey file write twelve thousand as `12.000`?** We read that as 12.00, so that files which are padded to three or four places are accepted. The alternative is to refuse more than two places, even if they're zeros.
-- **How large a model has to be solved, and how quickly?** The spec gives no figures. README.md has the times, and the one kind of seam that's known to be slow. Ruling that out would take another flow algorithm.
+None.
 
 ## Rules that must always hold
 1. No block is dug unless every block required above it is dug too.
@@ -15,7 +11,11 @@
 5. The new pit is never worth less than the old pit.
 6. Of several equally valuable pits, the new pit is the smallest, so nothing is dug for no gain.
 7. The printed maps and figures show those two pits, in the ground that the file describes.
+8. The warning that the model is too narrow appears exactly when some block counts toward it, and its count and amount are exact. A block counts if it's worth more than zero, and of all the ground that it requires, directly or through other blocks, some is outside the model and none is protected.
+9. Widening the model with waste can't raise the new pit's value by more than the warning's amount, or at all if there's no warning.
 
 ## Other rules
 - An amount may have a `+`, an exponent or extra zeros, as in `+5`, `1.5e3` or `1.500`, if it comes to a whole number of cents.
 - The old module tries the cone above each profitable block: level by level from the top, row by row, and from left to right. It digs a cone if what's left of it is worth more than zero, and starts again until no cone pays.
+- The C module as written counts as the office's own.
+- Models of up to about two million blocks, with no side longer than 2,000, have to be solved in about the times that README.md gives. Larger ones aren't refused. The very long seam that barely pays may stay slow, so long as README.md says so.
