@@ -163,6 +163,49 @@ pub fn required_above(model: Model, block: Int) -> List<Int>? {
   required
 }
 
+// Follows everything that a block requires up to the surface, through the ground outside the model
+// too. Returns whether some of it is outside, and none of it is protected.
+fn is_blocked_only_by_the_side(model: Model, block: Int) -> Bool {
+  Shape { columns, rows, .. } = model.shape
+  var layer = Set.of([(block / columns % rows, block % columns)]), is_outside = false
+  for level in reverse 0..block / (rows * columns) {
+    var above = Set<(Int, Int)>()
+    for (row, column) in layer {
+      for down in -1..=1 {
+        for across in -1..=1 {
+          if model.slope is :three and down != 0 { continue }
+          if model.slope is :five and down != 0 and across != 0 { continue }
+          above.add((row + down, column + across))
+        }
+      }
+    }
+
+    for (row, column) in above {
+      if not (0 <= row < rows and 0 <= column < columns) {
+        is_outside = true
+      } else if model.blocks[(level * rows + row) * columns + column] is :protected {
+        return false
+      }
+    }
+
+    layer = above
+  }
+
+  is_outside
+}
+
+// The cents in each block that counts toward the warning that the model is too narrow.
+pub fn unreached_amounts(model: Model) -> List<Int> {
+  var amounts = List<Int>()
+  for index, block in model.blocks {
+    if block is :rock(value) and value > 0 and is_blocked_only_by_the_side(model, index) {
+      amounts.push(value.units)
+    }
+  }
+
+  amounts
+}
+
 pub fn cents_of(model: Model, dug: [Bool]) -> Int {
   var cents = 0
   for index, block in model.blocks {
