@@ -1,7 +1,8 @@
 // Lays out a comparison for the surveyors to read.
 import unicode
 import ./comparison { Comparison, Tally }
-import ./model { Money }
+import ./model { Model, Money }
+import ./unreached_ore
 
 const headings: List<Text> = [
   "Level", "Old blocks", "Old value", "New blocks", "New value", "Added", "Dropped", "Difference",
@@ -35,7 +36,16 @@ fn verdict(comparison: Comparison) -> Text {
   "The new pit is worth {amount(new_value)}, which is {margin} the old pit."
 }
 
-// Each level's blocks and values, and then the totals.
+// A whole line, or nothing if the model is wide enough.
+fn warning(model: Model) -> Text {
+  ore = unreached_ore.find(model)
+  if ore.blocks == 0 { return "" }
+
+  blocks = ore.blocks.with_noun("ore block")
+  "Warning: the model is too narrow to reach {blocks}, worth {amount(ore.value)}.\n"
+}
+
+// Each level's blocks and values, and then the totals, the verdict and any warning.
 pub fn figures(comparison: Comparison) -> Text {
   var rows: List<List<Text>> = [headings]
   for level in 0..comparison.model.shape.levels {
@@ -44,5 +54,5 @@ pub fn figures(comparison: Comparison) -> Text {
 
   rows.push(figures_row("Total", comparison.total()))
   grid = unicode.format_table(rows, List.filled(headings.size, unicode.Align.right))
-  "{grid}\n{verdict(comparison)}\n"
+  "{grid}\n{verdict(comparison)}\n{warning(comparison.model)}"
 }

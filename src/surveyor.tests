@@ -1,7 +1,7 @@
 // Reads what the command prints as a surveyor would, and judges it against the model. None of the
 // code that finds, counts or draws a pit is used here.
 import ./model { Model }
-import ./samples { required_above }
+import ./samples { required_above, unreached_amounts }
 
 // The marks of the three maps, each in reading order.
 data Maps { old_pit: Text = "", new_pit: Text = "", difference: Text = "" }
@@ -74,7 +74,7 @@ fn figures(model: Model, pits: PrintedPits, blocks: [Int]) -> Text {
   cells.join(" ")
 }
 
-fn last_line(model: Model, pits: PrintedPits, blocks: [Int]) -> Text {
+fn verdict(model: Model, pits: PrintedPits, blocks: [Int]) -> Text {
   old_cents = value_of(model, pits.old_pit, blocks)
   new_cents = value_of(model, pits.new_pit, blocks)
   expect new_cents >= old_cents
@@ -83,6 +83,13 @@ fn last_line(model: Model, pits: PrintedPits, blocks: [Int]) -> Text {
   start = "The new pit is worth {amount(new_cents)}, which is"
   if new_cents == old_cents { return "{start} the same as the old pit." }
   "{start} {amount(new_cents - old_cents)} more than the old pit."
+}
+
+fn warning(model: Model) -> Text? {
+  amounts = unreached_amounts(model)
+  if amounts.is_empty() { return none }
+  blocks = if amounts.size == 1 { "1 ore block" } else { "{amounts.size.with_commas()} ore blocks" }
+  "Warning: the model is too narrow to reach {blocks}, worth {amount(amounts.sum())}."
 }
 
 // Returns the pits on the maps, having checked that they're safe and that every figure fits them.
@@ -108,7 +115,8 @@ pub fn audit(model: Model, printed: Str) -> PrintedPits {
   }
 
   expected.push("Total {figures(model, pits, blocks)}")
-  expected.push(last_line(model, pits, blocks))
+  expected.push(verdict(model, pits, blocks))
+  if warning(model) is some(line) { expected.push(line) }
   expect lines[legend_at + 2..].map(line => line.words().list().join(" ")) == expected
   pits
 }

@@ -4,6 +4,7 @@
 # A flat seam worth 120 a block lies under 49 levels of waste that costs 1 a block. No cone comes
 # near to paying by itself. The widest pit that fits has a floor of 102 by 102 blocks, which is worth
 # 1,248,480, under 1,171,296 blocks of waste. Any narrower pit loses more ore than it saves.
+# The rest of the seam, 29,596 blocks, is too near a side to be reached.
 set -eu
 
 awk 'BEGIN {
@@ -15,3 +16,4 @@ awk 'BEGIN {
 
 "$PROGRAM" seam > out
 test "$(grep '^Total' out | tr -s ' ')" = 'Total 0 0.00 1,181,700 77,184.00 1,181,700 0 +77,184.00'
+test "$(tail -n 1 out)" = 'Warning: the model is too narrow to reach 29,596 ore blocks, worth 3,551,520.00.'
