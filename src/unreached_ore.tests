@@ -1,4 +1,6 @@
-import ./model { Slope }
+import random
+import ./best_pit
+import ./model { Block, Shape, Slope }
 import ./model_file
 import ./samples { at_the_limit, medium_model, section, unreached_amounts }
 
@@ -34,4 +36,44 @@ test "it finds the same ore as following every cone does" (slope: Slope, seed: u
     amounts = unreached_amounts(model)
     expect find(model) == UnreachedOre { blocks: amounts.size, value: Money.units(amounts.sum()) }
   }
+}
+
+// Adds up to `levels` blocks on each side, which may be enough for every cone. The new ground is
+// air or waste that costs a cent, so that it frees as much of the ore as it can.
+fn widened(model: Model, seed: u64) -> Model {
+  Shape { columns, rows, levels } = model.shape
+  var rng = random.new(seed), blocks = List<Block>()
+  margins = List.filled_by(4, _ => Int(rng.below(levels + 1)))
+  max_cost = rng.below(2)
+  for level in 0..levels {
+    for row in -margins[0]..rows + margins[1] {
+      for column in -margins[2]..columns + margins[3] {
+        place = Place { level, row, column }
+        waste = Block.rock(Money.units(-Int(rng.below(max_cost + 1))))
+        blocks.push(if model.contains(place) { model.blocks[model.index_of(place)] } else { waste })
+      }
+    }
+  }
+
+  shape = Shape {
+    rows: margins[0] + rows + margins[1],
+    columns: margins[2] + columns + margins[3],
+    levels,
+  }
+
+  Model.of(shape, model.slope, blocks) else panic("there's a block for each place")
+}
+
+test "widening with waste gains no more than the unreached ore" (slope: Slope, seed: u64) {
+  model = medium_model(slope, seed)
+  gain = best_pit.find(widened(model, seed)).value - best_pit.find(model).value
+  expect 0 <= gain <= find(model).value
+}
+
+test "widening with air can gain all of the unreached ore" {
+  narrow = section(["0 0", "3 4"])
+  expect best_pit.find(narrow).value == 0 and find(narrow).value == 7
+
+  wide = section(["0 0 0 0", "0 3 4 0"])
+  expect best_pit.find(wide).value == 7 and find(wide) == UnreachedOre {}
 }
