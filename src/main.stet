@@ -30,6 +30,8 @@ fn read_text(file: cli.FileOrDash?) -> Text {
 }
 
 fn whole_page(comparison: Comparison, no_maps: Bool) -> Text {
+  claim result.ends_with(report.figures(comparison))
+
   pictures = if no_maps { "" } else { "{maps.draw(comparison)}\n" }
   pictures + report.figures(comparison)
 }

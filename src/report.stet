@@ -2,7 +2,7 @@
 import unicode
 import ./comparison { Comparison, Tally }
 import ./model { Model, Money }
-import ./unreached_ore
+import ./unreached_ore { UnreachedOre, is_unreached }
 
 const headings: List<Text> = [
   "Level", "Old blocks", "Old value", "New blocks", "New value", "Added", "Dropped", "Difference",
@@ -38,6 +38,13 @@ fn verdict(comparison: Comparison) -> Text {
 
 // A whole line, or nothing if the model is wide enough.
 fn warning(model: Model) -> Text {
+  claim (result != "") == any block in 0..model.blocks.size { is_unreached(model, block) }
+  claim result == "" or any ore: UnreachedOre {
+    (count, sum) = (ore.blocks.with_noun("ore block"), ore.value.text().with_commas())
+    ore.describes(model, model.blocks.size)
+      and result == "Warning: the model is too narrow to reach {count}, worth {sum}.\n"
+  }
+
   ore = unreached_ore.find(model)
   if ore.blocks == 0 { return "" }
 
@@ -47,6 +54,8 @@ fn warning(model: Model) -> Text {
 
 // Each level's blocks and values, and then the totals, the verdict and any warning.
 pub fn figures(comparison: Comparison) -> Text {
+  claim result.ends_with("\n{verdict(comparison)}\n{warning(comparison.model)}")
+
   var rows: List<List<Text>> = [headings]
   for level in 0..comparison.model.shape.levels {
     rows.push(figures_row("{level + 1}", comparison.on_level(level)))

@@ -1,28 +1,120 @@
 // Finds the ore that the sides of the model keep out of reach.
-import ./model { Model, Money, Place }
+part lemmas/unreached_ore
+
+import ./model { Model, Money, Place, Slope, Step, places_are_distinct }
+
+// A block's cone is the block and all the ground that it requires, in the model or outside it.
+pub spec fn is_in_cone(slope: Slope, tip: Place, upper: Place) -> Bool {
+  rise = tip.level - upper.level
+  rows_apart = max(upper.row - tip.row, tip.row - upper.row)
+  columns_apart = max(upper.column - tip.column, tip.column - upper.column)
+  upper.level >= 0 and match slope {
+    :three => rows_apart == 0 and columns_apart <= rise
+    :five => rows_apart + columns_apart <= rise
+    :nine => rows_apart <= rise and columns_apart <= rise
+  }
+}
+
+// That formula gives just the ground that's required directly or through other blocks.
+pub proof fn cones_follow_the_slope(slope: Slope, tip: Place, upper: Place) {
+  require tip.level >= 0
+  claim is_in_cone(slope, tip, upper)
+    == (upper == tip or any middle: Place {
+      slope.requires(tip, middle) and is_in_cone(slope, middle, upper)
+    })
+
+  if is_in_cone(slope, tip, upper) and upper != tip {
+    middle = tip.up(step_toward(slope, tip, upper))
+    prove slope.requires(tip, middle) and is_in_cone(slope, middle, upper)
+  }
+}
+
+pub spec fn needs_outside_ground(model: Model, tip: Place) -> Bool {
+  any upper: Place {
+    is_in_cone(model.slope, tip, upper) and not model.contains(upper)
+  }
+}
+
+pub spec fn needs_protected_ground(model: Model, tip: Place) -> Bool {
+  any upper: Place {
+    is_in_cone(model.slope, tip, upper)
+      and model.contains(upper)
+      and model.blocks[model.index_of(upper)] is :protected
+  }
+}
+
+// **A block counts if it's ore, and some of its cone is outside the model, and none is protected.**
+pub spec fn is_unreached(model: Model, block: Int) -> Bool {
+  require 0 <= block < model.blocks.size
+
+  model.blocks[block] is :rock(value)
+    and value > 0
+    and needs_outside_ground(model, model.place_of(block))
+    and not needs_protected_ground(model, model.place_of(block))
+}
+
+pub spec fn unreached_cents(model: Model, block: Int) -> Int {
+  require 0 <= block < model.blocks.size
+
+  if is_unreached(model, block) and model.blocks[block] is :rock(value) { value.units } else { 0 }
+}
 
 pub data UnreachedOre { blocks: Int = 0, value: Money = 0 }
 
+// Whether these are the exact count and sum of the blocks before `end` that count.
+pub spec fn UnreachedOre.describes(self, model: Model, end: Int) -> Bool {
+  require 0 <= end <= model.blocks.size
+
+  @blocks == range_list(0, end).count(block => is_unreached(model, block))
+    and @value.units == range_list(0, end).sum(block => unreached_cents(model, block))
+}
+
 // A cone is widest at the surface, where it has spread by a step for each level that it has risen.
-fn reaches_outside(model: Model, place: Place) -> Bool {
-  model.slope.steps().any(step => not model.contains(Place {
+fn rim(tip: Place, step: Step) -> Place {
+  Place {
     level: 0,
-    row: place.row + step.rows * place.level,
-    column: place.column + step.columns * place.level,
-  }))
+    row: tip.row + step.rows * tip.level,
+    column: tip.column + step.columns * tip.level,
+  }
+}
+
+fn reaches_outside(model: Model, tip: Place) -> Bool {
+  require model.contains(tip)
+  claim result == needs_outside_ground(model, tip)
+
+  prove every step in model.slope.steps() { is_in_cone(model.slope, tip, rim(tip, step)) }
+  model.slope.steps().any(step => not model.contains(rim(tip, step)))
 }
 
 // Whether each block is protected or requires one that is, directly or through others. The ground
 // outside the model can be skipped, since it leads to no block that those inside don't lead to.
 fn held_back_blocks(model: Model) -> List<Bool> {
+  claim result.size == model.blocks.size and every block, is_held in result {
+    is_held == needs_protected_ground(model, model.place_of(block))
+  }
+
   var is_held_back = List<Bool>()
   for block in 0..model.blocks.size {
+    invariant is_held_back.size == block and every earlier in 0..block {
+      is_held_back[earlier] == needs_protected_ground(model, model.place_of(earlier))
+    }
+
     place = model.place_of(block)
+    prove every step in model.slope.steps() {
+      if model.contains(place.up(step)) {
+        model.index_of(place.up(step)) < block
+          and model.place_of(model.index_of(place.up(step))) == place.up(step)
+      }
+    } by {
+      places_are_distinct(model, place.up(step))
+    }
+
     is_held = model.blocks[block] is :protected or model.slope.steps().any(step => {
       upper = place.up(step)
       model.contains(upper) and is_held_back[model.index_of(upper)]
     })
 
+    proof protection_passes_down(model, place)
     is_held_back.push(is_held)
   }
 
@@ -30,9 +122,13 @@ fn held_back_blocks(model: Model) -> List<Bool> {
 }
 
 pub fn find(model: Model) -> UnreachedOre {
+  claim result.describes(model, model.blocks.size)
+
   is_held_back = held_back_blocks(model)
   var ore = UnreachedOre {}
   for block in 0..model.blocks.size {
+    invariant ore.describes(model, block)
+
     cents = model.blocks[block].cents()
     if cents > 0 and not is_held_back[block] and reaches_outside(model, model.place_of(block)) {
       ore.blocks += 1
