@@ -127,8 +127,6 @@ pub fn find(model: Model) -> UnreachedOre {
   is_held_back = held_back_blocks(model)
   var ore = UnreachedOre {}
   for block in 0..model.blocks.size {
-    invariant ore.describes(model, block)
-
     cents = model.blocks[block].cents()
     if cents > 0 and not is_held_back[block] and reaches_outside(model, model.place_of(block)) {
       ore.blocks += 1

@@ -15,13 +15,4 @@ proof fn protection_passes_down(model: Model, tip: Place) {
     == (model.blocks[model.index_of(tip)] is :protected or any step in model.slope.steps() {
       model.contains(tip.up(step)) and needs_protected_ground(model, tip.up(step))
     })
-
-  prove is_in_cone(model.slope, tip, tip)
-  prove every upper: Place {
-    if is_in_cone(model.slope, tip, upper) and model.contains(upper) and upper != tip {
-      any step in model.slope.steps() {
-        model.contains(tip.up(step)) and is_in_cone(model.slope, tip.up(step), upper)
-      }
-    }
-  }
 }

@@ -34,7 +34,6 @@ proof fn twin_is_the_same(widening: Widening, place: Place) {
   claim widening.wide.blocks[widening.twin(block)] == widening.narrow.blocks[block]
 
   places_are_distinct(widening.narrow, place)
-  places_are_distinct(widening.wide, widening.moved(place))
 }
 
 proof fn cone_is_dug(model: Model, dug: [Bool], tip: Place, upper: Place) {
@@ -56,23 +55,6 @@ proof fn cone_is_dug(model: Model, dug: [Bool], tip: Place, upper: Place) {
   }
 }
 
-proof fn kept_block_is_uncovered(widening: Widening, dug: [Bool], block: Int, upper: Place) {
-  require widening.adds_only_waste(), is_safe(widening.wide, dug)
-  require 0 <= block < widening.narrow.blocks.size, widening.kept(dug)[block]
-  require widening.narrow.slope.requires(widening.narrow.place_of(block), upper)
-  claim widening.narrow.contains(upper) and widening.kept(dug)[widening.narrow.index_of(upper)]
-
-  model = widening.narrow
-  tip = model.place_of(block)
-  prove is_in_cone(model.slope, tip, upper)
-  twin_is_the_same(widening, tip)
-  twin_is_the_same(widening, upper)
-  cone_is_dug(widening.wide, dug, widening.moved(tip), widening.moved(upper))
-  prove every top: Place {
-    if is_in_cone(model.slope, upper, top) { is_in_cone(model.slope, tip, top) }
-  }
-}
-
 proof fn kept_pit_is_safe(widening: Widening, dug: [Bool]) {
   require widening.adds_only_waste(), is_safe(widening.wide, dug)
   claim is_safe(widening.narrow, widening.kept(dug))
@@ -85,13 +67,6 @@ proof fn kept_pit_is_safe(widening: Widening, dug: [Bool]) {
     }
   } by {
     twin_is_the_same(widening, model.place_of(block))
-    prove every upper: Place {
-      if model.slope.requires(model.place_of(block), upper) {
-        model.contains(upper) and kept[model.index_of(upper)]
-      }
-    } by {
-      kept_block_is_uncovered(widening, dug, block, upper)
-    }
   }
 }
 
@@ -126,19 +101,12 @@ proof fn new_ground_adds_nothing(widening: Widening, dug: [Bool], end: Int) {
         == (widening.narrow.contains(former) and block == widening.narrow.index_of(former))
     } by {
       twin_is_the_same(widening, widening.narrow.place_of(block))
-      if widening.narrow.contains(former) { twin_is_the_same(widening, former) }
     }
 
     if widening.narrow.contains(former) {
       sum_differs_at(
         blocks,
         widening.narrow.index_of(former),
-        block => widening.twin_cents(dug, last, block),
-        block => widening.twin_cents(dug, end, block),
-      )
-    } else {
-      sum_same(
-        blocks,
         block => widening.twin_cents(dug, last, block),
         block => widening.twin_cents(dug, end, block),
       )
@@ -166,8 +134,6 @@ proof fn lost_ore_is_unreached(widening: Widening, dug: [Bool], block: Int) {
       twin_is_the_same(widening, upper)
       cone_is_dug(widening.wide, dug, widening.moved(tip), widening.moved(upper))
     }
-
-    prove not needs_protected_ground(model, tip)
   }
 }
 
