@@ -60,6 +60,17 @@ A block is a profit or, if it's negative, a cost, in whole cents. A point is alw
 
 A block that requires ground outside the model is never dug, so leave room around the ore. Under `five` or `nine`, that rules out everything below the surface of a model with fewer than three rows.
 
+## When the model is too narrow
+If the side of the model keeps ore out of reach, the report ends with one more line, with or without `--no-maps`. The exit code is still 0.
+
+    Warning: the model is too narrow to reach 1,204 ore blocks, worth 2,700.00.
+
+An ore block is one that's worth more than zero. It counts toward the warning if, of all the ground that it requires up to the surface, some is outside the model and none is protected. Ore that protected ground holds back doesn't count, since a wider model wouldn't free it.
+
+The pit's value may then be too low. **Widen the model, or use `slope three` for a cross-section.** A block on level 10 needs 9 blocks between it and each side, or under `three`, each end of its row.
+
+The amount is the sum of those ore blocks alone, whether or not they'd pay for their cover. So widening the model with waste can gain no more than that, and may gain nothing.
+
 ## What's proved
 The C code and the minimum cut only propose pits. Their answers are **checked on every run**, and it's proved that two pits which pass those checks keep these rules, for any model:
 
@@ -69,6 +80,7 @@ The C code and the minimum cut only propose pits. Their answers are **checked on
 - No pit that keeps the slope and leaves protected ground alone is worth more than the new pit.
 - Any such pit that's worth as much digs every block of the new pit, so nothing is dug for no gain.
 - The new pit is never worth less than the old pit, or less than zero. If it's worth zero, it's empty.
+- Widening the model with waste or air, on any of its sides, can't raise the new pit's value by more than the warning's amount, or at all if there's no warning.
 
 These are proved of the code around those checks:
 
@@ -77,15 +89,16 @@ These are proved of the code around those checks:
 | Reading | If a file is accepted, each value and each `X` lands on the block where it's written, and no word is left over. | It starts from the lines without their comments, and from the size and the slope as they were read. It doesn't say which files are accepted. |
 | The limit on money | No model is over it, however the model was made. The C code is only given amounts within it, and lists that match the size. | Nothing is proved about the C code itself, or that the later sums fit. Outside C, an overflow is caught at run time, and exits with 101. |
 | The old pit | The C code is given the model's own size, slope, values and protected ground. The old pit is its answer, unchanged, and is refused only if it's unsafe. | It doesn't say that the C code dug the right cones. |
-| The figures | For each level and for the total, both values, both counts of blocks, "Added" and "Dropped" are exact. The levels' values add up to the total. | It ends at the numbers, before they're put in the table. The "Difference" column and the last line come after it. |
+| The figures | For each level and for the total, both values, both counts of blocks, "Added" and "Dropped" are exact. The levels' values add up to the total. | It ends at the numbers, before they're put in the table. The "Difference" column and the sentence under the table come after it. |
 | The maps | In a row of the maps, each mark says truly whether its block is dug, is ore or is protected, and which pits dig it. | It ends before the rows are put in order and labeled. |
-| Printing | The report is written once, only after both pits have passed their checks, and is made from the pits of the model that was read. A run that fails doesn't exit with 0. | It doesn't say what the report looks like. |
+| The warning | The report ends with the warning exactly when some block counts, and the line gives the exact count and sum of those blocks. | It takes the library's way of writing an amount as given. |
+| Printing | The report is written once, only after both pits have passed their checks, and is made from the pits of the model that was read. A run that fails doesn't exit with 0. | Apart from the warning, it doesn't say what the report looks like. |
 
 ## What's only tested
 - That the minimum cut finishes and passes its check. It's compared with trying every pit, and with another flow algorithm.
 - That the C code digs just the cones that pay. It's compared with a plain version.
 - That the old method is quick on a long seam, whichever way it has to dig along it. The minimum cut is timed on the same seams, and on one that nearly breaks even.
 - That a valid file is accepted, with its comments, its size and its slope, and that a bad one is refused with its line's number. Random models are written out untidily and read back.
-- The printed page. On random models, a test reads the maps back as a surveyor would. Both pits have to keep the slope, leave protected ground alone, and add up to every printed figure.
+- The printed page. On random models, a test reads the maps back as a surveyor would. Both pits have to keep the slope, leave protected ground alone, and add up to every printed figure. The warning has to agree with following each ore block's cover up to the surface.
 - That amounts at the limit on money pass through the C code, the minimum cut and the report to the cent.
 - Exit codes 1 to 4, and 101 when the C code dies, for which a script gives it too little memory. Bad cuts are tested against the check, but no test sends one through the whole program. None tests exit code 102, or how much memory is used.
