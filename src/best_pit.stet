@@ -63,12 +63,12 @@ fn is_allowed(model: Model, payment: Payment) -> Bool {
     == (payment.cents >= 0
       and payment.payer < model.blocks.size
       and payment.payee < model.blocks.size
-      and model.slope.requires(model.place_of(payment.payer), model.place_of(payment.payee)))
+      and model.requires(model.place_of(payment.payer), model.place_of(payment.payee)))
 
   if payment.cents < 0 or max(payment.payer, payment.payee) >= model.blocks.size { return false }
   lower = model.place_of(payment.payer)
   upper = model.place_of(payment.payee)
-  model.slope.steps().any(step => lower.up(step) == upper)
+  model.is_required(lower.level, upper.level, upper.row - lower.row, upper.column - lower.column)
 }
 
 fn pay(model: Model, edit balances: List<Int>, payment: Payment) {

@@ -1,5 +1,4 @@
-import ./model { Slope }
-import ./samples { at_the_limit, cents_of, marginal_model, medium_model, section }
+import ./samples { Kind, at_the_limit, cents_of, marginal_model, medium_model, section }
 
 fn shared_cost() -> Model { section(["-1 -1 -1 -1", "0 2.5 2.5 0"]) }
 
@@ -71,14 +70,14 @@ test "the largest amounts are added exactly" {
   expect find(model).value == 72233720368547758.03
 }
 
-test "every cut passes its check" (slope: Slope, seed: u64) {
-  model = each(medium_model(slope, seed), marginal_model(slope, seed))
+test "every cut passes its check" (kind: Kind, seed: u64) {
+  model = each(medium_model(kind, seed), marginal_model(kind, seed))
   pit = find(model)
   expect pit.value.units == cents_of(model, pit.dug)
 }
 
-test "no payment overflows at the limit on money" (slope: Slope, seed: u64) {
-  model = at_the_limit(each(medium_model(slope, seed), marginal_model(slope, seed)), seed)
+test "no payment overflows at the limit on money" (kind: Kind, seed: u64) {
+  model = at_the_limit(each(medium_model(kind, seed), marginal_model(kind, seed)), seed)
   pit = find(model)
   expect pit.value.units == cents_of(model, pit.dug)
 }

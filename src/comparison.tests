@@ -1,6 +1,5 @@
-import ./model { Slope }
 import ./old_module { OldModule }
-import ./samples { drawn, medium_model, section }
+import ./samples { Kind, drawn, medium_model, section }
 
 test "the new pit gains the ore that shares a cost" {
   comparison = Comparison.of(section(["-1 -1 -1 -1 2", "0 2.5 2.5 0 0"]))
@@ -28,8 +27,8 @@ test "an unsafe answer from the C code is refused" {
   expect Comparison.of(section(["-1 -1 X", "0 9 0"])) fails UnsafeOldPit {}
 }
 
-test "the levels add up to the whole" (slope: Slope, seed: u64) {
-  comparison = Comparison.of(medium_model(slope, seed))
+test "the levels add up to the whole" (kind: Kind, seed: u64) {
+  comparison = Comparison.of(medium_model(kind, seed))
   levels = List.filled_by(comparison.model.shape.levels, level => comparison.on_level(level))
   expect levels.sum(tally => tally.old_value) == comparison.old_pit.value
   expect levels.sum(tally => tally.new_value) == comparison.new_pit.value

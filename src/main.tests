@@ -1,9 +1,9 @@
 // These tests run the real main, and the real C code, on a simulated machine.
 import server/scenarios { CommandResult, run_command, start_command, write_file }
 import ./min_cut
-import ./model { Model, Shape, Slope }
+import ./model { Model, Shape }
 import ./old_module
-import ./samples { at_the_limit, marginal_model, medium_model, random_model, written }
+import ./samples { Kind, at_the_limit, marginal_model, medium_model, random_model, written }
 import ./surveyor { PrintedPits }
 
 const shared_cost = "size 5 1 2\nslope three\n-1000 -1000 -1000 -1000 0.5\n0 2500 2500 0 X\n"
@@ -233,11 +233,11 @@ fn audited_pits(model: Model, seed: u64) -> PrintedPits {
   pits
 }
 
-test "the printed pits are safe, and add up to the printed figures" (slope: Slope, seed: u64)
+test "the printed pits are safe, and add up to the printed figures" (kind: Kind, seed: u64)
     with scenarios {
   with_tool(() => {
-    marginal = marginal_model(slope, seed)
-    for model in [medium_model(slope, seed), marginal, at_the_limit(marginal, seed)] {
+    marginal = marginal_model(kind, seed)
+    for model in [medium_model(kind, seed), marginal, at_the_limit(marginal, seed)] {
       _ = audited_pits(model, seed)
     }
   })
@@ -245,7 +245,7 @@ test "the printed pits are safe, and add up to the printed figures" (slope: Slop
 
 test "a deep mine is printed in full, with blocks added and dropped" with scenarios {
   with_tool(() => {
-    model = random_model(Shape { columns: 30, rows: 22, levels: 11 }, each(Slope.all), 4)
+    model = random_model(Shape { columns: 30, rows: 22, levels: 11 }, each(Kind.all), 4)
     PrintedPits { old_pit, new_pit } = audited_pits(model, 0)
     blocks = List.filled_by(model.blocks.size, block => block)
     expect blocks.any(block => new_pit[block] and not old_pit[block])

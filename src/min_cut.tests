@@ -1,7 +1,7 @@
 import graph
-import ./model { Shape, Slope }
+import ./model { Shape }
 import ./samples {
-  at_the_limit, cents_of, drawn, marginal_model, medium_model, random_model, required_above,
+  Kind, at_the_limit, cents_of, drawn, marginal_model, medium_model, random_model, required_above,
   section, sparse_model,
 }
 
@@ -44,14 +44,14 @@ fn rank(model: Model, dug: [Bool]) -> (Int, Int) {
   (cents_of(model, dug), -Int(dug.count(is_dug => is_dug)))
 }
 
-test "it finds the pit that trying every pit finds" (slope: Slope, seed: u64) {
-  shape = if slope is :three {
+test "it finds the pit that trying every pit finds" (kind: Kind, seed: u64) {
+  shape = if kind is :three {
     Shape { columns: 7, rows: 1, levels: 4 }
   } else {
     Shape { columns: 4, rows: 3, levels: 2 }
   }
 
-  model = random_model(shape, slope, seed)
+  model = random_model(shape, kind, seed)
   expect solve(model).dug == best_by_search(model, [])
 
   richest = at_the_limit(model, seed)
@@ -73,13 +73,12 @@ fn best_by_library(model: Model) -> List<Bool> {
   network.max_flow(source, sink, edges.map(edge => u32(edge.2))).is_source_side[..source]
 }
 
-test "it finds the cut that another algorithm finds" (slope: Slope, seed: u64) {
-  model = each(medium_model(slope, seed), marginal_model(slope, seed), sparse_model(slope, seed))
+test "it finds the cut that another algorithm finds" (kind: Kind, seed: u64) {
+  model = each(medium_model(kind, seed), marginal_model(kind, seed), sparse_model(kind, seed))
   expect solve(model).dug == best_by_library(model)
 }
 
 test "the two algorithms agree on deeper mines" {
-  model =
-    random_model(Shape { columns: 24, rows: 22, levels: 10 }, each(Slope.all), u64(each(0..6)))
+  model = random_model(Shape { columns: 24, rows: 22, levels: 10 }, each(Kind.all), u64(each(0..6)))
   expect solve(model).dug == best_by_library(model)
 }

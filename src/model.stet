@@ -1,4 +1,5 @@
 // The block model: what the ground holds, and which blocks lie on which.
+import ./angles { Angles, fits_ellipse, is_in_ellipse, setback }
 
 pub type Money = Decimal(2)
 
@@ -25,24 +26,13 @@ pub spec fn total_stake(amounts: [Int]) -> Int { amounts.sum(cents => max(cents,
 pub data Place { level: Int, row: Int, column: Int }
 
 // How many blocks of the level above have to come off before a block can be dug.
-pub table Slope | block_count: Size {
-  three         | 3
-  five          | 5
-  nine          | 9
+pub table Pattern | block_count: Size {
+  three           | 3
+  five            | 5
+  nine            | 9
 }
 
-// The slope rule, as the claims state it. The code works from `Slope.steps` instead.
-pub spec fn Slope.requires(self, lower: Place, upper: Place) -> Bool {
-  rows_apart = max(upper.row - lower.row, lower.row - upper.row)
-  columns_apart = max(upper.column - lower.column, lower.column - upper.column)
-  is_near = match self {
-    :three => rows_apart == 0 and columns_apart <= 1
-    :five => rows_apart + columns_apart <= 1
-    :nine => rows_apart <= 1 and columns_apart <= 1
-  }
-
-  lower.level > 0 and upper.level == lower.level - 1 and is_near
-}
+pub type Slope = pattern(Pattern) | angles(Angles)
 
 // A move to the level above, and sideways by this many rows and columns.
 pub data Step { rows: Int, columns: Int }
@@ -60,10 +50,49 @@ const steps_by_distance: [Step; 9] = [
 ]
 
 // The steps from a block that's below the surface to each block that it requires.
-pub fn Slope.steps(self) -> [Step] { steps_by_distance[..@block_count] }
+pub fn Pattern.steps(self) -> [Step] { steps_by_distance[..@block_count] }
 
 pub fn Place.up(self, step: Step) -> Place {
   Place { level: @level - 1, row: @row + step.rows, column: @column + step.columns }
+}
+
+// Only patterns have steps. This stands in until the rest of the program can work with angles.
+pub fn Slope.steps(self) -> [Step] {
+  :pattern(pattern) = self else panic("angles aren't supported here yet")
+  pattern.steps()
+}
+
+// How far a block reaches on some level above it, in millimetres.
+data Reach { north: Int = 0, east: Int = 0, south: Int = 0, west: Int = 0 }
+
+spec fn Reach.is_at_surface(self, angles: Angles, level: Int) -> Bool {
+  @north == angles.reach(:north, 0, level)
+    and @east == angles.reach(:east, 0, level)
+    and @south == angles.reach(:south, 0, level)
+    and @west == angles.reach(:west, 0, level)
+}
+
+spec fn are_surface_reaches(reaches: [Reach], slope: Slope, levels: Int) -> Bool {
+  if slope is :angles(angles) {
+    reaches.size == levels and every level, reach in reaches { reach.is_at_surface(angles, level) }
+  }
+}
+
+fn surface_reaches(slope: Slope, levels: Size) -> List<Reach> {
+  claim are_surface_reaches(result, slope, levels)
+
+  :angles(angles) = slope else return []
+  var reaches = List<Reach>(), reach = Reach {}
+  for level in 0..levels {
+    reaches.push(reach)
+    walls = angles.on_level(level)
+    reach.north += setback(angles.block.height, walls.north)
+    reach.east += setback(angles.block.height, walls.east)
+    reach.south += setback(angles.block.height, walls.south)
+    reach.west += setback(angles.block.height, walls.west)
+  }
+
+  reaches
 }
 
 pub type Extent = Size where it >= 1
@@ -75,26 +104,73 @@ pub type Model {
   pub readonly shape: Shape,
   pub readonly slope: Slope,
   pub readonly blocks: List<Block>,
+  // With angles, how far each level's blocks reach on the surface.
+  reaches: List<Reach>,
 }
+  claim are_surface_reaches(@reaches, @slope, @shape.levels)
   claim @blocks.size == @shape.levels * @shape.rows * @shape.columns
   // No sum of blocks, and no amount that's moved between blocks, is more than this total. So the
   // later arithmetic fits in 64 bits, including the C code's, which has no guards.
   claim total_stake(@blocks.map(block => block.cents())) <= max_stake
 
 // Returns none unless the blocks fill the shape exactly, and their amounts are within the limit.
-pub fn Model.of(shape: Shape, slope: Slope, take blocks: List<Block>) -> Model? {
+pub fn Model.of(shape: Shape, take slope: Slope, take blocks: List<Block>) -> Model? {
   spec given = old blocks
   claim (result is not none)
     == (given.size == shape.levels * shape.rows * shape.columns
       and total_stake(given.map(block => block.cents())) <= max_stake)
   claim if result is some(model) {
-    model.shape == shape and model.slope == slope and model.blocks == given
+    model.shape == shape and model.slope == old slope and model.blocks == given
   }
 
   lines = try shape.levels.checked_mul(shape.rows)
   if lines.checked_mul(shape.columns) != blocks.size { return none }
   if blocks.sum(block => block.stake()) > max_stake { return none }
-  Model { shape, slope, blocks }
+  reaches = surface_reaches(slope, shape.levels)
+  Model { shape, slope, blocks, reaches }
+}
+
+// **The slope rule,** as the claims state it: whether a block on the `lower` level requires the
+// place on the `upper` one that's this many rows to its south, and columns to its east.
+pub spec fn Model.requires_at(self, lower: Int, upper: Int, rows: Int, columns: Int) -> Bool {
+  (rows_apart, columns_apart) = (max(rows, -rows), max(columns, -columns))
+  0 <= upper < lower and match @slope {
+    :pattern(:three) => upper == lower - 1 and rows_apart == 0 and columns_apart <= 1
+    :pattern(:five) => upper == lower - 1 and rows_apart + columns_apart <= 1
+    :pattern(:nine) => upper == lower - 1 and rows_apart <= 1 and columns_apart <= 1
+    :angles(angles) => (@shape.rows > 1 or rows == 0)
+      and is_in_ellipse(
+        columns_apart * angles.block.west_to_east.units,
+        rows_apart * angles.block.north_to_south.units,
+        angles.reach(if columns < 0 { :west } else { :east }, upper, lower),
+        angles.reach(if rows < 0 { :north } else { :south }, upper, lower),
+      )
+  }
+}
+
+pub spec fn Model.requires(self, lower: Place, upper: Place) -> Bool {
+  @requires_at(lower.level, upper.level, upper.row - lower.row, upper.column - lower.column)
+}
+
+// The slope rule, as the code works it out.
+pub fn Model.is_required(self, lower: Int, upper: Int, rows: Int, columns: Int) -> Bool {
+  require lower < @shape.levels
+  claim result == @requires_at(lower, upper, rows, columns)
+
+  if not (0 <= upper < lower) { return false }
+  match @slope {
+    :pattern(pattern) => upper == lower - 1 and pattern.steps().has(Step { rows, columns })
+    :angles(angles) => {
+      (far, near) = (@reaches[lower], @reaches[upper])
+      (@shape.rows > 1 or rows == 0)
+        and fits_ellipse(
+          columns.abs() * angles.block.west_to_east.units,
+          rows.abs() * angles.block.north_to_south.units,
+          if columns < 0 { far.west - near.west } else { far.east - near.east },
+          if rows < 0 { far.north - near.north } else { far.south - near.south },
+        )
+    }
+  }
 }
 
 pub fn Model.blocks_per_level(self) -> Size { @shape.rows * @shape.columns }
@@ -136,12 +212,25 @@ pub proof fn levels_are_runs(model: Model, block: Size, level: Int) {
     == (model.level_start(level) <= block < model.level_start(level + 1))
 }
 
-// Whether a block can't be dug whatever else is: it's protected, or it requires ground that lies
-// outside the model.
+// Whether a block requires ground that lies outside the model.
+pub fn Model.runs_past_side(self, place: Place) -> Bool {
+  require @contains(place)
+  claim result == any upper: Place { @requires(place, upper) and not @contains(upper) }
+
+  if place.level == 0 { return false }
+  match @slope {
+    :pattern(pattern) => pattern.steps().any(step => not @contains(place.up(step)))
+    // A block reaches farthest on the surface, along its own row and column.
+    :angles(_) => @is_required(place.level, 0, -1 - place.row, 0)
+      or @is_required(place.level, 0, @shape.rows - place.row, 0)
+      or @is_required(place.level, 0, 0, -1 - place.column)
+      or @is_required(place.level, 0, 0, @shape.columns - place.column)
+  }
+}
+
+// Whether a block can't be dug whatever else is.
 pub fn Model.is_off_limits(self, block: Size) -> Bool {
   require block < @blocks.size
 
-  place = @place_of(block)
-  @blocks[block] is :protected
-    or (place.level > 0 and @slope.steps().any(step => not @contains(place.up(step))))
+  @blocks[block] is :protected or @runs_past_side(@place_of(block))
 }

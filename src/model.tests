@@ -1,6 +1,8 @@
+import ./angles { BlockSize, Walls, Zone }
+
 fn waste(columns: Extent, rows: Extent, levels: Extent, slope: Slope) -> Model {
   blocks = List.filled(columns * rows * levels, Block.rock(-1))
-  Model { shape: Shape { columns, rows, levels }, slope, blocks }
+  Model.of(Shape { columns, rows, levels }, slope, blocks) else panic("the blocks fill the shape")
 }
 
 fn off_limits(model: Model) -> List<Int> {
@@ -8,7 +10,7 @@ fn off_limits(model: Model) -> List<Int> {
 }
 
 test "blocks are numbered in reading order" {
-  model = waste(4, 3, 2, :five)
+  model = waste(4, 3, 2, :pattern(:five))
   var block = 0
   for level in 0..2 {
     for row in 0..3 {
@@ -22,8 +24,8 @@ test "blocks are numbered in reading order" {
 }
 
 // The blocks that the middle of the second level requires, in a model that's three blocks square.
-fn pattern(slope: Slope) -> List<Int> {
-  model = waste(3, 3, 2, slope)
+fn pattern(slope: Pattern) -> List<Int> {
+  model = waste(3, 3, 2, :pattern(slope))
   middle = Place { level: 1, row: 1, column: 1 }
   slope.steps().map(step => Int(model.index_of(middle.up(step)))).sorted()
 }
@@ -35,28 +37,82 @@ test "each slope requires its own pattern of blocks" {
 }
 
 test "below the surface, a block is off limits if it requires ground outside the model" {
-  expect off_limits(waste(3, 3, 2, :three)) == [9, 11, 12, 14, 15, 17]
-  expect off_limits(waste(3, 3, 2, each(:five, :nine))) == [9, 10, 11, 12, 14, 15, 16, 17]
+  expect off_limits(waste(3, 3, 2, :pattern(:three))) == [9, 11, 12, 14, 15, 17]
+  expect off_limits(waste(3, 3, 2, :pattern(each(:five, :nine)))) == [9, 10, 11, 12, 14, 15, 16, 17]
 }
 
 test "protected ground is off limits" {
-  var model = waste(3, 1, 1, :three)
+  var model = waste(3, 1, 1, :pattern(:three))
   model.blocks[1] = :protected
   expect off_limits(model) == [1]
 }
 
 test "the blocks have to fill the shape" {
   blocks = List.filled(6, Block.protected)
-  expect Model.of(Shape { columns: 3, rows: 1, levels: 2 }, :three, blocks) is not none
-  expect Model.of(Shape { columns: 3, rows: 1, levels: each(1, 3) }, :three, blocks) is none
-  expect Model.of(Shape { columns: 1 << 40, rows: 1 << 40, levels: 6 }, :three, blocks) is none
+  expect Model.of(Shape { columns: 3, rows: 1, levels: 2 }, :pattern(:three), blocks) is not none
+  expect Model.of(Shape { columns: 3, rows: 1, levels: each(1, 3) }, :pattern(:three), blocks)
+    is none
+  expect Model.of(Shape { columns: 1 << 40, rows: 1 << 40, levels: 6 }, :pattern(:three), blocks)
+    is none
 }
 
 test "the profits and costs together have to be within the limit" {
   shape = Shape { columns: 3, rows: 1, levels: 1 }
   almost_all = Block.rock(each(92233720368547758.06, -92233720368547758.06))
-  expect Model.of(shape, :three, [almost_all, :protected, :rock(each(0.01, -0.01))]) is not none
-  expect Model.of(shape, :three, [almost_all, :protected, :rock(each(0.02, -0.02))]) is none
-  expect Model.of(shape, :three, [almost_all, almost_all, almost_all]) is none
-  expect Model.of(shape, :three, [:rock(Money.units(Int.min_value())), :rock(0), :rock(0)]) is none
+  expect Model.of(shape, :pattern(:three), [almost_all, :protected, :rock(each(0.01, -0.01))])
+    is not none
+  expect Model.of(shape, :pattern(:three), [almost_all, :protected, :rock(each(0.02, -0.02))])
+    is none
+  expect Model.of(shape, :pattern(:three), [almost_all, almost_all, almost_all]) is none
+  expect Model.of(shape, :pattern(:three), [
+    :rock(Money.units(Int.min_value())),
+    :rock(0),
+    :rock(0),
+  ]) is none
+}
+
+// Draws what the middle of the bottom level requires on a level above, with a space between rows.
+fn required_on(model: Model, level: Int) -> Text {
+  Shape { columns, rows, levels } = model.shape
+  List
+    .filled_by(
+      rows,
+      row => List
+        .filled_by(columns, column => {
+          if model.is_required(levels - 1, level, row - rows / 2, column - columns / 2) {
+            "#"
+          } else {
+            "."
+          }
+        })
+        .join(""),
+    )
+    .join(" ")
+}
+
+const cube = BlockSize { west_to_east: 10, north_to_south: 10, height: 10 }
+const lopsided = Walls { north: 45, east: 26.5, south: 85, west: 45 }
+
+test "each quarter of an outline has its own two reaches" {
+  model = waste(9, 5, 3, :angles(Angles { block: cube, top: lopsided }))
+  expect required_on(model, 2) == "......... ......... ......... ......... ........."
+  expect required_on(model, 1) == "......... ....#.... ...####.. ......... ........."
+  expect required_on(model, 0) == "....#.... ...#####. ..####### ......... ........."
+}
+
+test "a reach adds up the setbacks of the levels above the block, and not its own" {
+  steep = Walls { north: 85, east: 85, south: 85, west: 85 }
+  deeper: List<Zone> = [
+    Zone { first_level: 1, walls: lopsided },
+    Zone { first_level: 2, walls: steep },
+  ]
+  model = waste(7, 3, 3, :angles(Angles { block: cube, top: steep, deeper }))
+  expect required_on(model, 1) == "...#... ..####. ......."
+  expect required_on(model, 0) == "...#... ..####. ......."
+}
+
+test "with angles, a block is off limits if it reaches past a side, but one row has no north" {
+  slope = Slope.angles(Angles { block: cube, top: lopsided })
+  expect off_limits(waste(4, 2, 2, slope)) == [8, 9, 10, 11, 12, 14, 15]
+  expect off_limits(waste(4, 1, 2, slope)) == [4, 6, 7]
 }

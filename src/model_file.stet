@@ -1,5 +1,5 @@
 // Reads a model from its text, which README.md describes.
-import ./model { Block, Extent, Model, Money, Place, Shape, Slope, max_stake }
+import ./model { Block, Extent, Model, Money, Pattern, Place, Shape, Slope, max_stake }
 
 pub type Problem =
   | bad_size
@@ -57,7 +57,7 @@ fn parse_size(text: Str) -> Shape? {
 
 fn parse_slope(text: Str) -> Slope? {
   ["slope", name] = text.words().list() else return none
-  Slope.from_name(name)
+  :pattern(try Pattern.from_name(name))
 }
 
 fn parse_block(word: Str) -> Block? {

@@ -1,4 +1,4 @@
-import ./samples { at_the_limit, medium_model, written }
+import ./samples { Kind, at_the_limit, medium_model, written }
 
 const sample = "# Two levels\nsize 3 1 2\nslope three\n\n-1 X 0.5  # the top\n2.25\t-3 x\n"
 
@@ -10,19 +10,19 @@ fn complaint(text: Str) -> Text? {
 
 test "a model is read in order, without its comments" {
   model = parse(each(Text(sample), sample.replace("\n", "\r\n"), "\u{feff}{sample.trim()}"))
-  expect model.shape == Shape { columns: 3, rows: 1, levels: 2 } and model.slope == :three
+  expect model.shape == Shape { columns: 3, rows: 1, levels: 2 } and model.slope == :pattern(:three)
   expect model.blocks == [:rock(-1), :protected, :rock(0.5), :rock(2.25), :rock(-3), :protected]
 }
 
 test "the size is given as columns, rows and then levels" {
   model = parse("size 3 2 1\nslope nine\n1 2 3\nX 5 6")
-  expect model.shape == Shape { columns: 3, rows: 2, levels: 1 } and model.slope == :nine
+  expect model.shape == Shape { columns: 3, rows: 2, levels: 1 } and model.slope == :pattern(:nine)
   expect model.blocks[model.index_of(Place { level: 0, row: 1, column: 0 })] == :protected
   expect model.blocks[model.index_of(Place { level: 0, row: 0, column: 2 })] == :rock(3)
 }
 
-test "any model is read back as it was written" (slope: Slope, seed: u64) {
-  small = medium_model(slope, seed)
+test "any model is read back as it was written" (kind: Kind, seed: u64) {
+  small = medium_model(kind, seed)
   for model in [small, at_the_limit(small, seed)] {
     read_back = parse(written(model, seed))
     expect read_back.shape == model.shape and read_back.slope == model.slope

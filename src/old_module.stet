@@ -25,7 +25,7 @@ spec fn Ground.is_fit_for_c(self) -> Bool {
 // Whether the C code is told the truth about the model.
 spec fn Ground.describes(self, model: Model) -> Bool {
   (@columns, @rows, @levels) == (model.shape.columns, model.shape.rows, model.shape.levels)
-    and @blocks_required == model.slope.block_count
+    and @blocks_required == model.slope.steps().size
     and @cents.size == model.blocks.size
     and @is_protected.size == model.blocks.size
     and every index, block in model.blocks {
@@ -50,7 +50,7 @@ pub fn propose_pit(model: Model) -> List<Bool> {
     columns: model.shape.columns,
     rows: model.shape.rows,
     levels: model.shape.levels,
-    blocks_required: model.slope.block_count,
+    blocks_required: model.slope.steps().size,
     cents: model.blocks.map(block => block.cents()),
     is_protected: model.blocks.map(block => block is :protected),
   })

@@ -1,7 +1,6 @@
 // These tests call the real C code, in its sandbox.
-import ./model { Slope }
 import ./samples {
-  at_the_limit, cents_of, drawn, marginal_model, medium_model, required_above, section,
+  Kind, at_the_limit, cents_of, drawn, marginal_model, medium_model, required_above, section,
   sparse_model,
 }
 
@@ -72,17 +71,17 @@ fn plain_cones(model: Model) -> List<Bool> {
   }
 }
 
-test "it digs what a plain version does, block by block" (slope: Slope, seed: u64) {
-  model = each(medium_model(slope, seed), marginal_model(slope, seed))
+test "it digs what a plain version does, block by block" (kind: Kind, seed: u64) {
+  model = each(medium_model(kind, seed), marginal_model(kind, seed))
   expect propose_pit(model) == plain_cones(model)
 }
 
-test "it does so where cones only touch at their edges" (slope: Slope, seed: u64) {
-  model = sparse_model(slope, seed)
+test "it does so where cones only touch at their edges" (kind: Kind, seed: u64) {
+  model = sparse_model(kind, seed)
   expect propose_pit(model) == plain_cones(model)
 }
 
-test "it still does so at the limit on money" (slope: Slope, seed: u64) {
-  model = at_the_limit(each(medium_model(slope, seed), marginal_model(slope, seed)), seed)
+test "it still does so at the limit on money" (kind: Kind, seed: u64) {
+  model = at_the_limit(each(medium_model(kind, seed), marginal_model(kind, seed)), seed)
   expect propose_pit(model) == plain_cones(model)
 }

@@ -9,7 +9,7 @@ pub spec fn is_uncovered(model: Model, dug: [Bool], block: Int) -> Bool {
   require dug.size == model.blocks.size, 0 <= block < dug.size
 
   every upper: Place {
-    if model.slope.requires(model.place_of(block), upper) {
+    if model.requires(model.place_of(block), upper) {
       model.contains(upper) and dug[model.index_of(upper)]
     }
   }

@@ -1,7 +1,6 @@
 import sim
-import ./model { Slope }
 import ./old_module
-import ./samples { cents_of, medium_model, required_above, section }
+import ./samples { Kind, cents_of, medium_model, required_above, section }
 
 // Judges a pit that's drawn with a # for each dug block.
 fn value_of(model: Model, picture: Str) -> Money? {
@@ -28,8 +27,8 @@ test "a pit of another size is refused" {
   expect value_of(section(["1 1"]), each("", "#", "##.")) is none
 }
 
-test "changing one block of a pit is judged as the plain rule judges it" (slope: Slope, seed: u64) {
-  model = medium_model(slope, seed)
+test "changing one block of a pit is judged as the plain rule judges it" (kind: Kind, seed: u64) {
+  model = medium_model(kind, seed)
   var dug = old_module.propose_pit(model)
   changed = Sim.below(dug.size)
   dug[changed] = not dug[changed]

@@ -20,8 +20,19 @@ pub fn drawn(model: Model, dug: [Bool]) -> Text {
   picture
 }
 
+// The slopes that random models are drawn with.
+pub type Kind = three | five | nine
+
+fn Kind.slope(self) -> Slope {
+  match self {
+    :three => :pattern(:three)
+    :five => :pattern(:five)
+    :nine => :pattern(:nine)
+  }
+}
+
 // The values are small, so that pits often tie, and the seed also decides how rich the ground is.
-pub fn random_model(shape: Shape, slope: Slope, seed: u64) -> Model {
+pub fn random_model(shape: Shape, kind: Kind, seed: u64) -> Model {
   var rng = random.new(seed), blocks = List<Block>()
   ore_percent = 5 + rng.below(45)
   top_grade = 2 + rng.below(40)
@@ -32,43 +43,48 @@ pub fn random_model(shape: Shape, slope: Slope, seed: u64) -> Model {
     blocks.push(if is_protected { :protected } else { :rock(Money.units(cents)) })
   }
 
-  Model.of(shape, slope, blocks) else panic("there's a block for each place")
+  Model.of(shape, kind.slope(), blocks) else panic("there's a block for each place")
 }
 
 // A model of up to 14 by 14 by 7 blocks.
-pub fn medium_model(slope: Slope, seed: u64) -> Model {
+pub fn medium_model(kind: Kind, seed: u64) -> Model {
   var rng = random.new(seed)
   shape = Shape { columns: 1 + rng.below(14), rows: 1 + rng.below(14), levels: 1 + rng.below(7) }
-  random_model(shape, slope, seed +% 1)
+  random_model(shape, kind, seed +% 1)
 }
 
 // A model whose ore is buried, and barely pays for its cover. The two methods seldom differ on a
 // `medium_model`, but on these they often do.
-pub fn marginal_model(slope: Slope, seed: u64) -> Model {
+pub fn marginal_model(kind: Kind, seed: u64) -> Model {
   var rng = random.new(seed), blocks = List<Block>()
-  rows = if slope is :three { 2 + rng.below(3) } else { 9 + rng.below(3) }
+  rows = if kind is :three { 2 + rng.below(3) } else { 9 + rng.below(3) }
   shape = Shape { columns: 12 + rng.below(5), rows, levels: 3 + rng.below(2) }
   for level in 0..shape.levels {
     for _ in 0..shape.rows * shape.columns {
       is_ore = level > 0 and rng.below(100) < 45
-      cents = if is_ore { 1 + rng.below(6 + slope.block_count) } else { -1 - Int(rng.below(3)) }
+      cents = if is_ore {
+        1 + rng.below(6 + kind.slope().steps().size)
+      } else {
+        -1 - Int(rng.below(3))
+      }
+
       blocks.push(if rng.below(200) == 0 { :protected } else { :rock(Money.units(cents)) })
     }
   }
 
-  Model.of(shape, slope, blocks) else panic("there's a block for each place")
+  Model.of(shape, kind.slope(), blocks) else panic("there's a block for each place")
 }
 
 // A wide, shallow model with lone ore blocks, each of which nearly pays for its cone, or only just
 // does. So a cone often pays once another has taken a single block off its edge.
-pub fn sparse_model(slope: Slope, seed: u64) -> Model {
+pub fn sparse_model(kind: Kind, seed: u64) -> Model {
   var rng = random.new(seed), blocks = List<Block>(), cover = 0
   levels = 2 + rng.below(2)
-  rows = if slope is :three { 1 + rng.below(3) } else { 12 + rng.below(12) }
+  rows = if kind is :three { 1 + rng.below(3) } else { 12 + rng.below(12) }
   shape = Shape { columns: 12 + rng.below(12), rows, levels }
   max_shortfall = 3 + rng.below(10)
   for level in 0..levels {
-    layer = match slope {
+    layer = match kind {
       :three => 2 * level + 1
       :five => 2 * level * (level + 1) + 1
       :nine => (2 * level + 1) * (2 * level + 1)
@@ -82,7 +98,7 @@ pub fn sparse_model(slope: Slope, seed: u64) -> Model {
     }
   }
 
-  Model.of(shape, slope, blocks) else panic("there's a block for each place")
+  Model.of(shape, kind.slope(), blocks) else panic("there's a block for each place")
 }
 
 // The same ground, scaled up until its profits and costs come to exactly the most that's allowed.
@@ -122,7 +138,8 @@ fn written_block(block: Block, edit rng: random.Rng) -> Text {
 pub fn written(model: Model, seed: u64) -> Text {
   Shape { columns, rows, levels } = model.shape
   var rng = random.new(seed)
-  var lines: List<Text> = ["size {columns} {rows} {levels}", "slope {model.slope.name}"]
+  :pattern(pattern) = model.slope else panic("angles can't be read yet")
+  var lines: List<Text> = ["size {columns} {rows} {levels}", "slope {pattern.name}"]
   for row in model.blocks.chunks(columns) {
     var line = pick(edit rng, ["", " ", "\t"])
     for column, block in row {
@@ -152,8 +169,8 @@ pub fn required_above(model: Model, block: Int) -> List<Int>? {
   var required = List<Int>()
   for down in -1..=1 {
     for across in -1..=1 {
-      if model.slope is :three and down != 0 { continue }
-      if model.slope is :five and down != 0 and across != 0 { continue }
+      if model.slope is :pattern(:three) and down != 0 { continue }
+      if model.slope is :pattern(:five) and down != 0 and across != 0 { continue }
       if not (0 <= block % columns + across < columns) { return none }
       if not (0 <= block / columns % rows + down < rows) { return none }
       required.push(block - rows * columns + down * columns + across)
@@ -173,8 +190,8 @@ fn is_blocked_only_by_the_side(model: Model, block: Int) -> Bool {
     for (row, column) in layer {
       for down in -1..=1 {
         for across in -1..=1 {
-          if model.slope is :three and down != 0 { continue }
-          if model.slope is :five and down != 0 and across != 0 { continue }
+          if model.slope is :pattern(:three) and down != 0 { continue }
+          if model.slope is :pattern(:five) and down != 0 and across != 0 { continue }
           above.add((row + down, column + across))
         }
       }

@@ -1,43 +1,25 @@
 // Finds the ore that the sides of the model keep out of reach.
 part lemmas/unreached_ore
 
-import ./model { Model, Money, Place, Slope, Step, places_are_distinct }
+import ./model { Model, Money, Place, Step, places_are_distinct }
 
-// A block's cone is the block and all the ground that it requires, in the model or outside it.
-pub spec fn is_in_cone(slope: Slope, tip: Place, upper: Place) -> Bool {
-  rise = tip.level - upper.level
-  rows_apart = max(upper.row - tip.row, tip.row - upper.row)
-  columns_apart = max(upper.column - tip.column, tip.column - upper.column)
-  upper.level >= 0 and match slope {
-    :three => rows_apart == 0 and columns_apart <= rise
-    :five => rows_apart + columns_apart <= rise
-    :nine => rows_apart <= rise and columns_apart <= rise
-  }
-}
+// A block's cone is the block and all the ground that it requires, directly or through other
+// blocks, in the model or outside it.
+pub spec fn is_in_cone(model: Model, tip: Place, upper: Place) -> Bool {
+  decreases tip.level
 
-// That formula gives just the ground that's required directly or through other blocks.
-pub proof fn cones_follow_the_slope(slope: Slope, tip: Place, upper: Place) {
-  require tip.level >= 0
-  claim is_in_cone(slope, tip, upper)
-    == (upper == tip or any middle: Place {
-      slope.requires(tip, middle) and is_in_cone(slope, middle, upper)
-    })
-
-  if is_in_cone(slope, tip, upper) and upper != tip {
-    middle = tip.up(step_toward(slope, tip, upper))
-    prove slope.requires(tip, middle) and is_in_cone(slope, middle, upper)
+  upper == tip or any middle: Place {
+    model.requires(tip, middle) and is_in_cone(model, middle, upper)
   }
 }
 
 pub spec fn needs_outside_ground(model: Model, tip: Place) -> Bool {
-  any upper: Place {
-    is_in_cone(model.slope, tip, upper) and not model.contains(upper)
-  }
+  any upper: Place { is_in_cone(model, tip, upper) and not model.contains(upper) }
 }
 
 pub spec fn needs_protected_ground(model: Model, tip: Place) -> Bool {
   any upper: Place {
-    is_in_cone(model.slope, tip, upper)
+    is_in_cone(model, tip, upper)
       and model.contains(upper)
       and model.blocks[model.index_of(upper)] is :protected
   }
@@ -82,7 +64,7 @@ fn reaches_outside(model: Model, tip: Place) -> Bool {
   require model.contains(tip)
   claim result == needs_outside_ground(model, tip)
 
-  prove every step in model.slope.steps() { is_in_cone(model.slope, tip, rim(tip, step)) }
+  prove every step in model.slope.steps() { is_in_cone(model, tip, rim(tip, step)) }
   model.slope.steps().any(step => not model.contains(rim(tip, step)))
 }
 

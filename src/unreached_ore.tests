@@ -1,8 +1,8 @@
 import random
 import ./best_pit
-import ./model { Block, Shape, Slope }
+import ./model { Block, Pattern, Shape }
 import ./model_file
-import ./samples { at_the_limit, medium_model, section, unreached_amounts }
+import ./samples { Kind, at_the_limit, medium_model, section, unreached_amounts }
 
 test "ore counts if its cone leaves the model on any level" {
   expect find(section(["1 2 4 8 16", "0 0 0 0 0", "0 0 0 0 0"])) == UnreachedOre {}
@@ -25,13 +25,13 @@ test "ore doesn't count if there's protected ground anywhere in its cone" {
 }
 
 test "the end of one row isn't beside the start of the next" {
-  slope = each(Slope.all)
-  model = model_file.parse("size 3 2 2\nslope {slope.name}\n0 0 X\n0 0 0\n0 0 0\n7 0 0")
+  pattern = each(Pattern.all)
+  model = model_file.parse("size 3 2 2\nslope {pattern.name}\n0 0 X\n0 0 0\n0 0 0\n7 0 0")
   expect find(model) == UnreachedOre { blocks: 1, value: 7 }
 }
 
-test "it finds the same ore as following every cone does" (slope: Slope, seed: u64) {
-  drawn = medium_model(slope, seed)
+test "it finds the same ore as following every cone does" (kind: Kind, seed: u64) {
+  drawn = medium_model(kind, seed)
   for model in [drawn, at_the_limit(drawn, seed)] {
     amounts = unreached_amounts(model)
     expect find(model) == UnreachedOre { blocks: amounts.size, value: Money.units(amounts.sum()) }
@@ -64,8 +64,8 @@ fn widened(model: Model, seed: u64) -> Model {
   Model.of(shape, model.slope, blocks) else panic("there's a block for each place")
 }
 
-test "widening with waste gains no more than the unreached ore" (slope: Slope, seed: u64) {
-  model = medium_model(slope, seed)
+test "widening with waste gains no more than the unreached ore" (kind: Kind, seed: u64) {
+  model = medium_model(kind, seed)
   gain = best_pit.find(widened(model, seed)).value - best_pit.find(model).value
   expect 0 <= gain <= find(model).value
 }

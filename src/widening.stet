@@ -9,8 +9,7 @@ import ./comparison { Comparison }
 import ./model { Model, Place, places_are_distinct }
 import ./pit { is_safe, is_uncovered, worth, worth_between }
 import ./unreached_ore {
-  UnreachedOre, cones_follow_the_slope, is_in_cone, needs_outside_ground, needs_protected_ground,
-  unreached_cents,
+  UnreachedOre, is_in_cone, needs_outside_ground, needs_protected_ground, unreached_cents,
 }
 
 // A model, and a wider one that has `rows_before` more rows before its first, and `columns_before`

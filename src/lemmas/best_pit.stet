@@ -32,7 +32,7 @@ proof fn dug_is_within_limits(model: Model, dug: [Bool], block: Int) {
 
   place = model.place_of(block)
   prove every step in model.slope.steps() {
-    if place.level > 0 { model.slope.requires(place, place.up(step)) }
+    if place.level > 0 { model.requires(place, place.up(step)) }
   }
 }
 
@@ -80,7 +80,7 @@ proof fn spare_money_is_essential(model: Model, balances: [Int], block: Int) {
 
 proof fn cover_is_essential(model: Model, cents: Int, block: Int, upper: Place) {
   require is_essential(model, cents, block), model.contains(upper)
-  require model.slope.requires(model.place_of(block), upper)
+  require model.requires(model.place_of(block), upper)
   claim is_essential(model, cents, model.index_of(upper))
 }
 

@@ -38,15 +38,14 @@ proof fn twin_is_the_same(widening: Widening, place: Place) {
 
 proof fn cone_is_dug(model: Model, dug: [Bool], tip: Place, upper: Place) {
   require is_safe(model, dug), model.contains(tip), dug[model.index_of(tip)]
-  require is_in_cone(model.slope, tip, upper)
+  require is_in_cone(model, tip, upper)
   claim model.contains(upper) and dug[model.index_of(upper)]
   decreases tip.level
 
   if upper != tip {
     places_are_distinct(model, tip)
-    cones_follow_the_slope(model.slope, tip, upper)
     prove every middle: Place {
-      if model.slope.requires(tip, middle) and is_in_cone(model.slope, middle, upper) {
+      if model.requires(tip, middle) and is_in_cone(model, middle, upper) {
         model.contains(upper) and dug[model.index_of(upper)]
       }
     } by {
@@ -127,7 +126,7 @@ proof fn lost_ore_is_unreached(widening: Widening, dug: [Bool], block: Int) {
   twin_is_the_same(widening, tip)
   if dug[widening.twin(block)] {
     prove every upper: Place {
-      if is_in_cone(model.slope, tip, upper) and model.contains(upper) {
+      if is_in_cone(model, tip, upper) and model.contains(upper) {
         model.blocks[model.index_of(upper)] is not :protected
       }
     } by {
