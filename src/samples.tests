@@ -1,5 +1,6 @@
 // Models for the tests to share, and a plain version of the slope rule to judge pits by.
 import random
+import ./angles { Angle, Angles, BlockSize, Length, Walls, Zone }
 import ./model { Block, Extent, Model, Money, Shape, Slope }
 import ./model_file
 
@@ -29,6 +30,53 @@ fn Kind.slope(self) -> Slope {
     :five => :pattern(:five)
     :nine => :pattern(:nine)
   }
+}
+
+// Half of the angles are round ones, since those put blocks exactly on an outline.
+fn random_angle(edit rng: random.Rng) -> Angle {
+  if rng.below(20) == 0 { return Angle.units(100 + rng.below(751)) }
+  Angle.units(
+    if rng.below(2) == 0 { [450, 450, 600, 850][rng.below(4)] } else { 300 + rng.below(551) }
+  )
+}
+
+fn random_walls(edit rng: random.Rng) -> Walls {
+  sides = List.filled_by(4, _ => random_angle(edit rng))
+  if rng.below(3) == 0 {
+    return Walls { north: sides[0], east: sides[0], south: sides[0], west: sides[0] }
+  }
+
+  Walls { north: sides[0], east: sides[1], south: sides[2], west: sides[3] }
+}
+
+fn random_length(edit rng: random.Rng) -> Length {
+  Length.units(if rng.below(2) == 0 { 10_000 } else { 5_000 + rng.below(15_000) })
+}
+
+pub fn random_angles(levels: Int, edit rng: random.Rng) -> Angles {
+  block = BlockSize {
+    west_to_east: random_length(edit rng),
+    north_to_south: random_length(edit rng),
+    height: random_length(edit rng),
+  }
+
+  var angles = Angles { block, top: random_walls(edit rng) }
+  zones_in_four = rng.below(5)
+  for first_level in 1..levels {
+    if rng.below(4) < zones_in_four {
+      angles.deeper.push(Zone { first_level, walls: random_walls(edit rng) })
+    }
+  }
+
+  angles
+}
+
+// A `medium_model` with angles.
+pub fn angled_model(seed: u64) -> Model {
+  var rng = random.new(seed)
+  model = medium_model(:three, seed)
+  Model.of(model.shape, :angles(random_angles(model.shape.levels, edit rng)), model.blocks)
+    else panic("only the slope has changed")
 }
 
 // The values are small, so that pits often tie, and the seed also decides how rich the ground is.
@@ -158,6 +206,53 @@ pub fn written(model: Model, seed: u64) -> Text {
   }
 
   text
+}
+
+// The reaches to the north, east, south and west, in millimetres.
+fn plain_reaches(angles: Angles, lower: Int, upper: Int) -> List<Int> {
+  var reaches = List.filled(4, 0), walls = angles.top
+  for level in 0..lower {
+    for zone in angles.deeper {
+      if zone.first_level == level { walls = zone.walls }
+    }
+
+    if level < upper { continue }
+    for side, angle in [walls.north, walls.east, walls.south, walls.west] {
+      setback = F64(angles.block.height.units) / (F64(angle.units) / 10.0).to_radians().tan()
+      reaches[side] += setback.round().to_int() else panic("a setback is less than 600 metres")
+    }
+  }
+
+  reaches
+}
+
+// Where the places that a block requires on a higher level are, in rows to its south and columns to
+// its east. They may be outside the model.
+pub fn plain_outline(model: Model, lower: Int, upper: Int) -> List<(Int, Int)> {
+  var offsets = List<(Int, Int)>()
+  match model.slope {
+    :pattern(pattern) => for down in -1..=1 {
+      for across in -1..=1 {
+        if pattern is :three and down != 0 { continue }
+        if pattern is :five and down != 0 and across != 0 { continue }
+        if upper == lower - 1 { offsets.push((down, across)) }
+      }
+    }
+    :angles(angles) => {
+      [north, east, south, west] = plain_reaches(angles, lower, upper) else panic("there are four")
+      (length, width) = (angles.block.west_to_east.units, angles.block.north_to_south.units)
+      for down in -(north / width)..=south / width {
+        for across in -(west / length)..=east / length {
+          if model.shape.rows == 1 and down != 0 { continue }
+          (x, a) = (i128(across * length), i128(if across > 0 { east } else { west }))
+          (y, b) = (i128(down * width), i128(if down > 0 { south } else { north }))
+          if x * x * b * b + y * y * a * a <= a * a * b * b { offsets.push((down, across)) }
+        }
+      }
+    }
+  }
+
+  offsets
 }
 
 // The blocks that are required directly above one. Returns none if it may never be dug.
