@@ -30,13 +30,13 @@ test "no profit is large enough to reach protected ground or the side" {
 }
 
 // Tries every safe way to finish a pit whose first blocks have been decided.
-fn best_by_search(model: Model, decided: [Bool]) -> List<Bool> {
+fn best_by_search(model: Model, covers: [List<Int>?], decided: [Bool]) -> List<Bool> {
   if decided.size == model.blocks.size { return decided }
-  left = best_by_search(model, decided + [false])
-  required = required_above(model, decided.size) else return left
+  left = best_by_search(model, covers, decided + [false])
+  required = covers[decided.size] else return left
   if not required.all(upper => decided[upper]) { return left }
 
-  dug = best_by_search(model, decided + [true])
+  dug = best_by_search(model, covers, decided + [true])
   if rank(model, dug) > rank(model, left) { dug } else { left }
 }
 
@@ -52,20 +52,21 @@ test "it finds the pit that trying every pit finds" (kind: Kind, seed: u64) {
   }
 
   model = random_model(shape, kind, seed)
-  expect solve(model).dug == best_by_search(model, [])
+  expect solve(model).dug == best_by_search(model, required_above(model), [])
 
   richest = at_the_limit(model, seed)
-  expect solve(richest).dug == best_by_search(richest, [])
+  expect solve(richest).dug == best_by_search(richest, required_above(richest), [])
 }
 
 // The textbook network for a closure, solved by the library's algorithm, which is Dinic's.
 fn best_by_library(model: Model) -> List<Bool> {
   (source, sink, unlimited) = (model.blocks.size, model.blocks.size + 1, 1_000_000_000)
+  covers = required_above(model)
   var edges = List<(Int, Int, Int)>()
   for index, block in model.blocks {
     cents = block.cents()
     edges.push(if cents > 0 { (source, index, cents) } else { (index, sink, -cents) })
-    for upper in required_above(model, index) else [sink] { edges.push((index, upper, unlimited)) }
+    for upper in covers[index] else [sink] { edges.push((index, upper, unlimited)) }
   }
 
   network = graph.Network.from_edges(sink + 1, edges.map(edge => (edge.0, edge.1)))

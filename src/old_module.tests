@@ -46,24 +46,25 @@ test "one cent decides a cone at the limit on money" {
 }
 
 // The pit with one more cone dug, or none if that cone may not be dug.
-fn with_cone(model: Model, dug: [Bool], apex: Int) -> List<Bool>? {
+fn with_cone(covers: [List<Int>?], dug: [Bool], apex: Int) -> List<Bool>? {
   var wider = copy dug, waiting: List<Int> = [apex]
   while waiting.pop() is some(block) {
     if wider[block] { continue }
     wider[block] = true
-    waiting.append(try required_above(model, block))
+    waiting.append(try covers[block])
   }
 
   wider
 }
 
 fn plain_cones(model: Model) -> List<Bool> {
+  covers = required_above(model)
   var dug = List.filled(model.blocks.size, false)
   loop {
     before = copy dug
     for apex, block in model.blocks {
       if block.cents() <= 0 { continue }
-      wider = with_cone(model, dug, apex) else continue
+      wider = with_cone(covers, dug, apex) else continue
       if cents_of(model, wider) > cents_of(model, dug) { dug = wider }
     }
 

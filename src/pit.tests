@@ -33,10 +33,11 @@ test "changing one block of a pit is judged as the plain rule judges it" (kind: 
   changed = Sim.below(dug.size)
   dug[changed] = not dug[changed]
 
+  covers = required_above(model)
   var is_allowed = true
   for block, is_dug in dug {
     if not is_dug { continue }
-    is_uncovered_plainly = required_above(model, block)?.all(upper => dug[upper]) else false
+    is_uncovered_plainly = covers[block]?.all(upper => dug[upper]) else false
     if not is_uncovered_plainly { is_allowed = false }
   }
 

@@ -1,7 +1,7 @@
 // Models for the tests to share, and a plain version of the slope rule to judge pits by.
 import random
 import ./angles { Angle, Angles, BlockSize, Length, Walls, Zone }
-import ./model { Block, Extent, Model, Money, Shape, Slope }
+import ./model { Block, Extent, Model, Money, Place, Shape, Slope }
 import ./model_file
 
 // A model with one row on each level, such as `section(["-1 -1 -1", "0 5 0"])`.
@@ -255,52 +255,65 @@ pub fn plain_outline(model: Model, lower: Int, upper: Int) -> List<(Int, Int)> {
   offsets
 }
 
-// The blocks that are required directly above one. Returns none if it may never be dug.
-pub fn required_above(model: Model, block: Int) -> List<Int>? {
-  Shape { columns, rows, .. } = model.shape
-  if model.blocks[block] is :protected { return none }
-  if block < rows * columns { return [] }
+// The blocks that each block requires directly, or none for one that may never be dug.
+pub fn required_above(model: Model) -> List<List<Int>?> {
+  Shape { columns, rows, levels } = model.shape
+  var required = List<List<Int>?>()
+  for level in 0..levels {
+    outlines = List.filled_by(level, upper => plain_outline(model, level, upper))
+    for spot in 0..rows * columns {
+      var uppers = List<Int>(), is_allowed = model.blocks[required.size] is not :protected
+      for upper, offsets in outlines {
+        for (down, across) in offsets {
+          (row, column) = (spot / columns + down, spot % columns + across)
+          if not (0 <= row < rows and 0 <= column < columns) { is_allowed = false }
+          if not is_allowed { break }
+          uppers.push((upper * rows + row) * columns + column)
+        }
+      }
 
-  var required = List<Int>()
-  for down in -1..=1 {
-    for across in -1..=1 {
-      if model.slope is :pattern(:three) and down != 0 { continue }
-      if model.slope is :pattern(:five) and down != 0 and across != 0 { continue }
-      if not (0 <= block % columns + across < columns) { return none }
-      if not (0 <= block / columns % rows + down < rows) { return none }
-      required.push(block - rows * columns + down * columns + across)
+      required.push(if is_allowed { uppers } else { none })
     }
   }
 
   required
 }
 
-// Follows everything that a block requires up to the surface, through the ground outside the model
-// too. Returns whether some of it is outside, and none of it is protected.
-fn is_blocked_only_by_the_side(model: Model, block: Int) -> Bool {
+// Follows everything that a block on this level requires up to the surface, through the ground
+// outside the model too. The block is at row 0 and column 0. To bound the work, ground that's
+// farther than just outside the model, wherever the block is, isn't followed.
+pub fn plain_cone(model: Model, level: Int) -> List<Place> {
   Shape { columns, rows, .. } = model.shape
-  var layer = Set.of([(block / columns % rows, block % columns)]), is_outside = false
-  for level in reverse 0..block / (rows * columns) {
-    var above = Set<(Int, Int)>()
-    for (row, column) in layer {
-      for down in -1..=1 {
-        for across in -1..=1 {
-          if model.slope is :pattern(:three) and down != 0 { continue }
-          if model.slope is :pattern(:five) and down != 0 and across != 0 { continue }
-          above.add((row + down, column + across))
+  var layers = List.filled(level + 1, Set<(Int, Int)>()), cone = List<Place>()
+  layers[level].add((0, 0))
+  for lower in reverse 0..=level {
+    layer = layers[lower].keys()
+    cone.extend(layer.map(((row, column)) => Place { level: lower, row, column }))
+    for upper in 0..lower {
+      for (down, across) in plain_outline(model, lower, upper) {
+        for (row, column) in layer {
+          if (row + down).abs() <= rows and (column + across).abs() <= columns {
+            layers[upper].add((row + down, column + across))
+          }
         }
       }
     }
+  }
 
-    for (row, column) in above {
-      if not (0 <= row < rows and 0 <= column < columns) {
-        is_outside = true
-      } else if model.blocks[(level * rows + row) * columns + column] is :protected {
-        return false
-      }
+  cone
+}
+
+// Whether some of a block's cone is outside the model, and none of it is protected.
+fn is_blocked_only_by_the_side(model: Model, block: Int, cone: [Place]) -> Bool {
+  Shape { columns, rows, .. } = model.shape
+  var is_outside = false
+  for offset in cone {
+    (row, column) = (block / columns % rows + offset.row, block % columns + offset.column)
+    if not (0 <= row < rows and 0 <= column < columns) {
+      is_outside = true
+    } else if model.blocks[(offset.level * rows + row) * columns + column] is :protected {
+      return false
     }
-
-    layer = above
   }
 
   is_outside
@@ -308,9 +321,11 @@ fn is_blocked_only_by_the_side(model: Model, block: Int) -> Bool {
 
 // The cents in each block that counts toward the warning that the model is too narrow.
 pub fn unreached_amounts(model: Model) -> List<Int> {
+  cones = List.filled_by(model.shape.levels, level => plain_cone(model, level))
   var amounts = List<Int>()
   for index, block in model.blocks {
-    if block is :rock(value) and value > 0 and is_blocked_only_by_the_side(model, index) {
+    cone = cones[index / (model.shape.rows * model.shape.columns)]
+    if block is :rock(value) and value > 0 and is_blocked_only_by_the_side(model, index, cone) {
       amounts.push(value.units)
     }
   }

@@ -27,6 +27,7 @@ fn read_maps(model: Model, lines: [Str]) -> Maps {
 // The blocks that a map shows as dug. It has to show the model's ground, and a pit that's safe.
 fn read_pit(model: Model, marks: Str) -> List<Bool> {
   dug = marks.bytes.map(mark => mark is '$' | '#')
+  covers = required_above(model)
   for index, block in model.blocks {
     allowed = match block {
       :protected => "X"
@@ -35,7 +36,7 @@ fn read_pit(model: Model, marks: Str) -> List<Bool> {
 
     expect allowed.has(marks[index])
     if dug[index] {
-      expect required_above(model, index) is some(required) and required.all(upper => dug[upper])
+      expect covers[index] is some(required) and required.all(upper => dug[upper])
     }
   }
 
