@@ -1,5 +1,6 @@
 // What makes a pit safe, and what it's worth. Both methods' answers have to come through here.
 import ./model { Model, Money, Place, places_are_distinct }
+import ./shadow
 
 // `dug` says for each block of the model whether it's dug.
 pub type Pit { pub readonly dug: List<Bool>, pub readonly value: Money }
@@ -36,25 +37,17 @@ pub spec fn Pit.is_sound(self, model: Model) -> Bool {
   is_safe(model, @dug) and @value.units == worth(model, @dug)
 }
 
-fn may_dig(model: Model, dug: [Bool], block: Size) -> Bool {
-  require dug.size == model.blocks.size, block < dug.size
-  claim result == (model.blocks[block] is not :protected and is_uncovered(model, dug, block))
-
-  if model.is_off_limits(block) { return false }
-  place = model.place_of(block)
-  place.level == 0 or model.slope.steps().all(step => dug[model.index_of(place.up(step))])
-}
-
 // Values a proposed pit, or returns none if it isn't safe.
 pub fn Pit.checked(model: Model, dug: [Bool]) -> Pit? {
   claim (result is not none) == is_safe(model, dug)
   claim if result is some(pit) { pit.dug == dug and pit.is_sound(model) }
 
   if dug.size != model.blocks.size { return none }
+  is_buried = shadow.cast(model, dug.map(is_dug => not is_dug))
   var cents = 0
   for block in 0..dug.size {
     if not dug[block] { continue }
-    if not may_dig(model, dug, block) { return none }
+    if is_buried[block] or model.is_off_limits(block) { return none }
     cents += model.blocks[block].cents()
   }
 

@@ -1,4 +1,5 @@
 import sim
+import ./angles { Angles, BlockSize, Walls }
 import ./old_module
 import ./samples { Kind, cents_of, medium_model, required_above, section }
 
@@ -43,4 +44,19 @@ test "changing one block of a pit is judged as the plain rule judges it" (kind: 
 
   expected = if is_allowed { Money.units(cents_of(model, dug)) } else { none }
   expect Pit.checked(model, dug)?.value == expected
+}
+
+// The setback is 7 metres, so it takes two levels to reach the next column.
+test "with angles, a wall is judged against every level above" {
+  walls = Walls { north: 65, east: 65, south: 65, west: 65 }
+  angles = Angles {
+    block: BlockSize { west_to_east: 10, north_to_south: 10, height: 15 },
+    top: walls,
+  }
+
+  flat = section(["0 0 0", "0 0 0", "0 9 0"])
+  model =
+    Model.of(flat.shape, :angles(angles), flat.blocks) else panic("only the slope has changed")
+  expect value_of(model, "### .#. .#.") == 9
+  expect value_of(model, each(".#. .#. .#.", "##. .#. .#.", "### ... .#.", "### #.. #..")) is none
 }

@@ -1,17 +1,6 @@
 // Finds the ore that the sides of the model keep out of reach.
-part lemmas/unreached_ore
-
-import ./model { Model, Money, Place, Step, places_are_distinct }
-
-// A block's cone is the block and all the ground that it requires, directly or through other
-// blocks, in the model or outside it.
-pub spec fn is_in_cone(model: Model, tip: Place, upper: Place) -> Bool {
-  decreases tip.level
-
-  upper == tip or any middle: Place {
-    model.requires(tip, middle) and is_in_cone(model, middle, upper)
-  }
-}
+import ./model { Model, Money, Place, Step }
+import ./shadow { is_in_cone }
 
 pub spec fn needs_outside_ground(model: Model, tip: Place) -> Bool {
   any upper: Place { is_in_cone(model, tip, upper) and not model.contains(upper) }
@@ -51,7 +40,8 @@ pub spec fn UnreachedOre.describes(self, model: Model, end: Int) -> Bool {
     and @value.units == range_list(0, end).sum(block => unreached_cents(model, block))
 }
 
-// A cone is widest at the surface, where it has spread by a step for each level that it has risen.
+// A pattern's cone is widest at the surface, where it has spread by a step for each level that it
+// has risen.
 fn rim(tip: Place, step: Step) -> Place {
   Place {
     level: 0,
@@ -64,49 +54,17 @@ fn reaches_outside(model: Model, tip: Place) -> Bool {
   require model.contains(tip)
   claim result == needs_outside_ground(model, tip)
 
-  prove every step in model.slope.steps() { is_in_cone(model, tip, rim(tip, step)) }
-  model.slope.steps().any(step => not model.contains(rim(tip, step)))
-}
-
-// Whether each block is protected or requires one that is, directly or through others. The ground
-// outside the model can be skipped, since it leads to no block that those inside don't lead to.
-fn held_back_blocks(model: Model) -> List<Bool> {
-  claim result.size == model.blocks.size and every block, is_held in result {
-    is_held == needs_protected_ground(model, model.place_of(block))
+  match model.slope {
+    :pattern(pattern) => pattern.steps().any(step => not model.contains(rim(tip, step)))
+    // Setbacks add up, so no way through other blocks leads farther than the block's own reach.
+    :angles(_) => model.runs_past_side(tip)
   }
-
-  var is_held_back = List<Bool>()
-  for block in 0..model.blocks.size {
-    invariant is_held_back.size == block and every earlier in 0..block {
-      is_held_back[earlier] == needs_protected_ground(model, model.place_of(earlier))
-    }
-
-    place = model.place_of(block)
-    prove every step in model.slope.steps() {
-      if model.contains(place.up(step)) {
-        model.index_of(place.up(step)) < block
-          and model.place_of(model.index_of(place.up(step))) == place.up(step)
-      }
-    } by {
-      places_are_distinct(model, place.up(step))
-    }
-
-    is_held = model.blocks[block] is :protected or model.slope.steps().any(step => {
-      upper = place.up(step)
-      model.contains(upper) and is_held_back[model.index_of(upper)]
-    })
-
-    proof protection_passes_down(model, place)
-    is_held_back.push(is_held)
-  }
-
-  is_held_back
 }
 
 pub fn find(model: Model) -> UnreachedOre {
   claim result.describes(model, model.blocks.size)
 
-  is_held_back = held_back_blocks(model)
+  is_held_back = shadow.cast(model, model.blocks.map(block => block is :protected))
   var ore = UnreachedOre {}
   for block in 0..model.blocks.size {
     cents = model.blocks[block].cents()

@@ -8,8 +8,9 @@ part lemmas/widening
 import ./comparison { Comparison }
 import ./model { Model, Place, places_are_distinct }
 import ./pit { is_safe, is_uncovered, worth, worth_between }
+import ./shadow { is_in_cone }
 import ./unreached_ore {
-  UnreachedOre, is_in_cone, needs_outside_ground, needs_protected_ground, unreached_cents,
+  UnreachedOre, needs_outside_ground, needs_protected_ground, unreached_cents,
 }
 
 // A model, and a wider one that has `rows_before` more rows before its first, and `columns_before`
