@@ -9,6 +9,7 @@
 // smallest.
 part essential_blocks, lemmas/best_pit
 
+import ./links { Links }
 import ./min_cut { Cut, Payment }
 import ./model { Model, Place }
 import ./pit { Pit, is_safe, worth }
@@ -58,6 +59,14 @@ spec fn shows_outside_payers(model: Model, balances: [Int], payments: [Payment])
   }
 }
 
+fn is_required(model: Model, block: Size, other: Size) -> Bool {
+  require block < model.blocks.size, other < model.blocks.size
+  claim result == model.requires(model.place_of(block), model.place_of(other))
+
+  (lower, upper) = (model.place_of(block), model.place_of(other))
+  model.is_required(lower.level, upper.level, upper.row - lower.row, upper.column - lower.column)
+}
+
 fn is_allowed(model: Model, payment: Payment) -> Bool {
   claim result
     == (payment.cents >= 0
@@ -66,9 +75,7 @@ fn is_allowed(model: Model, payment: Payment) -> Bool {
       and model.requires(model.place_of(payment.payer), model.place_of(payment.payee)))
 
   if payment.cents < 0 or max(payment.payer, payment.payee) >= model.blocks.size { return false }
-  lower = model.place_of(payment.payer)
-  upper = model.place_of(payment.payee)
-  model.is_required(lower.level, upper.level, upper.row - lower.row, upper.column - lower.column)
+  is_required(model, payment.payer, payment.payee)
 }
 
 fn pay(model: Model, edit balances: List<Int>, payment: Payment) {

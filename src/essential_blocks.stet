@@ -37,20 +37,23 @@ fn essential_blocks(model: Model, balances: [Int], payments: [Payment]) -> List<
     }
   }
 
+  links = Links.of(model)
   while search.waiting.pop() is some(block) {
     invariant search.has_only_essentials(model, cents)
 
-    place = model.place_of(block)
-    if place.level > 0 {
-      for step in model.slope.steps() {
-        search.add(model.index_of(place.up(step)))
-        proof cover_is_essential(model, cents, block, place.up(step))
+    for run in links.above(block) {
+      for upper in block - run.back..block - run.back + run.size {
+        // Nothing is proved about the links, so this tests that the block is required.
+        if not search.is_found[upper] and is_required(model, block, upper) {
+          search.add(upper)
+          proof cover_is_essential(model, cents, block, model.place_of(upper))
+        }
       }
     }
 
     var incoming = latest[block]
     while incoming is some(at) {
-      // Nothing is proved about the links, so this tests the payee again.
+      // Nothing is proved about these lists, so this tests the payee again.
       payment = payments[at]
       if payment.payee == block and payment.cents > 0 {
         search.add(payment.payer)

@@ -7,6 +7,7 @@
 // Payments are only made along the links of a forest, so each block stores just one, and the
 // slope's edges are never stored at all. Only the root of a tree has money to spare or a cost left
 // to pay.
+import ./links { Links }
 import ./model { Model }
 
 pub data Payment { payer: Size, payee: Size, cents: Int }
@@ -22,15 +23,13 @@ type Node {
   first_child: Size? = none,
   previous_sibling: Size? = none,
   next_sibling: Size? = none,
-  // The required blocks before this one have been ruled out, until the block's label rises.
+  // The runs of links before this one have been ruled out, until the block's label rises.
   next_step: Size = 0,
 }
 
 type Forest {
   nodes: List<Node>,
-  // How far back in the model each required block is, from a block that's below the surface.
-  offsets: List<Int>,
-  surface_size: Size,
+  links: Links,
   // A label is a lower bound on how many moves money needs to get from a block to an unpaid cost.
   // No block's label is below its parent's.
   labels: List<Size>,
@@ -52,9 +51,7 @@ fn Forest.new(model: Model) -> Forest {
     nodes: List.filled_by(size, block => Node {
       balance: if model.is_off_limits(block) { unpayable } else { model.blocks[block].cents() },
     }),
-    offsets: model.slope.steps()
-      .map(step => model.blocks_per_level() - step.rows * model.shape.columns - step.columns),
-    surface_size: model.blocks_per_level(),
+    links: Links.of(model),
     labels: List.filled(size, 0),
     label_counts: [size],
     rich_roots: [Deque()],
@@ -183,16 +180,18 @@ fn Forest.send_to_root(edit self, start: Size) {
 
 // Finds a required block that's one move nearer to an unpaid cost.
 fn Forest.find_payee(edit self, block: Size) -> Size? {
-  if block < @surface_size { return none }
-  for step in @nodes[block].next_step..@offsets.size {
-    upper = block - @offsets[step]
-    if @labels[upper] + 1 == @labels[block] {
-      @nodes[block].next_step = step
-      return upper
+  runs = @links.above(block)
+  for step in @nodes[block].next_step..runs.size {
+    first = block - runs[step].back
+    for upper in first..first + runs[step].size {
+      if @labels[upper] + 1 == @labels[block] {
+        @nodes[block].next_step = step
+        return upper
+      }
     }
   }
 
-  @nodes[block].next_step = @offsets.size
+  @nodes[block].next_step = runs.size
   none
 }
 
@@ -242,8 +241,10 @@ fn Forest.reachable(self) -> List<Bool> {
   }
 
   while waiting.pop() is some(block) {
-    if block >= @surface_size {
-      for offset in @offsets { neighbors.push(block - offset) }
+    for run in @links.above(block) {
+      for upper in block - run.back..block - run.back + run.size {
+        if not is_reached[upper] { neighbors.push(upper) }
+      }
     }
 
     if @payment_at(block) is some(payment) { neighbors.push(payment.payer) }
