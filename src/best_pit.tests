@@ -1,6 +1,4 @@
-import ./samples {
-  Kind, angled_model, at_the_limit, cents_of, marginal_model, medium_model, section,
-}
+import ./samples { Kind, at_the_limit, cents_of, marginal_model, medium_model, section }
 
 fn shared_cost() -> Model { section(["-1 -1 -1 -1", "0 2.5 2.5 0"]) }
 
@@ -73,7 +71,7 @@ test "the largest amounts are added exactly" {
 }
 
 test "every cut passes its check" (kind: Kind, seed: u64) {
-  model = each(angled_model(seed), medium_model(kind, seed), marginal_model(kind, seed))
+  model = each(medium_model(kind, seed), marginal_model(kind, seed))
   pit = find(model)
   expect pit.value.units == cents_of(model, pit.dug)
 }

@@ -94,3 +94,5 @@ pub fn by_level(model: Model) -> List<Cone> {
 
   cones
 }
+
+pub fn floors(model: Model) -> List<List<Strip>> { by_level(model).map(cone => cone.floor) }

@@ -1,6 +1,6 @@
 import ./angles { Angles, BlockSize, Walls }
 import ./model { Block, Shape }
-import ./samples { angled_model, plain_cone, plain_outline }
+import ./samples { medium_model, plain_cone, plain_outline }
 
 fn places_in(strips: [Strip]) -> List<Place> {
   strips.flat_map(strip => List.filled_by(strip.last - strip.first + 1, passed => {
@@ -10,7 +10,7 @@ fn places_in(strips: [Strip]) -> List<Place> {
 
 // A wide model has room for deeper cones.
 fn roomy_model(seed: u64) -> Model {
-  model = angled_model(seed)
+  model = medium_model(:angles, seed)
   shape = Shape { ..model.shape, columns: 17, rows: if model.shape.rows == 1 { 1 } else { 15 } }
   Model.of(
     shape,
@@ -52,7 +52,7 @@ test "a cone's steps are the required blocks that no other one leads to" (seed: 
 }
 
 test "a level has a cone if any of its blocks keeps within the sides" (seed: u64) {
-  model = angled_model(seed)
+  model = medium_model(:angles, seed)
   deepest = List
     .filled_by(model.blocks.size, block => model.place_of(block))
     .last_where(place => not model.runs_past_side(place))

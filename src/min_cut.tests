@@ -1,8 +1,8 @@
 import graph
 import ./model { Shape }
 import ./samples {
-  Kind, angled_model, at_the_limit, cents_of, drawn, marginal_model, medium_model, random_model,
-  required_above, section, sparse_model,
+  Kind, at_the_limit, cents_of, drawn, marginal_model, medium_model, random_model, required_above,
+  section, sparse_model,
 }
 
 fn best_pit(levels: [Str]) -> Text {
@@ -75,12 +75,7 @@ fn best_by_library(model: Model) -> List<Bool> {
 }
 
 test "it finds the cut that another algorithm finds" (kind: Kind, seed: u64) {
-  model = each(
-    angled_model(seed),
-    medium_model(kind, seed),
-    marginal_model(kind, seed),
-    sparse_model(kind, seed),
-  )
+  model = each(medium_model(kind, seed), marginal_model(kind, seed), sparse_model(kind, seed))
   expect solve(model).dug == best_by_library(model)
 }
 

@@ -56,12 +56,6 @@ pub fn Place.up(self, step: Step) -> Place {
   Place { level: @level - 1, row: @row + step.rows, column: @column + step.columns }
 }
 
-// Only patterns have steps. This stands in until the rest of the program can work with angles.
-pub fn Slope.steps(self) -> [Step] {
-  :pattern(pattern) = self else panic("angles aren't supported here yet")
-  pattern.steps()
-}
-
 // How far a block reaches on some level above it, in millimetres.
 data Reach { north: Int = 0, east: Int = 0, south: Int = 0, west: Int = 0 }
 

@@ -60,20 +60,57 @@ static int64_t take_next(BlockSet set, int64_t start) {
   return leaf - set.first_leaf;
 }
 
+// How many blocks a cone spreads from its tip in each direction.
+typedef struct {
+  int64_t north, east, south, west;
+} Spread;
+
+typedef struct {
+  int64_t level, row, column;
+} Tip;
+
 typedef struct {
   Ground ground;
   Stack *stacks;  // Row by row.
-  Cut *cone;      // The cone that was listed last. It has room for a cut in every stack.
+  Cut *cone;      // A pattern's cone that was listed last. It has room for a cut in every stack.
   size_t cone_size;
   BlockSet to_try;  // The blocks whose cones may pay.
 
+  Spread *spreads;     // With angles, by level.
+  int64_t last_level;  // No deeper block has a cone that can be dug.
+
   // A cone that didn't pay can't do so until something near it is dug, so its block is set aside.
-  // The surface is divided into squares, as wide as the model is deep, and each has a linked list
+  // The surface is divided into tiles, half as wide as the widest cone, and each has a linked list
   // of those blocks. A list ends with 0, since that block is on the surface and is never set aside.
-  int64_t squares_across;
-  int64_t *first_aside;  // By square, row by row.
+  int64_t tile_rows, tile_columns;
+  int64_t tiles_across;
+  int64_t *first_aside;  // By tile, row by row.
   int64_t *next_aside;   // By block.
 } Mine;
+
+static bool has_angles(const Mine *mine) { return mine->ground.blocks_required == 0; }
+
+static Spread spread_of(const Mine *mine, int64_t level) {
+  if (has_angles(mine)) return mine->spreads[level];
+  int64_t rows = mine->ground.blocks_required == 3 ? 0 : level;
+  return (Spread){.north = rows, .east = level, .south = rows, .west = level};
+}
+
+static Spread *spreads_of_floors(Ground ground) {
+  Spread *spreads = stet_allocate(ground.floors.size * sizeof(Spread));
+  for (size_t level = 0; level < ground.floors.size; level++) {
+    Spread *spread = &spreads[level];
+    for (size_t i = 0; i < ground.floors.data[level].size; i++) {
+      Strip strip = ground.floors.data[level].data[i];
+      spread->north = larger(spread->north, -strip.row);
+      spread->east = larger(spread->east, strip.last);
+      spread->south = larger(spread->south, strip.row);
+      spread->west = larger(spread->west, -strip.first);
+    }
+  }
+
+  return spreads;
+}
 
 static Mine survey(Ground ground) {
   int64_t stack_count = ground.rows * ground.columns;
@@ -90,27 +127,37 @@ static Mine survey(Ground ground) {
     }
   }
 
-  int64_t squares_across = (ground.columns - 1) / ground.levels + 1;
-  int64_t squares_down = (ground.rows - 1) / ground.levels + 1;
-  return (Mine){
+  Mine mine = {
       .ground = ground,
       .stacks = stacks,
       .cone = stet_allocate(stack_count * sizeof(Cut)),
       .to_try = empty_set(ground.cents.size),
-      .squares_across = squares_across,
-      .first_aside = stet_allocate(squares_across * squares_down * sizeof(int64_t)),
+      .spreads = spreads_of_floors(ground),
       .next_aside = stet_allocate(ground.cents.size * sizeof(int64_t)),
   };
+  mine.last_level = (has_angles(&mine) ? (int64_t)ground.floors.size : ground.levels) - 1;
+
+  Spread widest = spread_of(&mine, mine.last_level);
+  mine.tile_rows = (widest.north + widest.south) / 2 + 1;
+  mine.tile_columns = (widest.west + widest.east) / 2 + 1;
+  mine.tiles_across = (ground.columns - 1) / mine.tile_columns + 1;
+  int64_t tiles_down = (ground.rows - 1) / mine.tile_rows + 1;
+  mine.first_aside = stet_allocate(mine.tiles_across * tiles_down * sizeof(int64_t));
+  return mine;
 }
 
-// Lists a block and all that's still in place above it. Returns false if the cone can't be dug,
-// because it reaches protected ground or runs past the side of the model.
+static bool is_within_sides(const Mine *mine, Tip tip) {
+  if (tip.level > mine->last_level) return false;
+  Spread spread = spread_of(mine, tip.level);
+  return spread.north <= tip.row && spread.south < mine->ground.rows - tip.row &&
+         spread.west <= tip.column && spread.east < mine->ground.columns - tip.column;
+}
+
+// Lists a block and all that's still in place above it, under a pattern. Returns false if the cone
+// reaches protected ground.
 static bool list_cone(Mine *mine, int64_t level, int64_t row, int64_t column) {
   Ground ground = mine->ground;
-  int64_t row_reach = ground.blocks_required == 3 ? 0 : level;
-  if (column < level || column + level >= ground.columns) return false;
-  if (row < row_reach || row + row_reach >= ground.rows) return false;
-
+  int64_t row_reach = spread_of(mine, level).north;
   size_t size = 0;
   for (int64_t down = -row_reach; down <= row_reach; down++) {
     for (int64_t across = -level; across <= level; across++) {
@@ -138,28 +185,61 @@ static bool cone_pays(const Mine *mine) {
   return cents > 0;
 }
 
+typedef enum { DUG, DOESNT_PAY, PROTECTED } Outcome;
+
+static Outcome try_pattern_cone(Mine *mine, Tip tip) {
+  if (!list_cone(mine, tip.level, tip.row, tip.column)) return PROTECTED;
+  if (!cone_pays(mine)) return DOESNT_PAY;
+  for (size_t i = 0; i < mine->cone_size; i++) mine->cone[i].stack->dug_depth = mine->cone[i].depth;
+  return DUG;
+}
+
+static Outcome try_angled_cone(Mine *mine, Tip tip) {
+  StripList floor = mine->ground.floors.data[tip.level];
+  int64_t cents = 0;
+  for (size_t i = 0; i < floor.size; i++) {
+    Strip strip = floor.data[i];
+    int64_t depth = strip.level + 1;
+    Stack *stacks = &mine->stacks[(tip.row + strip.row) * mine->ground.columns + tip.column];
+    for (Stack *stack = stacks + strip.first; stack <= stacks + strip.last; stack++) {
+      if (depth > stack->allowed_depth) return PROTECTED;
+      if (depth > stack->dug_depth) cents += stack->cents_to[depth] - stack->cents_to[stack->dug_depth];
+    }
+  }
+
+  if (cents <= 0) return DOESNT_PAY;
+  for (size_t i = 0; i < floor.size; i++) {
+    Strip strip = floor.data[i];
+    Stack *stacks = &mine->stacks[(tip.row + strip.row) * mine->ground.columns + tip.column];
+    for (Stack *stack = stacks + strip.first; stack <= stacks + strip.last; stack++) {
+      stack->dug_depth = larger(stack->dug_depth, strip.level + 1);
+    }
+  }
+
+  return DUG;
+}
+
 static bool is_dug(const Mine *mine, int64_t block) {
   int64_t stack_count = mine->ground.rows * mine->ground.columns;
   return block / stack_count < mine->stacks[block % stack_count].dug_depth;
 }
 
-static void set_aside(Mine *mine, int64_t block, int64_t row, int64_t column) {
-  int64_t side = mine->ground.levels;
-  int64_t *first = &mine->first_aside[row / side * mine->squares_across + column / side];
-  mine->next_aside[block] = *first;
-  *first = block;
+static void set_aside(Mine *mine, int64_t block, Tip tip) {
+  int64_t tile = tip.row / mine->tile_rows * mine->tiles_across + tip.column / mine->tile_columns;
+  mine->next_aside[block] = mine->first_aside[tile];
+  mine->first_aside[tile] = block;
 }
 
-// Brings back every block that was set aside, and whose cone may overlap this block's.
-static void retry_near(Mine *mine, int64_t level, int64_t row, int64_t column) {
-  Ground ground = mine->ground;
-  int64_t side = ground.levels;
-  int64_t reach = level + ground.levels - 1;  // This cone's radius, and that of the deepest.
-  int64_t top = larger(row - reach, 0), bottom = smaller(row + reach, ground.rows - 1);
-  int64_t left = larger(column - reach, 0), right = smaller(column + reach, ground.columns - 1);
-  for (int64_t down = top / side; down <= bottom / side; down++) {
-    for (int64_t across = left / side; across <= right / side; across++) {
-      int64_t *first = &mine->first_aside[down * mine->squares_across + across];
+// Brings back every block that was set aside, and whose cone may overlap this one.
+static void retry_near(Mine *mine, Tip tip) {
+  Spread own = spread_of(mine, tip.level), widest = spread_of(mine, mine->last_level);
+  int64_t top = larger(tip.row - own.north - widest.south, 0);
+  int64_t bottom = smaller(tip.row + own.south + widest.north, mine->ground.rows - 1);
+  int64_t left = larger(tip.column - own.west - widest.east, 0);
+  int64_t right = smaller(tip.column + own.east + widest.west, mine->ground.columns - 1);
+  for (int64_t down = top / mine->tile_rows; down <= bottom / mine->tile_rows; down++) {
+    for (int64_t across = left / mine->tile_columns; across <= right / mine->tile_columns; across++) {
+      int64_t *first = &mine->first_aside[down * mine->tiles_across + across];
       for (; *first != 0; *first = mine->next_aside[*first]) add_block(mine->to_try, *first);
     }
   }
@@ -167,17 +247,13 @@ static void retry_near(Mine *mine, int64_t level, int64_t row, int64_t column) {
 
 // Digs a block's cone if it pays. One that can't be dug now never can, so it isn't tried again.
 static void try_cone(Mine *mine, int64_t block) {
-  Ground ground = mine->ground;
-  int64_t line = block / ground.columns;
-  int64_t level = line / ground.rows, row = line % ground.rows, column = block % ground.columns;
-  if (is_dug(mine, block) || !list_cone(mine, level, row, column)) return;
+  int64_t rows = mine->ground.rows, columns = mine->ground.columns, line = block / columns;
+  Tip tip = {.level = line / rows, .row = line % rows, .column = block % columns};
+  if (is_dug(mine, block) || !is_within_sides(mine, tip)) return;
 
-  if (cone_pays(mine)) {
-    for (size_t i = 0; i < mine->cone_size; i++) mine->cone[i].stack->dug_depth = mine->cone[i].depth;
-    retry_near(mine, level, row, column);
-  } else {
-    set_aside(mine, block, row, column);
-  }
+  Outcome outcome = has_angles(mine) ? try_angled_cone(mine, tip) : try_pattern_cone(mine, tip);
+  if (outcome == DUG) retry_near(mine, tip);
+  if (outcome == DOESNT_PAY) set_aside(mine, block, tip);
 }
 
 static BoolList old_module_dig_cones(Ground ground) {

@@ -1,4 +1,5 @@
 // The survey office's old module. old_module.c answers the port.
+import ./cones { Strip }
 import ./model { Model, max_stake, total_stake }
 
 // A model as the C code takes it. Both lists have an item for each block, in reading order.
@@ -6,7 +7,10 @@ pub data Ground {
   columns: Int,
   rows: Int,
   levels: Int,
+  // The size of a pattern, or 0 with angles.
   blocks_required: Int,
+  // With angles, the floor of each level's cone, down to the last level that can be dug.
+  floors: List<List<Strip>>,
   cents: List<Int>,
   is_protected: List<Bool>,
 }
@@ -16,7 +20,7 @@ spec fn Ground.is_fit_for_c(self) -> Bool {
   @columns >= 1
     and @rows >= 1
     and @levels >= 1
-    and @blocks_required is 3 | 5 | 9
+    and (@blocks_required is 3 | 5 | 9 or (@blocks_required == 0 and @floors.size >= 1))
     and @cents.size == @levels * @rows * @columns
     and @is_protected.size == @cents.size
     and total_stake(@cents) <= max_stake
@@ -25,7 +29,10 @@ spec fn Ground.is_fit_for_c(self) -> Bool {
 // Whether the C code is told the truth about the model.
 spec fn Ground.describes(self, model: Model) -> Bool {
   (@columns, @rows, @levels) == (model.shape.columns, model.shape.rows, model.shape.levels)
-    and @blocks_required == model.slope.steps().size
+    and match model.slope {
+      :pattern(pattern) => @blocks_required == pattern.block_count
+      :angles(_) => @blocks_required == 0 and @floors == cones.floors(model)
+    }
     and @cents.size == model.blocks.size
     and @is_protected.size == model.blocks.size
     and every index, block in model.blocks {
@@ -46,11 +53,17 @@ pub port OldModule {
 pub fn propose_pit(model: Model) -> List<Bool> {
   claim any OldModule.dig_cones(ground) returned dug { ground.describes(model) and result == dug }
 
+  (blocks_required, floors) = match model.slope {
+    :pattern(pattern) => (pattern.block_count, List<List<Strip>>())
+    :angles(_) => (0, cones.floors(model))
+  }
+
   OldModule.dig_cones(Ground {
     columns: model.shape.columns,
     rows: model.shape.rows,
     levels: model.shape.levels,
-    blocks_required: model.slope.steps().size,
+    blocks_required,
+    floors,
     cents: model.blocks.map(block => block.cents()),
     is_protected: model.blocks.map(block => block is :protected),
   })

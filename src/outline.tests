@@ -1,7 +1,7 @@
-import ./samples { angled_model, plain_outline }
+import ./samples { medium_model, plain_outline }
 
 test "an outline has the places that the plain rule requires" (seed: u64) {
-  model = angled_model(seed)
+  model = medium_model(:angles, seed)
   for lower in 0..model.shape.levels {
     for upper in 0..lower {
       spans = of(model, lower, upper)

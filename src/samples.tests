@@ -21,17 +21,6 @@ pub fn drawn(model: Model, dug: [Bool]) -> Text {
   picture
 }
 
-// The slopes that random models are drawn with.
-pub type Kind = three | five | nine
-
-fn Kind.slope(self) -> Slope {
-  match self {
-    :three => :pattern(:three)
-    :five => :pattern(:five)
-    :nine => :pattern(:nine)
-  }
-}
-
 // Half of the angles are round ones, since those put blocks exactly on an outline.
 fn random_angle(edit rng: random.Rng) -> Angle {
   if rng.below(20) == 0 { return Angle.units(100 + rng.below(751)) }
@@ -53,7 +42,7 @@ fn random_length(edit rng: random.Rng) -> Length {
   Length.units(if rng.below(2) == 0 { 10_000 } else { 5_000 + rng.below(15_000) })
 }
 
-pub fn random_angles(levels: Int, edit rng: random.Rng) -> Angles {
+fn random_angles(levels: Int, edit rng: random.Rng) -> Angles {
   block = BlockSize {
     west_to_east: random_length(edit rng),
     north_to_south: random_length(edit rng),
@@ -71,12 +60,24 @@ pub fn random_angles(levels: Int, edit rng: random.Rng) -> Angles {
   angles
 }
 
-// A `medium_model` with angles.
-pub fn angled_model(seed: u64) -> Model {
-  var rng = random.new(seed)
-  model = medium_model(:three, seed)
-  Model.of(model.shape, :angles(random_angles(model.shape.levels, edit rng)), model.blocks)
-    else panic("only the slope has changed")
+// The slopes that random models are drawn with.
+pub type Kind = three | five | nine | angles
+
+fn Kind.slope(self, levels: Int, seed: u64) -> Slope {
+  var rng = random.new(~seed)
+  match self {
+    :three => :pattern(:three)
+    :five => :pattern(:five)
+    :nine => :pattern(:nine)
+    :angles => :angles(random_angles(levels, edit rng))
+  }
+}
+
+// How many blocks the cone of a block on this level has, without the block itself.
+fn cover_size(shape: Shape, slope: Slope, level: Int) -> Int {
+  air = List.filled(shape.levels * shape.rows * shape.columns, Block.rock(0))
+  model = Model.of(shape, slope, air) else panic("there's a block for each place")
+  plain_cone(model, level).size - 1
 }
 
 // The values are small, so that pits often tie, and the seed also decides how rich the ground is.
@@ -91,7 +92,8 @@ pub fn random_model(shape: Shape, kind: Kind, seed: u64) -> Model {
     blocks.push(if is_protected { :protected } else { :rock(Money.units(cents)) })
   }
 
-  Model.of(shape, kind.slope(), blocks) else panic("there's a block for each place")
+  Model.of(shape, kind.slope(shape.levels, seed), blocks)
+    else panic("there's a block for each place")
 }
 
 // A model of up to 14 by 14 by 7 blocks.
@@ -107,20 +109,18 @@ pub fn marginal_model(kind: Kind, seed: u64) -> Model {
   var rng = random.new(seed), blocks = List<Block>()
   rows = if kind is :three { 2 + rng.below(3) } else { 9 + rng.below(3) }
   shape = Shape { columns: 12 + rng.below(5), rows, levels: 3 + rng.below(2) }
+  slope = kind.slope(shape.levels, seed)
+  top_grade = 6 + cover_size(shape, slope, 1)
   for level in 0..shape.levels {
     for _ in 0..shape.rows * shape.columns {
       is_ore = level > 0 and rng.below(100) < 45
-      cents = if is_ore {
-        1 + rng.below(6 + kind.slope().steps().size)
-      } else {
-        -1 - Int(rng.below(3))
-      }
+      cents = if is_ore { 1 + rng.below(top_grade) } else { -1 - Int(rng.below(3)) }
 
       blocks.push(if rng.below(200) == 0 { :protected } else { :rock(Money.units(cents)) })
     }
   }
 
-  Model.of(shape, kind.slope(), blocks) else panic("there's a block for each place")
+  Model.of(shape, slope, blocks) else panic("there's a block for each place")
 }
 
 // A wide, shallow model with lone ore blocks, each of which nearly pays for its cone, or only just
@@ -131,13 +131,9 @@ pub fn sparse_model(kind: Kind, seed: u64) -> Model {
   rows = if kind is :three { 1 + rng.below(3) } else { 12 + rng.below(12) }
   shape = Shape { columns: 12 + rng.below(12), rows, levels }
   max_shortfall = 3 + rng.below(10)
+  slope = kind.slope(levels, seed)
   for level in 0..levels {
-    layer = match kind {
-      :three => 2 * level + 1
-      :five => 2 * level * (level + 1) + 1
-      :nine => (2 * level + 1) * (2 * level + 1)
-    }
-
+    layer = 1 + cover_size(shape, slope, level) - cover
     cover += layer
     for _ in 0..shape.rows * shape.columns {
       is_ore = level > 0 and rng.below(layer + 1) == 0
@@ -146,7 +142,7 @@ pub fn sparse_model(kind: Kind, seed: u64) -> Model {
     }
   }
 
-  Model.of(shape, kind.slope(), blocks) else panic("there's a block for each place")
+  Model.of(shape, slope, blocks) else panic("there's a block for each place")
 }
 
 // The same ground, scaled up until its profits and costs come to exactly the most that's allowed.

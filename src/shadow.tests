@@ -1,8 +1,8 @@
 import random
-import ./samples { Kind, angled_model, medium_model, plain_cone }
+import ./samples { Kind, medium_model, plain_cone }
 
 test "a block is shaded if its cone has standing ground in it" (kind: Kind, seed: u64) {
-  model = each(medium_model(kind, seed), angled_model(seed))
+  model = medium_model(kind, seed)
   var rng = random.new(seed)
   rarity = [3, 30, 300][rng.below(3)]
   is_standing = List.filled_by(model.blocks.size, _ => rng.below(rarity) == 0)

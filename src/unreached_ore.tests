@@ -2,7 +2,7 @@ import random
 import ./best_pit
 import ./model { Block, Pattern, Shape }
 import ./model_file
-import ./samples { Kind, angled_model, at_the_limit, medium_model, section, unreached_amounts }
+import ./samples { Kind, at_the_limit, medium_model, section, unreached_amounts }
 
 test "ore counts if its cone leaves the model on any level" {
   expect find(section(["1 2 4 8 16", "0 0 0 0 0", "0 0 0 0 0"])) == UnreachedOre {}
@@ -31,7 +31,7 @@ test "the end of one row isn't beside the start of the next" {
 }
 
 test "it finds the same ore as following every cone does" (kind: Kind, seed: u64) {
-  drawn = each(medium_model(kind, seed), angled_model(seed))
+  drawn = medium_model(kind, seed)
   for model in [drawn, at_the_limit(drawn, seed)] {
     amounts = unreached_amounts(model)
     expect find(model) == UnreachedOre { blocks: amounts.size, value: Money.units(amounts.sum()) }

@@ -29,11 +29,6 @@ proof fn no_pit_holds_more(model: Model, balances: [Int], dug: [Bool]) {
 proof fn dug_is_within_limits(model: Model, dug: [Bool], block: Int) {
   require is_safe(model, dug), 0 <= block < dug.size, dug[block]
   claim not model.is_off_limits(block)
-
-  place = model.place_of(block)
-  prove every step in model.slope.steps() {
-    if place.level > 0 { model.requires(place, place.up(step)) }
-  }
 }
 
 proof fn spare_money_is_a_ceiling(model: Model, balances: [Int]) {
