@@ -1,8 +1,11 @@
 // Wall angles, and how far to the side they carry a block's requirements.
 import big
 
-pub type Length = Decimal(3) where 1 <= it <= 100  // In metres, so its units are millimetres.
-pub type Angle = Decimal(1) where 10 <= it <= 85   // In degrees above the horizontal.
+pub type Metres = Decimal(3)  // So its units are millimetres.
+pub type Degrees = Decimal(1)
+
+pub type Length = Metres where 1 <= it <= 100
+pub type Angle = Degrees where 10 <= it <= 85  // Above the horizontal.
 
 pub data BlockSize { west_to_east: Length, north_to_south: Length, height: Length }
 

@@ -233,7 +233,7 @@ fn audited_pits(model: Model, seed: u64) -> PrintedPits {
   pits
 }
 
-test "the printed pits are safe, and add up to the printed figures" (kind: PatternKind, seed: u64)
+test "the printed pits are safe, and add up to the printed figures" (kind: Kind, seed: u64)
     with scenarios {
   with_tool(() => {
     marginal = marginal_model(kind, seed)
@@ -245,7 +245,7 @@ test "the printed pits are safe, and add up to the printed figures" (kind: Patte
 
 test "a deep mine is printed in full, with blocks added and dropped" with scenarios {
   with_tool(() => {
-    model = random_model(Shape { columns: 30, rows: 22, levels: 11 }, each(:three, :five, :nine), 4)
+    model = random_model(Shape { columns: 30, rows: 22, levels: 11 }, each(Kind.all), 4)
     PrintedPits { old_pit, new_pit } = audited_pits(model, 0)
     blocks = List.filled_by(model.blocks.size, block => block)
     expect blocks.any(block => new_pit[block] and not old_pit[block])
@@ -291,6 +291,3 @@ test "an unsafe old pit exits with 4, and isn't printed" with scenarios {
     }
   })
 }
-
-// Angles can't be read from a file yet.
-type PatternKind = Kind where it is not :angles

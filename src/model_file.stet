@@ -1,9 +1,16 @@
 // Reads a model from its text, which README.md describes.
+import ./angles { Angle, Angles, BlockSize, Degrees, Length, Metres, Walls, Zone }
 import ./model { Block, Extent, Model, Money, Pattern, Place, Shape, Slope, max_stake }
 
 pub type Problem =
   | bad_size
+  | bad_block_size
   | bad_slope
+  | bad_angles
+  | no_block_size
+  | from_on_first_slope
+  | bad_from(after: Int, levels: Int)
+  | pattern_not_alone
   | bad_block(column: Int)
   | wrong_row_length(found: Int, expected: Int)
   | too_many_rows
@@ -13,7 +20,15 @@ pub type Problem =
 fn Problem.message(self) -> Text {
   match self {
     :bad_size => "expected `size COLUMNS ROWS LEVELS`, with each at least 1"
-    :bad_slope => "expected `slope three`, `slope five` or `slope nine`"
+    :bad_block_size =>
+      "expected `block` and three lengths from 1 to 100, with at most three decimal places"
+    :bad_slope => "expected `slope three`, `slope five`, `slope nine`, or `slope` and angles"
+    :bad_angles => "expected one angle or four, from 10 to 85, with at most one decimal place"
+    :no_block_size => "angles need a `block` line directly after `size`"
+    :from_on_first_slope => "the first `slope` line starts at level 1, so it can't have `from`"
+    :bad_from(after, levels) =>
+      "the line should end with `from` and a level that's deeper than {after}, and at most {levels}"
+    :pattern_not_alone => "a pattern can't have `from`, or be mixed with other `slope` lines"
     :bad_block(column) => "block {column} should be X, or an amount with at most two decimal places"
     :wrong_row_length(found, expected) =>
       "the row has {found.with_noun("block", "blocks")}, but the size calls for {expected}"
@@ -33,6 +48,8 @@ data Line { number: Int, text: Str }
 fn Line.invalid(self, problem: Problem) -> InvalidModel {
   InvalidModel { line_number: @number, problem }
 }
+
+fn Line.starts_with(self, keyword: Str) -> Bool { @text.words().first() == keyword }
 
 fn lines_of(text: Str) -> List<Line> {
   var lines = List<Line>()
@@ -55,9 +72,80 @@ fn parse_size(text: Str) -> Shape? {
   }
 }
 
-fn parse_slope(text: Str) -> Slope? {
-  ["slope", name] = text.words().list() else return none
-  :pattern(try Pattern.from_name(name))
+fn parse_length(word: Str) -> Length? { Length.of(try Metres.read(word)) }
+
+fn parse_block_size(text: Str) -> BlockSize? {
+  ["block", west_to_east, north_to_south, height] = text.words().list() else return none
+  BlockSize {
+    west_to_east: try parse_length(west_to_east),
+    north_to_south: try parse_length(north_to_south),
+    height: try parse_length(height),
+  }
+}
+
+fn parse_angle(word: Str) -> Angle? { Angle.of(try Degrees.read(word)) }
+
+fn parse_walls(words: [Str]) -> Walls? {
+  (north, east, south, west) = match words {
+    [all] => (all, all, all, all)
+    [north, east, south, west] => (north, east, south, west)
+    else => return none
+  }
+
+  Walls {
+    north: try parse_angle(north),
+    east: try parse_angle(east),
+    south: try parse_angle(south),
+    west: try parse_angle(west),
+  }
+}
+
+// A later `slope` line. `after` is the level where the last one started, counting from 1.
+fn parse_zone(line: Line, after: Int, levels: Extent) -> Zone {
+  words = line.text.words().list()
+  if words is [_, name, ..] and Pattern.from_name(name) is not none {
+    fail line.invalid(:pattern_not_alone)
+  }
+
+  ["slope", .., "from", number] = words else fail line.invalid(:bad_from(after, levels))
+  level = parse_extent(number) else fail line.invalid(:bad_from(after, levels))
+  if not (after < level <= levels) { fail line.invalid(:bad_from(after, levels)) }
+  walls = parse_walls(words[1..words.size - 2]) else fail line.invalid(:bad_angles)
+  Zone { first_level: level - 1, walls }
+}
+
+// Reads any `block` line, and the `slope` lines, of which there has to be at least one.
+fn parse_slope(lines: [Line], levels: Extent) -> Slope {
+  var block: BlockSize? = none
+  if lines[0].starts_with("block") {
+    block = parse_block_size(lines[0].text) else fail lines[0].invalid(:bad_block_size)
+  }
+
+  slope_lines = if block is none { lines } else { lines[1..] }
+  (first, words) = (slope_lines[0], slope_lines[0].text.words().list())
+  ["slope", name, ..] = words else fail first.invalid(:bad_slope)
+  if Pattern.from_name(name) is some(pattern) {
+    if words.size > 2 {
+      fail first.invalid(if words.has("from") { :pattern_not_alone } else { :bad_slope })
+    }
+
+    if slope_lines.get(1) is some(second) { fail second.invalid(:pattern_not_alone) }
+    return :pattern(pattern)
+  }
+
+  if name[0].is_letter() { fail first.invalid(:bad_slope) }
+  if words.has("from") { fail first.invalid(:from_on_first_slope) }
+  var angles = Angles {
+    top: parse_walls(words[1..]) else fail first.invalid(:bad_angles),
+    block: block else fail first.invalid(:no_block_size),
+  }
+
+  for line in slope_lines[1..] {
+    after = (angles.deeper.last()?.first_level else 0) + 1
+    angles.deeper.push(parse_zone(line, after, levels))
+  }
+
+  :angles(angles)
 }
 
 fn parse_block(word: Str) -> Block? {
@@ -122,12 +210,14 @@ fn parse_blocks(lines: [Line], shape: Shape) -> List<Block> {
 // **Each value and each X lands on the block where it's written, and no word is left over.**
 spec fn spells_model(lines: [Line], model: Model) -> Bool {
   Shape { columns, rows, levels } = model.shape
-  lines.size == 2 + levels * rows
+  start = lines.size - levels * rows
+  start >= 2
     and parse_size(lines[0].text) == model.shape
-    and parse_slope(lines[1].text) == model.slope
+    and parse_slope(lines[1..start], levels) returns slope
+    and slope == model.slope
     and every place: Place {
       if model.contains(place) {
-        words = lines[2 + place.level * rows + place.row].text.word_list()
+        words = lines[start + place.level * rows + place.row].text.word_list()
         words.size == columns and spells(words[place.column], model.blocks[model.index_of(place)])
       }
     }
@@ -141,8 +231,14 @@ pub fn parse(text: Str) -> Model {
 
   size_line = lines.get(0) else end
   shape = parse_size(size_line.text) else fail size_line.invalid(:bad_size)
-  slope_line = lines.get(1) else end
-  slope = parse_slope(slope_line.text) else fail slope_line.invalid(:bad_slope)
-  blocks = parse_blocks(lines[2..], shape)
+  var start = if lines.get(1) is some(second) and second.starts_with("block") { 3 } else { 2 }
+  while lines.get(start) is some(line) and line.starts_with("slope") { start += 1 }
+
+  // If the file ends too soon, its end stands for the missing `slope` line, and is refused.
+  slope = parse_slope(
+    if start <= lines.size { lines[1..start] } else { lines[1..] + [end] },
+    shape.levels,
+  )
+  blocks = parse_blocks(lines[start..], shape)
   Model.of(shape, slope, blocks) else fail end.invalid(:too_few_rows)
 }

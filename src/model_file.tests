@@ -21,7 +21,7 @@ test "the size is given as columns, rows and then levels" {
   expect model.blocks[model.index_of(Place { level: 0, row: 0, column: 2 })] == :rock(3)
 }
 
-test "any model is read back as it was written" (kind: PatternKind, seed: u64) {
+test "any model is read back as it was written" (kind: Kind, seed: u64) {
   small = medium_model(kind, seed)
   for model in [small, at_the_limit(small, seed)] {
     read_back = parse(written(model, seed))
@@ -61,7 +61,8 @@ test "the rows have to match the size" {
 }
 
 test "a huge size allocates nothing" {
-  expect parse("size 1 99999999999 99999999999\nslope nine\n1") fails InvalidModel {
+  slope = each("slope nine", "block 1 1 1\nslope 45\nslope 50 from 99999999999")
+  expect parse("size 1 99999999999 99999999999\n{slope}\n1") fails InvalidModel {
     problem: :too_few_rows,
     ..,
   }
@@ -78,10 +79,95 @@ test "the profits and costs together have to fit in 64 bits" {
 }
 
 test "damaged text is read or refused, without a panic" (position: u8, replacement: Text) {
-  at = Int(position) % sample.size
-  _ = complaint(sample[..at] + replacement + sample[at + 1..])
-  _ = complaint(sample[..at])
+  text = each(sample, "size 1 1 2\nblock 1 2 3\nslope 45\nslope 30 40 50 60 from 2\n1\n2")
+  at = Int(position) % text.size
+  _ = complaint(text[..at] + replacement + text[at + 1..])
+  _ = complaint(text[..at])
 }
 
-// Angles can't be read from a file yet.
-type PatternKind = Kind where it is not :angles
+// Reads the lines between the size and the blocks of a model with three levels.
+fn with_slope(lines: Str) -> Model { parse("size 1 1 3\n{lines}\n1\n2\n3") }
+
+test "lengths and angles are read in order, up to their limits" {
+  model = with_slope("block 1 100 12.345\nslope 10\nslope 85 42.5 48 45 from 3")
+  expect model.slope == :angles(Angles {
+    block: BlockSize { west_to_east: 1, north_to_south: 100, height: 12.345 },
+    top: Walls { north: 10, east: 10, south: 10, west: 10 },
+    deeper: [Zone { first_level: 2, walls: Walls { north: 85, east: 42.5, south: 48, west: 45 } }],
+  })
+}
+
+test "a length or an angle may be spelled in any way that an amount may" {
+  expect with_slope("block +10 1e1 10.0000\nslope 45.00").slope
+    == with_slope("block 10 10 10\nslope 45").slope
+}
+
+test "a bad `block` line is refused, even with a pattern" {
+  lengths = each("", "1 1", "1 1 1 1", "0.999 1 1", "1 100.001 1", "1 1 1.0001", "1 1 -5", "1 1 m")
+  expect with_slope("block {lengths}\nslope " + each("45", "five")) fails InvalidModel {
+    line_number: 2,
+    problem: :bad_block_size,
+  }
+
+  expect parse("size 1 1 1\nblock {lengths}") fails InvalidModel {
+    line_number: 2,
+    problem: :bad_block_size,
+  }
+}
+
+test "`block` comes once, between the size and the slope" {
+  expect complaint("size 1 1 1\n\nslope 45\nblock 1 1 1\n5")
+    == "line 3: angles need a `block` line directly after `size`"
+  expect with_slope("slope five\nblock 1 1 1") fails InvalidModel { line_number: 3, .. }
+  expect parse(
+    "size 1 1 1\nblock 1 1 1\n" + each("", "5", "block 1 1 1\nslope 45\n5")
+  ) fails InvalidModel { line_number: 3, problem: :bad_slope }
+}
+
+test "bad angles are refused on any line" {
+  angles = each("9.9", "85.1", "45.25", "-45", "45 45", "45 45 45", "45 45 45 45 45", "45 45 45 x")
+  expect with_slope("block 1 1 1\nslope {angles}") fails InvalidModel {
+    line_number: 3,
+    problem: :bad_angles,
+  }
+
+  expect with_slope("block 1 1 1\nslope 45\nslope {angles} from 2") fails InvalidModel {
+    line_number: 4,
+    problem: :bad_angles,
+  }
+}
+
+test "each later slope starts on a deeper level of the model" {
+  expect with_slope("block 1 1 1\nslope 45 from " + each("1", "2")) fails InvalidModel {
+    line_number: 3,
+    problem: :from_on_first_slope,
+  }
+
+  ending = each("", "from", "from 0", "from 1", "from 4", "from 2.0", "from -2", "from 2 3")
+  expect with_slope("block 1 1 1\nslope 45\nslope 50 {ending}") fails InvalidModel {
+    line_number: 4,
+    problem: :bad_from(1, 3),
+  }
+
+  expect with_slope("block 1 1 1\nslope 45\nslope from 2") fails InvalidModel {
+    line_number: 4,
+    problem: :bad_angles,
+  }
+
+  expect complaint("size 1 1 3\nblock 1 1 1\nslope 45\nslope 50 from 2\nslope 55 from 2")
+    == "line 5: the line should end with `from` and a level that's deeper than 2, and at most 3"
+}
+
+test "a pattern stands alone" {
+  expect with_slope("slope five from 2") fails InvalidModel {
+    line_number: 2,
+    problem: :pattern_not_alone,
+  }
+
+  lines =
+    each("five\nslope 45 from 2", "45\nslope five from 2", "45\nslope five", "five\nslope nine")
+  expect with_slope("block 1 1 1\nslope {lines}") fails InvalidModel {
+    line_number: 4,
+    problem: :pattern_not_alone,
+  }
+}
