@@ -13,6 +13,7 @@ import ./links { Links }
 import ./min_cut { Cut, Payment }
 import ./model { Model, Place }
 import ./pit { Pit, is_safe, worth }
+import ./skips { Skips }
 
 // **No safe pit is worth more than this.**
 pub spec fn is_ceiling(model: Model, cents: Int) -> Bool {

@@ -38,16 +38,17 @@ fn essential_blocks(model: Model, balances: [Int], payments: [Payment]) -> List<
   }
 
   links = Links.of(model)
+  var skips = Skips.new(balances.size)
   while search.waiting.pop() is some(block) {
     invariant search.has_only_essentials(model, cents)
 
     for run in links.above(block) {
-      for upper in block - run.back..block - run.back + run.size {
+      first = block - run.back
+      while skips.find_below(search.is_found, first, first + run.size, true) is some(upper) {
         // Nothing is proved about the links, so this tests that the block is required.
-        if not search.is_found[upper] and is_required(model, block, upper) {
-          search.add(upper)
-          proof cover_is_essential(model, cents, block, model.place_of(upper))
-        }
+        if not is_required(model, block, upper) { break }
+        search.add(upper)
+        proof cover_is_essential(model, cents, block, model.place_of(upper))
       }
     }
 

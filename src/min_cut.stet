@@ -9,6 +9,7 @@
 // to pay.
 import ./links { Links }
 import ./model { Model }
+import ./skips { Skips }
 
 pub data Payment { payer: Size, payee: Size, cents: Int }
 
@@ -33,6 +34,7 @@ type Forest {
   // A label is a lower bound on how many moves money needs to get from a block to an unpaid cost.
   // No block's label is below its parent's.
   labels: List<Size>,
+  label_skips: Skips,
   label_counts: List<Size>,
   // The roots that have money to spare, by label. There are none above `highest_label`.
   rich_roots: List<Deque<Size>>,
@@ -53,6 +55,7 @@ fn Forest.new(model: Model) -> Forest {
     }),
     links: Links.of(model),
     labels: List.filled(size, 0),
+    label_skips: Skips.new(size),
     label_counts: [size],
     rich_roots: [Deque()],
   }
@@ -94,6 +97,7 @@ fn Forest.strand(edit self, root: Size) {
   while waiting.pop() is some(block) {
     @label_counts[@labels[block]] -= 1
     @labels[block] = stranded
+    @label_skips.forget(block)
     var children = @nodes[block].first_child
     while children is some(child) {
       waiting.push(child)
@@ -112,6 +116,7 @@ fn Forest.raise_label(edit self, block: Size) {
   @label_counts[label - 1] -= 1
   @label_counts[label] += 1
   @labels[block] = label
+  @label_skips.forget(block)
   @nodes[block].next_step = 0
 }
 
@@ -180,14 +185,12 @@ fn Forest.send_to_root(edit self, start: Size) {
 
 // Finds a required block that's one move nearer to an unpaid cost.
 fn Forest.find_payee(edit self, block: Size) -> Size? {
-  runs = @links.above(block)
+  (runs, label) = (@links.above(block), @labels[block])
   for step in @nodes[block].next_step..runs.size {
     first = block - runs[step].back
-    for upper in first..first + runs[step].size {
-      if @labels[upper] + 1 == @labels[block] {
-        @nodes[block].next_step = step
-        return upper
-      }
+    if @label_skips.find_below(@labels, first, first + runs[step].size, label) is some(upper) {
+      @nodes[block].next_step = step
+      return upper
     }
   }
 
@@ -235,15 +238,17 @@ fn Forest.payment_at(self, block: Size) -> Payment? {
 // The blocks that spare money can reach, by a payment or a refund. Every best pit includes them.
 fn Forest.reachable(self) -> List<Bool> {
   var is_reached = @nodes.map(node => node.balance > 0)
-  var waiting = List<Size>(), neighbors = List<Size>()
+  var waiting = List<Size>(), neighbors = List<Size>(), skips = Skips.new(@nodes.size)
   for block, is_rich in is_reached {
     if is_rich { waiting.push(block) }
   }
 
   while waiting.pop() is some(block) {
     for run in @links.above(block) {
-      for upper in block - run.back..block - run.back + run.size {
-        if not is_reached[upper] { neighbors.push(upper) }
+      first = block - run.back
+      while skips.find_below(is_reached, first, first + run.size, true) is some(upper) {
+        is_reached[upper] = true
+        waiting.push(upper)
       }
     }
 
