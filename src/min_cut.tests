@@ -2,7 +2,7 @@ import graph
 import ./model { Shape }
 import ./samples {
   Kind, at_the_limit, cents_of, drawn, marginal_model, medium_model, random_model, required_above,
-  section, sparse_model,
+  section, sparse_model, tall_model,
 }
 
 fn best_pit(levels: [Str]) -> Text {
@@ -81,5 +81,10 @@ test "it finds the cut that another algorithm finds" (kind: Kind, seed: u64) {
 
 test "the two algorithms agree on deeper mines" {
   model = random_model(Shape { columns: 24, rows: 22, levels: 10 }, each(Kind.all), u64(each(0..6)))
+  expect solve(model).dug == best_by_library(model)
+}
+
+test "the two algorithms agree under tall blocks, whose runs of links are long" (seed: u64) {
+  model = tall_model(seed)
   expect solve(model).dug == best_by_library(model)
 }

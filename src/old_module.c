@@ -65,9 +65,22 @@ typedef struct {
   int64_t north, east, south, west;
 } Spread;
 
+// With angles, a cone is given by the lowest block that it has in each stack.
+typedef struct {
+  StripList strips;
+  Spread spread;
+  int64_t mean_length;  // Of the strips.
+} Floor;
+
 typedef struct {
   int64_t level, row, column;
 } Tip;
+
+// What's still in place in some stacks of a cone.
+typedef struct {
+  int64_t cents;
+  int64_t protected_stacks;
+} Contents;
 
 typedef struct {
   Ground ground;
@@ -76,8 +89,13 @@ typedef struct {
   size_t cone_size;
   BlockSet to_try;  // The blocks whose cones may pay.
 
-  Spread *spreads;     // With angles, by level.
+  Floor *floors;       // With angles, by level.
   int64_t last_level;  // No deeper block has a cone that can be dug.
+
+  // With angles a cone can be very wide, and then it mostly overlaps the last one in its row. So
+  // only the difference between them is added up, or dug.
+  Tip last_tried, last_dug;
+  Contents last_contents;  // What's in the last cone that was tried.
 
   // A cone that didn't pay can't do so until something near it is dug, so its block is set aside.
   // The surface is divided into tiles, half as wide as the widest cone, and each has a linked list
@@ -91,25 +109,30 @@ typedef struct {
 static bool has_angles(const Mine *mine) { return mine->ground.blocks_required == 0; }
 
 static Spread spread_of(const Mine *mine, int64_t level) {
-  if (has_angles(mine)) return mine->spreads[level];
+  if (has_angles(mine)) return mine->floors[level].spread;
   int64_t rows = mine->ground.blocks_required == 3 ? 0 : level;
   return (Spread){.north = rows, .east = level, .south = rows, .west = level};
 }
 
-static Spread *spreads_of_floors(Ground ground) {
-  Spread *spreads = stet_allocate(ground.floors.size * sizeof(Spread));
+static Floor *measure_floors(Ground ground) {
+  Floor *floors = stet_allocate(ground.floors.size * sizeof(Floor));
   for (size_t level = 0; level < ground.floors.size; level++) {
-    Spread *spread = &spreads[level];
-    for (size_t i = 0; i < ground.floors.data[level].size; i++) {
-      Strip strip = ground.floors.data[level].data[i];
-      spread->north = larger(spread->north, -strip.row);
-      spread->east = larger(spread->east, strip.last);
-      spread->south = larger(spread->south, strip.row);
-      spread->west = larger(spread->west, -strip.first);
+    StripList strips = ground.floors.data[level];
+    Spread spread = {0};
+    int64_t stacks = 0;
+    for (size_t i = 0; i < strips.size; i++) {
+      Strip strip = strips.data[i];
+      spread.north = larger(spread.north, -strip.row);
+      spread.east = larger(spread.east, strip.last);
+      spread.south = larger(spread.south, strip.row);
+      spread.west = larger(spread.west, -strip.first);
+      stacks += strip.last - strip.first + 1;
     }
+
+    floors[level] = (Floor){strips, spread, .mean_length = stacks / larger(strips.size, 1)};
   }
 
-  return spreads;
+  return floors;
 }
 
 static Mine survey(Ground ground) {
@@ -132,7 +155,9 @@ static Mine survey(Ground ground) {
       .stacks = stacks,
       .cone = stet_allocate(stack_count * sizeof(Cut)),
       .to_try = empty_set(ground.cents.size),
-      .spreads = spreads_of_floors(ground),
+      .floors = measure_floors(ground),
+      .last_tried = {.level = -1},
+      .last_dug = {.level = -1},
       .next_aside = stet_allocate(ground.cents.size * sizeof(int64_t)),
   };
   mine.last_level = (has_angles(&mine) ? (int64_t)ground.floors.size : ground.levels) - 1;
@@ -194,28 +219,71 @@ static Outcome try_pattern_cone(Mine *mine, Tip tip) {
   return DUG;
 }
 
-static Outcome try_angled_cone(Mine *mine, Tip tip) {
-  StripList floor = mine->ground.floors.data[tip.level];
-  int64_t cents = 0;
+// How many columns a tip lies to the east of an earlier one in its row. For any other, it's a shift
+// that leaves no overlap.
+static int64_t shift_from(const Mine *mine, Tip earlier, Tip tip) {
+  bool is_along = earlier.level == tip.level && earlier.row == tip.row && earlier.column < tip.column;
+  return is_along ? tip.column - earlier.column : mine->ground.columns;
+}
+
+static Stack *stack_at(const Mine *mine, Tip tip, int64_t rows_away, int64_t columns_away) {
+  return &mine->stacks[(tip.row + rows_away) * mine->ground.columns + tip.column + columns_away];
+}
+
+typedef enum { WEST, EAST } End;
+
+// Adds up one end of each strip of a cone's floor, with at most `width` stacks from each.
+static Contents contents_at(const Mine *mine, Tip tip, End end, int64_t width) {
+  StripList floor = mine->floors[tip.level].strips;
+  Contents contents = {0};
   for (size_t i = 0; i < floor.size; i++) {
     Strip strip = floor.data[i];
-    int64_t depth = strip.level + 1;
-    Stack *stacks = &mine->stacks[(tip.row + strip.row) * mine->ground.columns + tip.column];
-    for (Stack *stack = stacks + strip.first; stack <= stacks + strip.last; stack++) {
-      if (depth > stack->allowed_depth) return PROTECTED;
-      if (depth > stack->dug_depth) cents += stack->cents_to[depth] - stack->cents_to[stack->dug_depth];
+    int64_t depth = strip.level + 1, count = smaller(strip.last - strip.first + 1, width);
+    const Stack *stack = stack_at(mine, tip, strip.row, end == WEST ? strip.first : strip.last + 1 - count);
+    for (; count > 0; count--, stack++) {
+      if (depth > stack->allowed_depth) {
+        contents.protected_stacks++;
+      } else if (depth > stack->dug_depth) {
+        contents.cents += stack->cents_to[depth] - stack->cents_to[stack->dug_depth];
+      }
     }
   }
 
-  if (cents <= 0) return DOESNT_PAY;
+  return contents;
+}
+
+static Contents contents_of(const Mine *mine, Tip tip) {
+  // The difference takes two ends of each strip, so it's only quicker if the strips are long.
+  int64_t shift = shift_from(mine, mine->last_tried, tip);
+  if (2 * shift >= mine->floors[tip.level].mean_length) return contents_at(mine, tip, EAST, mine->ground.columns);
+
+  Contents last = mine->last_contents;
+  Contents lost = contents_at(mine, mine->last_tried, WEST, shift);
+  Contents gained = contents_at(mine, tip, EAST, shift);
+  return (Contents){
+      .cents = last.cents - lost.cents + gained.cents,
+      .protected_stacks = last.protected_stacks - lost.protected_stacks + gained.protected_stacks,
+  };
+}
+
+static Outcome try_angled_cone(Mine *mine, Tip tip) {
+  mine->last_contents = contents_of(mine, tip);
+  mine->last_tried = tip;
+  if (mine->last_contents.protected_stacks > 0) return PROTECTED;
+  if (mine->last_contents.cents <= 0) return DOESNT_PAY;
+
+  StripList floor = mine->floors[tip.level].strips;
+  int64_t shift = shift_from(mine, mine->last_dug, tip);
   for (size_t i = 0; i < floor.size; i++) {
     Strip strip = floor.data[i];
-    Stack *stacks = &mine->stacks[(tip.row + strip.row) * mine->ground.columns + tip.column];
-    for (Stack *stack = stacks + strip.first; stack <= stacks + strip.last; stack++) {
+    for (int64_t across = larger(strip.first, strip.last + 1 - shift); across <= strip.last; across++) {
+      Stack *stack = stack_at(mine, tip, strip.row, across);
       stack->dug_depth = larger(stack->dug_depth, strip.level + 1);
     }
   }
 
+  mine->last_contents.cents = 0;
+  mine->last_dug = tip;
   return DUG;
 }
 

@@ -1,7 +1,7 @@
 // These tests call the real C code, in its sandbox.
 import ./samples {
   Kind, at_the_limit, cents_of, drawn, marginal_model, medium_model, required_above, section,
-  sparse_model,
+  sparse_model, tall_model,
 }
 
 fn old_pit(levels: [Str]) -> Text {
@@ -84,5 +84,10 @@ test "it does so where cones only touch at their edges" (kind: Kind, seed: u64) 
 
 test "it still does so at the limit on money" (kind: Kind, seed: u64) {
   model = at_the_limit(each(medium_model(kind, seed), marginal_model(kind, seed)), seed)
+  expect propose_pit(model) == plain_cones(model)
+}
+
+test "it does so under tall blocks, where it only adds up the edges of a cone" (seed: u64) {
+  model = each(tall_model(seed), at_the_limit(tall_model(seed), seed))
   expect propose_pit(model) == plain_cones(model)
 }

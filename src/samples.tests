@@ -145,6 +145,36 @@ pub fn sparse_model(kind: Kind, seed: u64) -> Model {
   Model.of(shape, slope, blocks) else panic("there's a block for each place")
 }
 
+// A model of tall blocks, whose cones are many columns wide and overlap by all but their edges. Its
+// ore is as likely to pay for a whole cone as for an edge.
+pub fn tall_model(seed: u64) -> Model {
+  var rng = random.new(seed), blocks = List<Block>()
+  shape = Shape {
+    columns: 30 + rng.below(20),
+    rows: [1, 5, 7][rng.below(3)],
+    levels: 2 + rng.below(2),
+  }
+
+  block = BlockSize {
+    west_to_east: Length.units(1_000 + rng.below(2_000)),
+    north_to_south: 10,
+    height: 10,
+  }
+
+  slope = Slope.angles(Angles { ..random_angles(shape.levels, edit rng), block })
+  ore_percent = 10 + rng.below(80)
+  for level in 0..shape.levels {
+    top_grade = 3 + cover_size(shape, slope, level)
+    for _ in 0..shape.rows * shape.columns {
+      is_ore = level > 0 and rng.below(100) < ore_percent
+      cents = if is_ore { rng.below([6, 6, 6, 2 * top_grade][rng.below(4)]) } else { -1 }
+      blocks.push(if rng.below(150) == 0 { :protected } else { :rock(Money.units(cents)) })
+    }
+  }
+
+  Model.of(shape, slope, blocks) else panic("there's a block for each place")
+}
+
 // The same ground, scaled up until its profits and costs come to exactly the most that's allowed.
 // The cents that are left over go to random blocks, so that the last digit decides former ties.
 pub fn at_the_limit(model: Model, seed: u64) -> Model {
