@@ -24,13 +24,14 @@ type Node {
   first_child: Size? = none,
   previous_sibling: Size? = none,
   next_sibling: Size? = none,
-  // The runs of links before this one have been ruled out, until the block's label rises.
+  // This many runs of links have been ruled out, until the block's label rises.
   next_step: Size = 0,
 }
 
 type Forest {
   nodes: List<Node>,
   links: Links,
+  has_angles: Bool,
   // A label is a lower bound on how many moves money needs to get from a block to an unpaid cost.
   // No block's label is below its parent's.
   labels: List<Size>,
@@ -54,6 +55,7 @@ fn Forest.new(model: Model) -> Forest {
       balance: if model.is_off_limits(block) { unpayable } else { model.blocks[block].cents() },
     }),
     links: Links.of(model),
+    has_angles: model.slope is :angles(_),
     labels: List.filled(size, 0),
     label_skips: Skips.new(size),
     label_counts: [size],
@@ -183,14 +185,28 @@ fn Forest.send_to_root(edit self, start: Size) {
   if @nodes[block].balance > 0 and not was_rich { @enqueue(block) }
 }
 
-// Finds a required block that's one move nearer to an unpaid cost.
+// A number below `count` that looks random, but stays the same until the block's label rises.
+fn scattered(block: Size, label: Size, count: Size) -> Size {
+  mixed = (u64(block) +% (u64(label) <<% 40)) *% 0x9e37_79b9_7f4a_7c15
+  Int((i128(mixed) * count) >> 64)
+}
+
+// Finds a required block that's one move nearer to an unpaid cost. With angles, each block starts
+// looking at a different place. Otherwise neighbors with wide outlines would all pay the same
+// block, and the money would have to be passed along again and again.
 fn Forest.find_payee(edit self, block: Size) -> Size? {
   (runs, label) = (@links.above(block), @labels[block])
+  if label == 0 { return none }
+
+  start = if @has_angles { scattered(block, label, runs.size) } else { 0 }
   for step in @nodes[block].next_step..runs.size {
-    first = block - runs[step].back
-    if @label_skips.find_below(@labels, first, first + runs[step].size, label) is some(upper) {
+    run = runs[if start + step < runs.size { start + step } else { start + step - runs.size }]
+    (first, end) = (block - run.back, block - run.back + run.size)
+    if @label_skips.find_below(@labels, first, end, label) is some(upper) {
       @nodes[block].next_step = step
-      return upper
+      if run.size == 1 { return upper }
+      middle = first + scattered(upper + block, label, run.size)
+      return @label_skips.find_below(@labels, max(middle, upper), end, label) else upper
     }
   }
 
