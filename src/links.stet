@@ -37,5 +37,6 @@ pub fn Links.of(model: Model) -> Links {
 
 // This is only for a block that isn't off limits.
 pub fn Links.above(self, block: Size) -> [Run] {
-  @by_level[min(block / @level_size, @by_level.size - 1)]
+  last = @by_level.size - 1
+  @by_level[if block >= last * @level_size { last } else { block / @level_size }]
 }

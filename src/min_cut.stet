@@ -99,7 +99,7 @@ fn Forest.strand(edit self, root: Size) {
   while waiting.pop() is some(block) {
     @label_counts[@labels[block]] -= 1
     @labels[block] = stranded
-    @label_skips.forget(block)
+    if @has_angles { @label_skips.forget(block) }
     var children = @nodes[block].first_child
     while children is some(child) {
       waiting.push(child)
@@ -118,7 +118,7 @@ fn Forest.raise_label(edit self, block: Size) {
   @label_counts[label - 1] -= 1
   @label_counts[label] += 1
   @labels[block] = label
-  @label_skips.forget(block)
+  if @has_angles { @label_skips.forget(block) }
   @nodes[block].next_step = 0
 }
 
@@ -191,20 +191,36 @@ fn scattered(block: Size, label: Size, count: Size) -> Size {
   Int((i128(mixed) * count) >> 64)
 }
 
-// Finds a required block that's one move nearer to an unpaid cost. With angles, each block starts
-// looking at a different place. Otherwise neighbors with wide outlines would all pay the same
-// block, and the money would have to be passed along again and again.
+// Finds a required block that's one move nearer to an unpaid cost.
 fn Forest.find_payee(edit self, block: Size) -> Size? {
+  if @has_angles { return @find_scattered_payee(block) }
+
+  // Each of a pattern's runs is a single block.
+  runs = @links.above(block)
+  for step in @nodes[block].next_step..runs.size {
+    upper = block - runs[step].back
+    if @labels[upper] + 1 == @labels[block] {
+      @nodes[block].next_step = step
+      return upper
+    }
+  }
+
+  @nodes[block].next_step = runs.size
+  none
+}
+
+// With angles, each block starts looking at a different place. Otherwise neighbors with wide
+// outlines would all pay the same block, and the money would have to be passed on again and again.
+fn Forest.find_scattered_payee(edit self, block: Size) -> Size? {
   (runs, label) = (@links.above(block), @labels[block])
   if label == 0 { return none }
 
-  start = if @has_angles { scattered(block, label, runs.size) } else { 0 }
+  start = scattered(block, label, runs.size)
   for step in @nodes[block].next_step..runs.size {
     run = runs[if start + step < runs.size { start + step } else { start + step - runs.size }]
     (first, end) = (block - run.back, block - run.back + run.size)
     if @label_skips.find_below(@labels, first, end, label) is some(upper) {
       @nodes[block].next_step = step
-      if run.size == 1 { return upper }
       middle = first + scattered(upper + block, label, run.size)
       return @label_skips.find_below(@labels, max(middle, upper), end, label) else upper
     }
