@@ -1,4 +1,6 @@
 // Wall angles, and how far to the side they carry a block's requirements.
+part lemmas/angles
+
 import big
 
 pub type Metres = Decimal(3)  // So its units are millimetres.
@@ -34,23 +36,33 @@ pub fn Angles.on_level(self, level: Int) -> Walls {
 // is fine enough to round every setback correctly.
 const cotangent_unit = 1 << 52
 
-const cotangents: List<Int> = List.filled_by(751, tenths => {
+type Cotangent = Int where cotangent_unit / 12 < it < 6 * cotangent_unit
+
+const cotangents: List<Cotangent> = List.filled_by(751, tenths => {
   tangent = (F64(100 + tenths) / 10.0).to_radians().tan()
   (F64(cotangent_unit) / tangent).to_int() else panic("a cotangent is less than 6")
 })
 
 // The height over the angle's tangent, to the nearest millimetre.
 pub fn setback(height: Length, angle: Angle) -> Int {
+  claim result > 0
+
   Int((i128(height.units) * cotangents[angle.units - 100] + cotangent_unit / 2) / cotangent_unit)
 }
 
 // How far a block on the `lower` level reaches on the `upper` one, in millimetres.
 pub spec fn Angles.reach(self, direction: Direction, upper: Int, lower: Int) -> Int {
+  opaque
+
+  claim result >= 0 and (result > 0) == (upper < lower)
+
   range_list(upper, lower).sum(level => setback(@block.height, @on_level(level).toward(direction)))
 }
 
 // Whether (x / a)² + (y / b)² ≤ 1.
 pub spec fn is_in_ellipse(x: Int, y: Int, a: Int, b: Int) -> Bool {
+  opaque
+
   (x * b) * (x * b) + (y * a) * (y * a) <= (a * b) * (a * b)
 }
 

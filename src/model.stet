@@ -1,5 +1,10 @@
 // The block model: what the ground holds, and which blocks lie on which.
-import ./angles { Angles, fits_ellipse, is_in_ellipse, setback }
+part lemmas/model
+
+import ./angles {
+  Angles, Direction, all_reaches_add_up, ellipse_has_nearer_points, ellipse_is_in_its_box,
+  fits_ellipse, is_in_ellipse, larger_ellipse_has_the_point, one_more_setback, setback,
+}
 
 pub type Money = Decimal(2)
 
@@ -78,7 +83,10 @@ fn surface_reaches(slope: Slope, levels: Size) -> List<Reach> {
   :angles(angles) = slope else return []
   var reaches = List<Reach>(), reach = Reach {}
   for level in 0..levels {
+    invariant reach.is_at_surface(angles, level) and are_surface_reaches(reaches, slope, level)
+
     reaches.push(reach)
+    proof one_more_setback(angles, level)
     walls = angles.on_level(level)
     reach.north += setback(angles.block.height, walls.north)
     reach.east += setback(angles.block.height, walls.east)
@@ -127,6 +135,10 @@ pub fn Model.of(shape: Shape, take slope: Slope, take blocks: List<Block>) -> Mo
 // **The slope rule,** as the claims state it: whether a block on the `lower` level requires the
 // place on the `upper` one that's this many rows to its south, and columns to its east.
 pub spec fn Model.requires_at(self, lower: Int, upper: Int, rows: Int, columns: Int) -> Bool {
+  opaque
+
+  claim if result { 0 <= upper < lower }
+
   (rows_apart, columns_apart) = (max(rows, -rows), max(columns, -columns))
   0 <= upper < lower and match @slope {
     :pattern(:three) => upper == lower - 1 and rows_apart == 0 and columns_apart <= 1
@@ -155,6 +167,7 @@ pub fn Model.is_required(self, lower: Int, upper: Int, rows: Int, columns: Int) 
   match @slope {
     :pattern(pattern) => upper == lower - 1 and pattern.steps().has(Step { rows, columns })
     :angles(angles) => {
+      proof all_reaches_add_up(angles, 0, upper, lower)
       (far, near) = (@reaches[lower], @reaches[upper])
       (@shape.rows > 1 or rows == 0)
         and fits_ellipse(
@@ -212,6 +225,7 @@ pub fn Model.runs_past_side(self, place: Place) -> Bool {
   claim result == any upper: Place { @requires(place, upper) and not @contains(upper) }
 
   if place.level == 0 { return false }
+  proof ways_past_the_side(self, place)
   match @slope {
     :pattern(pattern) => pattern.steps().any(step => not @contains(place.up(step)))
     // A block reaches farthest on the surface, along its own row and column.

@@ -1,6 +1,8 @@
 // What makes a pit safe, and what it's worth. Both methods' answers have to come through here.
-import ./model { Model, Money, Place, places_are_distinct }
-import ./shadow
+part lemmas/pit
+
+import ./model { Model, ground_overhead_is_required, Money, Place, places_are_distinct }
+import ./shadow { is_in_cone, is_under }
 
 // `dug` says for each block of the model whether it's dug.
 pub type Pit { pub readonly dug: List<Bool>, pub readonly value: Money }
@@ -43,10 +45,12 @@ pub fn Pit.checked(model: Model, dug: [Bool]) -> Pit? {
   claim if result is some(pit) { pit.dug == dug and pit.is_sound(model) }
 
   if dug.size != model.blocks.size { return none }
-  is_buried = shadow.cast(model, dug.map(is_dug => not is_dug))
+  is_left = dug.map(is_dug => not is_dug)
+  is_buried = shadow.cast(model, is_left)
   var cents = 0
   for block in 0..dug.size {
     if not dug[block] { continue }
+    proof shadow_decides(model, dug, is_left, block)
     if is_buried[block] or model.is_off_limits(block) { return none }
     cents += model.blocks[block].cents()
   }
@@ -65,6 +69,8 @@ pub proof fn nothing_is_undermined(model: Model, dug: [Bool], place: Place, leve
   if level < place.level {
     upper = Place { ..place, level: place.level - 1 }
     places_are_distinct(model, place)
+    ground_overhead_is_required(model, place.level)
+    prove model.requires(place, upper)
     nothing_is_undermined(model, dug, upper, level)
   }
 }

@@ -1,5 +1,8 @@
 // Finds the ore that the sides of the model keep out of reach.
-import ./model { Model, Money, Place, Step }
+part lemmas/unreached_ore
+
+import ./angles { all_reaches_add_up, ellipse_is_in_its_box }
+import ./model { Model, Money, Pattern, Place, Step }
 import ./shadow { is_in_cone }
 
 pub spec fn needs_outside_ground(model: Model, tip: Place) -> Bool {
@@ -55,9 +58,15 @@ fn reaches_outside(model: Model, tip: Place) -> Bool {
   claim result == needs_outside_ground(model, tip)
 
   match model.slope {
-    :pattern(pattern) => pattern.steps().any(step => not model.contains(rim(tip, step)))
+    :pattern(pattern) => {
+      proof rim_decides(model, pattern, tip)
+      pattern.steps().any(step => not model.contains(rim(tip, step)))
+    }
     // Setbacks add up, so no way through other blocks leads farther than the block's own reach.
-    :angles(_) => model.runs_past_side(tip)
+    :angles(_) => {
+      proof own_reach_decides(model, tip)
+      model.runs_past_side(tip)
+    }
   }
 }
 

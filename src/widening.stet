@@ -8,7 +8,7 @@ part lemmas/widening
 import ./comparison { Comparison }
 import ./model { Model, Place, places_are_distinct }
 import ./pit { is_safe, is_uncovered, worth, worth_between }
-import ./shadow { is_in_cone }
+import ./shadow { is_in_cone, pulled_in, pulling_in_keeps_a_cone, pulling_in_keeps_a_requirement }
 import ./unreached_ore {
   UnreachedOre, needs_outside_ground, needs_protected_ground, unreached_cents,
 }

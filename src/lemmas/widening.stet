@@ -36,22 +36,53 @@ proof fn twin_is_the_same(widening: Widening, place: Place) {
   places_are_distinct(widening.narrow, place)
 }
 
-proof fn cone_is_dug(model: Model, dug: [Bool], tip: Place, upper: Place) {
-  require is_safe(model, dug), model.contains(tip), dug[model.index_of(tip)]
-  require is_in_cone(model, tip, upper)
-  claim model.contains(upper) and dug[model.index_of(upper)]
+// A cross-section that's given more rows requires more than it did, and any other model the same.
+proof fn requirements_carry_over(widening: Widening, lower: Place, upper: Place) {
+  require widening.fits(), widening.narrow.contains(lower), widening.narrow.contains(upper)
+  require widening.narrow.requires(lower, upper)
+  claim widening.wide.requires(widening.moved(lower), widening.moved(upper))
+}
+
+proof fn narrow_cone_is_dug(widening: Widening, dug: [Bool], tip: Place, upper: Place) {
+  require widening.fits(), is_safe(widening.wide, dug)
+  require widening.narrow.contains(tip),
+    widening.narrow.contains(upper),
+    is_in_cone(widening.narrow, tip, upper)
+  require dug[widening.wide.index_of(widening.moved(tip))]
+  claim dug[widening.wide.index_of(widening.moved(upper))]
   decreases tip.level
 
-  if upper != tip {
-    places_are_distinct(model, tip)
-    prove every middle: Place {
-      if model.requires(tip, middle) and is_in_cone(model, middle, upper) {
-        model.contains(upper) and dug[model.index_of(upper)]
-      }
-    } by {
-      cone_is_dug(model, dug, middle, upper)
+  spec model = widening.narrow
+  places_are_distinct(widening.wide, widening.moved(tip))
+  prove every middle: Place {
+    if model.requires(tip, middle) and is_in_cone(model, middle, upper) {
+      dug[widening.wide.index_of(widening.moved(upper))]
     }
+  } by {
+    pulling_in_keeps_a_requirement(model, tip, middle)
+    pulling_in_keeps_a_cone(model, middle, upper)
+    requirements_carry_over(widening, tip, pulled_in(model, middle))
+    narrow_cone_is_dug(widening, dug, pulled_in(model, middle), upper)
   }
+}
+
+proof fn kept_cover_is_kept(widening: Widening, dug: [Bool], block: Int, upper: Place) {
+  require widening.adds_only_waste(),
+    is_safe(widening.wide, dug),
+    0 <= block < widening.narrow.blocks.size
+  require widening.kept(dug)[block],
+    widening.narrow.requires(widening.narrow.place_of(block), upper)
+  claim widening.narrow.contains(upper) and widening.kept(dug)[widening.narrow.index_of(upper)]
+
+  model = widening.narrow
+  tip = model.place_of(block)
+  prove every higher: Place {
+    if is_in_cone(model, upper, higher) { is_in_cone(model, tip, higher) }
+  }
+
+  prove is_in_cone(model, upper, upper)
+  twin_is_the_same(widening, upper)
+  narrow_cone_is_dug(widening, dug, tip, upper)
 }
 
 proof fn kept_pit_is_safe(widening: Widening, dug: [Bool]) {
@@ -66,6 +97,13 @@ proof fn kept_pit_is_safe(widening: Widening, dug: [Bool]) {
     }
   } by {
     twin_is_the_same(widening, model.place_of(block))
+    prove every upper: Place {
+      if model.requires(model.place_of(block), upper) {
+        model.contains(upper) and kept[model.index_of(upper)]
+      }
+    } by {
+      kept_cover_is_kept(widening, dug, block, upper)
+    }
   }
 }
 
@@ -131,7 +169,7 @@ proof fn lost_ore_is_unreached(widening: Widening, dug: [Bool], block: Int) {
       }
     } by {
       twin_is_the_same(widening, upper)
-      cone_is_dug(widening.wide, dug, widening.moved(tip), widening.moved(upper))
+      narrow_cone_is_dug(widening, dug, tip, upper)
     }
   }
 }

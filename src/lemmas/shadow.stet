@@ -1,0 +1,265 @@
+// The facts about cones and casters that shadow.stet's proofs use.
+part of shadow
+
+// The nearest place that's between the sides of the model.
+pub spec fn pulled_in(model: Model, place: Place) -> Place {
+  Place {
+    level: place.level,
+    row: max(0, min(place.row, model.shape.rows - 1)),
+    column: max(0, min(place.column, model.shape.columns - 1)),
+  }
+}
+
+pub proof fn pulling_in_keeps_a_requirement(model: Model, lower: Place, upper: Place) {
+  require model.requires(lower, upper)
+  claim model.requires(pulled_in(model, lower), pulled_in(model, upper))
+
+  (near_lower, near_upper) = (pulled_in(model, lower), pulled_in(model, upper))
+  nearer_ground_is_required(
+    model,
+    lower.level,
+    upper.level,
+    upper.row - lower.row,
+    upper.column - lower.column,
+    near_upper.row - near_lower.row,
+    near_upper.column - near_lower.column,
+  )
+}
+
+pub proof fn pulling_in_keeps_a_cone(model: Model, tip: Place, upper: Place) {
+  require is_in_cone(model, tip, upper), model.contains(upper)
+  claim is_in_cone(model, pulled_in(model, tip), upper)
+  decreases tip.level
+
+  prove every middle: Place {
+    if model.requires(tip, middle) and is_in_cone(model, middle, upper) {
+      is_in_cone(model, pulled_in(model, tip), upper)
+    }
+  } by {
+    pulling_in_keeps_a_cone(model, middle, upper)
+    pulling_in_keeps_a_requirement(model, tip, middle)
+  }
+}
+
+proof fn shade_falls(model: Model, is_standing: [Bool], tip: Place, middle: Place) {
+  require is_standing.size == model.blocks.size
+  require model.requires(tip, middle), is_under(model, is_standing, middle)
+  claim is_under(model, is_standing, tip)
+
+  prove every upper: Place {
+    if is_in_cone(model, middle, upper) { is_in_cone(model, tip, upper) }
+  }
+}
+
+// Whether a place is one of those that are enough to shade a level.
+spec fn is_caster(model: Model, is_standing: [Bool], level: Int, place: Place) -> Bool {
+  require is_standing.size == model.blocks.size
+
+  model.contains(place) and is_under(model, is_standing, place) and match model.slope {
+    :pattern(_) => place.level == level - 1
+    :angles(_) => place.level < level
+      and (place.level == 0
+        or not is_under(model, is_standing, Place { ..place, level: place.level - 1 }))
+  }
+}
+
+spec fn requires_a_caster(model: Model, is_standing: [Bool], tip: Place) -> Bool {
+  require is_standing.size == model.blocks.size
+
+  any caster: Place {
+    is_caster(model, is_standing, tip.level, caster) and model.requires(tip, caster)
+  }
+}
+
+proof fn shade_has_a_caster(model: Model, is_standing: [Bool], tip: Place, middle: Place) {
+  require is_standing.size == model.blocks.size, model.contains(middle)
+  require model.requires(tip, middle), is_under(model, is_standing, middle)
+  claim requires_a_caster(model, is_standing, tip)
+  decreases middle.level
+
+  if not is_caster(model, is_standing, tip.level, middle) {
+    outlines_grow(
+      model,
+      tip.level,
+      middle.level,
+      middle.row - tip.row,
+      middle.column - tip.column,
+      tip.level,
+      middle.level - 1,
+    )
+    shade_has_a_caster(model, is_standing, tip, Place { ..middle, level: middle.level - 1 })
+  }
+}
+
+proof fn cone_has_a_caster(model: Model, is_standing: [Bool], tip: Place, upper: Place) {
+  require is_standing.size == model.blocks.size, model.contains(tip), model.contains(upper)
+  require is_in_cone(model, tip, upper), upper != tip, is_standing[model.index_of(upper)]
+  claim requires_a_caster(model, is_standing, tip)
+
+  prove every middle: Place {
+    if model.requires(tip, middle) and is_in_cone(model, middle, upper) {
+      requires_a_caster(model, is_standing, tip)
+    }
+  } by {
+    pulling_in_keeps_a_cone(model, middle, upper)
+    pulling_in_keeps_a_requirement(model, tip, middle)
+    shade_has_a_caster(model, is_standing, tip, pulled_in(model, middle))
+  }
+}
+
+proof fn casters_are_enough(model: Model, is_standing: [Bool], tip: Place) {
+  require is_standing.size == model.blocks.size, model.contains(tip)
+  claim is_under(model, is_standing, tip)
+    == (is_standing[model.index_of(tip)] or requires_a_caster(model, is_standing, tip))
+
+  prove is_in_cone(model, tip, tip)
+  prove every upper: Place {
+    if is_in_cone(model, tip, upper)
+        and upper != tip
+        and model.contains(upper)
+        and is_standing[model.index_of(upper)] {
+      requires_a_caster(model, is_standing, tip)
+    }
+  } by {
+    cone_has_a_caster(model, is_standing, tip, upper)
+  }
+
+  prove every caster: Place {
+    if is_caster(model, is_standing, tip.level, caster) and model.requires(tip, caster) {
+      is_under(model, is_standing, tip)
+    }
+  } by {
+    shade_falls(model, is_standing, tip, caster)
+  }
+}
+
+proof fn shade_runs_down_a_stack(model: Model, is_standing: [Bool], tip: Place, level: Int) {
+  require is_standing.size == model.blocks.size, 0 <= level <= tip.level
+  require is_under(model, is_standing, Place { ..tip, level })
+  claim is_under(model, is_standing, tip)
+  decreases tip.level
+
+  if level < tip.level {
+    above = Place { ..tip, level: tip.level - 1 }
+    shade_runs_down_a_stack(model, is_standing, above, level)
+    ground_overhead_is_required(model, tip.level)
+    shade_falls(model, is_standing, tip, above)
+  }
+}
+
+// Whether these are the answers for the first blocks of the model.
+spec fn is_shadow(model: Model, is_standing: [Bool], is_shaded: [Bool]) -> Bool {
+  is_standing.size == model.blocks.size
+    and is_shaded.size <= model.blocks.size
+    and every block, shaded in is_shaded {
+      shaded == is_under(model, is_standing, model.place_of(block))
+    }
+}
+
+proof fn surface_has_no_cover(model: Model, is_standing: [Bool]) {
+  require is_standing.size == model.blocks.size
+  claim is_shadow(model, is_standing, is_standing[..model.level_start(1)])
+
+  prove every block in 0..model.level_start(1) {
+    is_standing[block] == is_under(model, is_standing, model.place_of(block))
+  } by {
+    levels_are_runs(model, block, 0)
+    casters_are_enough(model, is_standing, model.place_of(block))
+  }
+}
+
+proof fn shaded_level_shades_the_rest(
+  model: Model,
+  is_standing: [Bool],
+  is_shaded: [Bool],
+  level: Int,
+) {
+  require is_shadow(model, is_standing, is_shaded),
+    0 < level < model.shape.levels,
+    is_shaded.size == model.level_start(level)
+  require every block in model.level_start(level - 1)..is_shaded.size { is_shaded[block] }
+  claim every block in is_shaded.size..model.blocks.size {
+    is_under(model, is_standing, model.place_of(block))
+  } by {
+    above = Place { ..model.place_of(block), level: level - 1 }
+    places_are_distinct(model, above)
+    levels_are_runs(model, model.index_of(above), level - 1)
+    shade_runs_down_a_stack(model, is_standing, model.place_of(block), level - 1)
+  }
+}
+
+// Whether these are just the blocks that are casters for a level.
+spec fn are_casters(model: Model, is_standing: [Bool], level: Int, casters: [Size]) -> Bool {
+  is_standing.size == model.blocks.size
+    and (every block in casters { block < model.blocks.size })
+    and every block in 0..model.blocks.size {
+      casters.has(block) == is_caster(model, is_standing, level, model.place_of(block))
+    }
+}
+
+// How to tell a caster from the answers so far, and the casters for the level before.
+proof fn casters_change(
+  model: Model,
+  is_standing: [Bool],
+  is_shaded: [Bool],
+  level: Int,
+  block: Size,
+) {
+  require is_shadow(model, is_standing, is_shaded),
+    0 < level < model.shape.levels,
+    is_shaded.size == model.level_start(level)
+  require block < model.blocks.size
+
+  spec level_size = model.shape.rows * model.shape.columns
+  spec has_angles = model.slope is :angles(_)
+  claim is_caster(model, is_standing, level, model.place_of(block))
+    == ((has_angles and is_caster(model, is_standing, level - 1, model.place_of(block)))
+      or (is_shaded.size - level_size <= block < is_shaded.size
+        and is_shaded[block]
+        and not (has_angles and block >= level_size and is_shaded[block - level_size])))
+
+  place = model.place_of(block)
+  levels_are_runs(model, block, level - 1)
+  levels_are_runs(model, block, 0)
+  if place.level > 0 {
+    above = Place { ..place, level: place.level - 1 }
+    places_are_distinct(model, above)
+    prove model.index_of(above) == block - level_size
+  }
+}
+
+proof fn shade_of_block(model: Model, is_standing: [Bool], level: Int, casters: [Size], spot: Int) {
+  require are_casters(model, is_standing, level, casters),
+    0 <= level < model.shape.levels,
+    0 <= spot < model.shape.rows * model.shape.columns
+
+  spec block = model.level_start(level) + spot
+  claim block < model.blocks.size
+    and is_under(model, is_standing, model.place_of(block))
+      == (is_standing[block] or any caster in casters {
+        model.requires(place_at(model, level, spot), model.place_of(caster))
+      })
+
+  tip = place_at(model, level, spot)
+  places_are_distinct(model, tip)
+  prove model.index_of(tip) == block
+  casters_are_enough(model, is_standing, tip)
+  prove every caster: Place {
+    if is_caster(model, is_standing, level, caster) {
+      casters.has(model.index_of(caster)) and model.place_of(model.index_of(caster)) == caster
+    }
+  } by {
+    places_are_distinct(model, caster)
+  }
+}
+
+proof fn run_is_in_one_row(model: Model, level: Int, row: Int, first: Int, end: Int, spot: Int) {
+  require 0 <= level < model.shape.levels,
+    0 <= spot < model.shape.rows * model.shape.columns,
+    first >= 0,
+    end <= model.shape.columns
+
+  spec place = place_at(model, level, spot)
+  claim (row * model.shape.columns + first <= spot < row * model.shape.columns + end)
+    == (place.row == row and first <= place.column < end)
+}
