@@ -29,6 +29,14 @@ pub data Zone { first_level: Size, walls: Walls }
 pub data Angles { block: BlockSize, top: Walls, deeper: List<Zone> = [] }
 
 pub fn Angles.on_level(self, level: Int) -> Walls {
+  claim if every zone in @deeper { level < zone.first_level } { result == @top }
+  claim every at, zone in @deeper {
+    if zone.first_level <= level
+        and every later in @deeper[at + 1..] { level < later.first_level } {
+      result == zone.walls
+    }
+  }
+
   @deeper.last_where(zone => zone.first_level <= level)?.walls else @top
 }
 
@@ -38,7 +46,10 @@ const cotangent_unit = 1 << 52
 
 type Cotangent = Int where cotangent_unit / 12 < it < 6 * cotangent_unit
 
-const cotangents: List<Cotangent> = List.filled_by(751, tenths => {
+type Falling = List<Cotangent>
+  where it.size == 751 and every at in 1..it.size { it[at] <= it[at - 1] }
+
+const cotangents: Falling = List.filled_by(751, tenths => {
   tangent = (F64(100 + tenths) / 10.0).to_radians().tan()
   (F64(cotangent_unit) / tangent).to_int() else panic("a cotangent is less than 6")
 })

@@ -70,3 +70,19 @@ pub proof fn one_more_setback(angles: Angles, level: Size) {
         + setback(angles.block.height, angles.on_level(level).toward(direction))
   }
 }
+
+proof fn table_falls(numbers: Falling, early: Int, late: Int) {
+  require 0 <= early <= late < numbers.size
+  claim numbers[late] <= numbers[early]
+  decreases late
+
+  if early < late { table_falls(numbers, early, late - 1) }
+}
+
+pub proof fn flatter_is_set_back_farther(height: Length, steep: Angle, flat: Angle) {
+  require flat <= steep
+  claim setback(height, steep) <= setback(height, flat)
+
+  table_falls(cotangents, flat.units - 100, steep.units - 100)
+  mul_monotonic(cotangents[steep.units - 100], cotangents[flat.units - 100], height.units)
+}
