@@ -66,8 +66,22 @@ fn widened(model: Model, seed: u64) -> Model {
 
 test "widening with waste gains no more than the unreached ore" (kind: Kind, seed: u64) {
   model = medium_model(kind, seed)
-  gain = best_pit.find(widened(model, seed)).value - best_pit.find(model).value
-  expect 0 <= gain <= find(model).value
+  wide = widened(model, seed)
+  gain = best_pit.find(wide).value - best_pit.find(model).value
+  expect gain <= find(model).value
+
+  gains_north_and_south = kind is :angles and model.shape.rows == 1 and wide.shape.rows > 1
+  expect gain >= 0 or gains_north_and_south
+}
+
+test "with angles, a cross-section that's given more rows needs cover to the north and south" {
+  (header, air) = ("block 10 10 10\nslope 45", "0 0 0")
+  one_row = model_file.parse("size 3 1 2\n{header}\n{air}\n0 5 0")
+  expect best_pit.find(one_row).value == 5 and find(one_row) == UnreachedOre {}
+
+  two_rows = model_file.parse("size 3 2 2\n{header}\n{air}\n{air}\n0 5 0\n{air}")
+  expect best_pit.find(two_rows).value == 0
+    and find(two_rows) == UnreachedOre { blocks: 1, value: 5 }
 }
 
 test "widening with air can gain all of the unreached ore" {
