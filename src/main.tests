@@ -488,6 +488,19 @@ test "a mistake in the angles exits with 1, and gives its line" with scenarios {
   })
 }
 
+// The deepest reaches are over 4,000 kilometres, so the test of an ellipse needs more than 128
+// bits.
+test "a very deep model with the flattest walls is still judged exactly" with scenarios {
+  with_tool(() => {
+    waste = "-1 -1\n".repeat(2 * 7998)
+    figures = figures_for("size 2 2 8000\nblock 1 1 100\nslope 10\n5 -1\n-1 -1\n{waste}7 -1\n-1 -1")
+    expect figures.last_items(2) == [
+      "The new pit is worth 5.00, which is the same as the old pit.",
+      "Warning: the model is too narrow to reach 1 ore block, worth 7.00.",
+    ]
+  })
+}
+
 // Takes a model from its file to the printed page, which has to show each method's own pit.
 fn audited_pits(model: Model, seed: u64) -> PrintedPits {
   run = run_command("", input: written(model, seed))

@@ -1,4 +1,5 @@
 // These tests call the real C code, in its sandbox.
+import ./model_file
 import ./samples {
   Kind, at_the_limit, cents_of, drawn, marginal_model, medium_model, required_above, section,
   sparse_model, tall_model,
@@ -90,4 +91,10 @@ test "it still does so at the limit on money" (kind: Kind, seed: u64) {
 test "it does so under tall blocks, where it only adds up the edges of a cone" (seed: u64) {
   model = each(tall_model(seed), at_the_limit(tall_model(seed), seed))
   expect propose_pit(model) == plain_cones(model)
+}
+
+test "a wide cone is dug once it has moved clear of protected ground" {
+  header = "size 14 1 2\nblock 2.5 10 10\nslope 45"
+  model = model_file.parse("{header}\nX {"0 ".repeat(12)}X\n{"1 ".repeat(14)}")
+  expect drawn(model, propose_pit(model)) == ".############. .....####....."
 }

@@ -1,0 +1,44 @@
+#!/bin/sh
+# Runs the built program, $PROGRAM, on two million blocks with angles, in models whose best pit is
+# known.
+set -eu
+
+# Fails if either process is too slow, or if the figures for the file `model` aren't these.
+expect_total() {
+  (ulimit -t 90 && exec "$PROGRAM" --no-maps model) > out
+  test "$(grep '^Total' out | tr -s ' ')" = "Total $1"
+}
+
+# One rich block lies under 49 levels of waste, and another too near the side. At 45 degrees on
+# cubes, the cone has the 126,634 points that are within n of the middle, for each n up to 49.
+awk 'BEGIN {
+  print "size 200 200 50"
+  print "block 10 10 10"
+  print "slope 45"
+  for (line = 0; line < 200 * 50; line++) {
+    for (column = 0; column < 200; column++) {
+      printf "%s ", (line == 200 * 49 + 100 && (column == 48 || column == 100) ? 200000 : -1)
+    }
+    print ""
+  }
+}' > model
+expect_total '126,634 73,367.00 126,634 73,367.00 0 0 0.00'
+test "$(tail -n 1 out)" = 'Warning: the model is too narrow to reach 1 ore block, worth 200,000.00.'
+
+# A flat seam lies under tall blocks. The setback is 34,641 millimetres, so each ore block requires
+# 949 others. The 17 blocks along each side can't be reached, and there's only air above those. So
+# the pit has 966 by 966 ore blocks, under all of the surface but 69 blocks in each corner.
+awk 'BEGIN {
+  print "size 1000 1000 2"
+  print "block 2 2 20"
+  print "slope 30"
+  for (column = 0; column < 1000; column++) {
+    air = air " 0"
+    waste = waste (column < 17 || column >= 983 ? " 0" : " -1")
+    ore = ore " 4.8"
+  }
+  for (row = 0; row < 1000; row++) print (row < 17 || row >= 983 ? air : waste)
+  for (row = 0; row < 1000; row++) print ore
+}' > model
+expect_total '0 0.00 1,932,880 3,545,992.80 1,932,880 0 +3,545,992.80'
+test "$(tail -n 1 out)" = 'Warning: the model is too narrow to reach 66,844 ore blocks, worth 320,851.20.'
