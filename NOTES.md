@@ -1,7 +1,7 @@
 # Notes
 
 ## Open questions
-None.
+- Do the times have to hold for blocks as extreme as 1 by 1 by 100 metres? At 30 degrees, a seam of two million such blocks that barely pays takes about a minute, and not 30 seconds. It's been treated like the long seam that barely pays, and README.md says so.
 
 ## Rules that must always hold
 1. No block is dug unless every block required above it is dug too. With angles, that's on every level above it, so no wall of either pit is steeper than its angles allow.

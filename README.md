@@ -22,7 +22,7 @@ Build it with `stet build -o tmp/pit`, which needs a C compiler. Keep the folder
 
     The new pit is worth 4.00, which is 3.00 more than the old pit.
 
-"Added" counts the blocks that only the new pit digs, and "Dropped" those that only the old one does. examples/road.txt is a model in three dimensions. `--no-maps` prints only the figures. With no file, or with `-`, the model is read from standard input.
+"Added" counts the blocks that only the new pit digs, and "Dropped" those that only the old one does. examples/road.txt is a model in three dimensions, and examples/angles.txt has wall angles. `--no-maps` prints only the figures. With no file, or with `-`, the model is read from standard input.
 
 | Exit code | Meaning |
 |-|-|
@@ -37,6 +37,16 @@ With 1, 2, 4 or 101, nothing is written to standard output.
 
 Two million blocks take about 220 MB. They take a few seconds if the ore lies in a few bodies, and up to 30 if it's a wide seam or scattered at random. A very long seam that pays for its cover by a few cents can take longer, since the time then grows with the square of its length: under a second for 10,000 columns on two levels, but 80 seconds for 100,000.
 
+With angles of 30 degrees or more, the memory is the same. These times are for 200 by 200 by 50 blocks, of 10 by 10 by 10 or 15 metres:
+
+| The ore | Seconds with angles |
+|-|-|
+| lies in a few bodies | 2 to 4 |
+| is a wide seam | up to 10 |
+| is scattered at random | 12 to 20 |
+
+Other shapes of model and block took up to 8 seconds for a few bodies, and up to about 30 otherwise. The exception was a seam that barely pays, under blocks 1 metre wide and 100 high, which took a minute. Flatter angles work too, but no time is promised for them.
+
 ## The model
 
     # A cross-section. On the left, the old method digs too much. On the right, it digs nothing,
@@ -48,17 +58,36 @@ Two million blocks take about 220 MB. They take a few seconds if the ore lies in
     -2  5  5 -1 -2  9 -1 -1  3  3 -1 -1
     -3 -3  2 -3 -3 -3 -3 -3 -3 -3 -3 -3
 
-After the size and the slope, there's a line for each row of blocks: all the rows of the top level, then those of the next, and so on. Blank lines and anything after a `#` are ignored.
+After the size and the slope, which is a pattern or [angles](#wall-angles), there's a line for each row of blocks: all the rows of the top level, then those of the next, and so on. Blank lines and anything after a `#` are ignored.
 
 A block is a profit or, if it's negative, a cost, in whole cents. A point is always a decimal point, so `12.000` is twelve, and `12.345` and `12,000` are refused. `X` or `x` is protected ground. Write air as `0`, which counts as a block of waste. The profits and costs together, without their signs, can't be more than 92,233,720,368,547,758.07.
 
-| Slope | A block requires, on the level above |
+| Pattern | A block requires, on the level above |
 |-|-|
 | `three` | the block over it, and that block's two neighbors in the row. Use it for a cross-section. |
 | `five` | the block over it, and the four that share a side with that one |
 | `nine` | the block over it, and all eight around that one |
 
 A block that requires ground outside the model is never dug, so leave room around the ore. Under `five` or `nine`, that rules out everything below the surface of a model with fewer than three rows.
+
+## Wall angles
+In place of a pattern, a model may give the size of its blocks and the angles of its walls:
+
+    size 200 200 50
+    block 10 10 15            # metres from west to east, from north to south, and high
+    slope 35                  # levels 1 to 4, in every direction
+    slope 50 42 48 45 from 5  # north, east, south and west, from level 5 down
+
+- `block` comes directly after `size`. Each length is from 1 to 100 metres, with at most three decimal places. Angles need this line. With a pattern it's allowed, and changes nothing.
+- A `slope` line has one angle or four. Each is from 10 to 85 degrees above the horizontal, with at most one decimal place. The first row is the northernmost, and the first column the westernmost.
+- The first `slope` line starts at level 1. Each later one ends with `from` and a deeper level of the model, and holds until the next one starts.
+- A pattern can't be mixed with angles, or have `from`.
+
+A level's *setback* in each direction is the block height divided by the tangent of that level's angle, to the nearest millimetre. A block's *reach* on a higher level is the sum of the setbacks from that level down to the one just above the block. The four reaches, measured from straight above the block's centre, are joined by quarter ellipses. On every higher level, the block requires each block whose centre is inside that outline, or exactly on it. The old method's cone is all that a block requires, directly or through other blocks.
+
+A model of one row is a cross-section, and requires nothing to the north or south.
+
+**Leave room around the ore.** On each side, divide the block's reach on level 1 by a block's length in that direction, and round down. That many blocks have to lie between it and that side. Above, the setback is 21.422 m on levels 1 to 4, and 16.659 m to the east below them. So ore on level 10 reaches 4 × 21.422 + 5 × 16.659 = 168.983 m east, and needs 16 blocks on that side. It needs 14 to the north, 15 to the south and 16 to the west.
 
 ## When the model is too narrow
 If the side of the model keeps ore out of reach, the report ends with one more line, with or without `--no-maps`. The exit code is still 0.
@@ -67,28 +96,31 @@ If the side of the model keeps ore out of reach, the report ends with one more l
 
 An ore block is one that's worth more than zero. It counts toward the warning if, of all the ground that it requires up to the surface, some is outside the model and none is protected. Ore that protected ground holds back doesn't count, since a wider model wouldn't free it.
 
-The pit's value may then be too low. **Widen the model, or use `slope three` for a cross-section.** A block on level 10 needs 9 blocks between it and each side, or under `three`, each end of its row.
+The pit's value may then be too low. **Widen the model, or use `slope three` for a cross-section.** A block on level 10 needs 9 blocks between it and each side, or under `three`, each end of its row. With angles, leave the room that's worked out above, and widen a cross-section only along its row, since with a second row it's no longer a cross-section.
 
 The amount is the sum of those ore blocks alone, whether or not they'd pay for their cover. So widening the model with waste can gain no more than that, and may gain nothing.
 
 ## What's proved
-The C code and the minimum cut only propose pits. Their answers are **checked on every run**, and it's proved that two pits which pass those checks keep these rules, for any model:
+The C code and the minimum cut only propose pits. Their answers are **checked on every run**, and it's proved that two pits which pass those checks keep these rules, for any model, with a pattern or with angles:
 
-- In either pit, no block is dug unless every block required above it is dug too.
+- In either pit, no block is dug unless every block required above it is dug too. With angles, that's its whole outline on every level above it, so no wall is steeper than its angles allow.
 - Neither pit touches protected ground, or digs directly beneath it.
 - Each pit's total value is the exact sum of its blocks.
 - No pit that keeps the slope and leaves protected ground alone is worth more than the new pit.
 - Any such pit that's worth as much digs every block of the new pit, so nothing is dug for no gain.
 - The new pit is never worth less than the old pit, or less than zero. If it's worth zero, it's empty.
 - Widening the model with waste or air, on any of its sides, can't raise the new pit's value by more than the warning's amount, or at all if there's no warning.
+- Flattening any angles, on any levels, never raises the new pit's value.
+
+With angles, these start from each angle's setback. That the setbacks are rounded correctly is only tested.
 
 These are proved of the code around those checks:
 
 | Part | What's proved | Where the proof stops |
 |-|-|-|
-| Reading | If a file is accepted, each value and each `X` lands on the block where it's written, and no word is left over. | It starts from the lines without their comments, and from the size and the slope as they were read. It doesn't say which files are accepted. |
-| The limit on money | No model is over it, however the model was made. The C code is only given amounts within it, and lists that match the size. | Nothing is proved about the C code itself, or that the later sums fit. Outside C, an overflow is caught at run time, and exits with 101. |
-| The old pit | The C code is given the model's own size, slope, values and protected ground. The old pit is its answer, unchanged, and is refused only if it's unsafe. | It doesn't say that the C code dug the right cones. |
+| Reading | If a file is accepted, each value and each `X` lands on the block where it's written, and no word is left over. | It starts from the lines without their comments, and from the size and the slope, with any block size and angles, as they were read. It doesn't say which files are accepted. |
+| The limit on money | No model is over it, however the model was made. The C code is only given amounts within it, and lists that match the size. | Nothing is proved about the C code itself, or that the later sums fit. With angles, its sums rely on no cone listing a block twice, which is only tested. Outside C, an overflow is caught at run time, and exits with 101. |
+| The old pit | The C code is given the model's own size, values and protected ground, and its pattern or the cones that were worked out from its angles. The old pit is its answer, unchanged, and is refused only if it's unsafe. | It doesn't say that those cones have the right shape, or that the C code dug the right ones. |
 | The figures | For each level and for the total, both values, both counts of blocks, "Added" and "Dropped" are exact. The levels' values add up to the total. | It ends at the numbers, before they're put in the table. The "Difference" column and the sentence under the table come after it. |
 | The maps | In a row of the maps, each mark says truly whether its block is dug, is ore or is protected, and which pits dig it. | It ends before the rows are put in order and labeled. |
 | The warning | The report ends with the warning exactly when some block counts, and the line gives the exact count and sum of those blocks. | It takes the library's way of writing an amount as given. |
@@ -96,9 +128,12 @@ These are proved of the code around those checks:
 
 ## What's only tested
 - That the minimum cut finishes and passes its check. It's compared with trying every pit, and with another flow algorithm.
+- That a setback is rounded to the nearest millimetre. Every height and every angle is compared with a calculation to 24 digits.
+- That the old method's cones have the right shape under angles. They're compared with following each block's outlines up to the surface.
 - That the C code digs just the cones that pay. It's compared with a plain version.
-- That the old method is quick on a long seam, whichever way it has to dig along it. The minimum cut is timed on the same seams, and on one that nearly breaks even.
-- That a valid file is accepted, with its comments, its size and its slope, and that a bad one is refused with its line's number. Random models are written out untidily and read back.
+- That the old method is quick on a long seam under a pattern, whichever way it has to dig along it. The minimum cut is timed on the same seams, and on one that nearly breaks even.
+- That two million blocks with angles give the known answer within 90 seconds, for one deep cone and for a seam under tall blocks. The times above were measured by hand.
+- That a valid file is accepted, with its comments, its size and its pattern or angles, and that a bad one is refused with its line's number. Random models are written out untidily and read back.
 - The printed page. On random models, a test reads the maps back as a surveyor would. Both pits have to keep the slope, leave protected ground alone, and add up to every printed figure. The warning has to agree with following each ore block's cover up to the surface.
 - That amounts at the limit on money pass through the C code, the minimum cut and the report to the cent.
 - Exit codes 1 to 4, and 101 when the C code dies, for which a script gives it too little memory. Bad cuts are tested against the check, but no test sends one through the whole program. None tests exit code 102, or how much memory is used.

@@ -3,6 +3,7 @@
 // would only pay together.
 //
 // Each sum here counts a block at most once, so the model's limit on money keeps it within 64 bits.
+// With angles, that relies on a cone's floor having each stack only once.
 #include <stdlib.h>
 #include "stet.h"
 
