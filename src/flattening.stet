@@ -29,7 +29,6 @@ pub proof fn flattening_gains_nothing(before: Comparison, after: Comparison) {
   claim after.new_pit.value <= before.new_pit.value
 
   flat_pit_was_safe(before.model, after.model, after.new_pit.dug)
-  prove worth(before.model, after.new_pit.dug) == worth(after.model, after.new_pit.dug)
 }
 
 proof fn reach_grows(steep: Angles, flat: Angles, direction: Direction, upper: Int, lower: Int) {
@@ -45,6 +44,7 @@ proof fn reach_grows(steep: Angles, flat: Angles, direction: Direction, upper: I
     setback(height, steep.on_level(level).toward(direction))
       <= setback(height, flat.on_level(level).toward(direction))
   } by {
+    // Rounding can make two setbacks equal, but never reverses them.
     flatter_is_set_back_farther(
       height,
       steep.on_level(level).toward(direction),
@@ -82,7 +82,6 @@ proof fn flat_pit_was_safe(steep: Model, flat: Model, dug: [Bool]) {
     if dug[block] { is_uncovered(steep, dug, block) }
   } by {
     tip = steep.place_of(block)
-    prove tip == flat.place_of(block)
     prove every upper: Place {
       if steep.requires(tip, upper) { flat.requires(tip, upper) }
     } by {

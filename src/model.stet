@@ -2,8 +2,8 @@
 part lemmas/model
 
 import ./angles {
-  Angles, Direction, all_reaches_add_up, ellipse_has_nearer_points, ellipse_is_in_its_box,
-  fits_ellipse, is_in_ellipse, larger_ellipse_has_the_point, one_more_setback, setback,
+  Angles, Direction, reaches_add_up, ellipse_has_nearer_points, ellipse_is_in_its_box, fits_ellipse,
+  is_in_ellipse, larger_ellipse_has_the_point, one_more_setback, setback,
 }
 
 pub type Money = Decimal(2)
@@ -167,7 +167,7 @@ pub fn Model.is_required(self, lower: Int, upper: Int, rows: Int, columns: Int) 
   match @slope {
     :pattern(pattern) => upper == lower - 1 and pattern.steps().has(Step { rows, columns })
     :angles(angles) => {
-      proof all_reaches_add_up(angles, 0, upper, lower)
+      proof reaches_add_up(angles, 0, upper, lower)
       (far, near) = (@reaches[lower], @reaches[upper])
       (@shape.rows > 1 or rows == 0)
         and fits_ellipse(

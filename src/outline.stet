@@ -56,7 +56,6 @@ pub fn of(model: Model, lower: Size, upper: Size) -> List<Span> {
   claim is_outline(model, lower, upper, result)
 
   var spans = List<Span>()
-  proof all_needs_the_middle(model, lower, upper)
   if not model.is_required(lower, upper, 0, 0) { return spans }
 
   north = extent(model, lower, upper, 0, :north)

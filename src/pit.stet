@@ -1,7 +1,7 @@
 // What makes a pit safe, and what it's worth. Both methods' answers have to come through here.
 part lemmas/pit
 
-import ./model { Model, ground_overhead_is_required, Money, Place, places_are_distinct }
+import ./model { Model, Money, Place, places_are_distinct }
 import ./shadow { is_in_cone, is_under }
 
 // `dug` says for each block of the model whether it's dug.
@@ -69,8 +69,6 @@ pub proof fn nothing_is_undermined(model: Model, dug: [Bool], place: Place, leve
   if level < place.level {
     upper = Place { ..place, level: place.level - 1 }
     places_are_distinct(model, place)
-    ground_overhead_is_required(model, place.level)
-    prove model.requires(place, upper)
     nothing_is_undermined(model, dug, upper, level)
   }
 }

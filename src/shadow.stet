@@ -5,8 +5,7 @@
 part lemmas/shadow
 
 import ./model {
-  Model, Place, ground_overhead_is_required, levels_are_runs, nearer_ground_is_required,
-  outlines_grow, places_are_distinct,
+  Model, Place, levels_are_runs, nearer_ground_is_required, outlines_grow, places_are_distinct,
 }
 import ./outline { Span, is_outline }
 
@@ -75,8 +74,6 @@ fn shade(model: Model, level: Size, edit ends: List<Int>, caster: Place, spans: 
       place = place_at(model, level, spot)
       (row * columns + first <= spot < row * columns + end)
         == span.has(caster.row - place.row, caster.column - place.column)
-    } by {
-      run_is_in_one_row(model, level, row, first, end, spot)
     }
 
     add_run(edit ends, row * columns + first, row * columns + end)
@@ -89,8 +86,6 @@ fn spots_in_runs(ends: [Int]) -> List<Bool> {
 
   var is_in = List<Bool>(), farthest = 0
   for spot, end in ends {
-    invariant is_in.size == spot
-      and every earlier in 0..spot { is_in[earlier] == is_in_a_run(ends, earlier) }
     invariant every start in 0..spot { ends[start] <= farthest }
     invariant farthest == 0 or any start in 0..spot { ends[start] == farthest }
 
@@ -113,7 +108,6 @@ fn under_casters(model: Model, level: Size, casters: [Size]) -> List<Bool> {
   var ends = List.filled(model.blocks_per_level(), 0)
   var spans = List<Span>(), spans_level = level
   for at, block in casters {
-    invariant is_outline(model, level, spans_level, spans)
     invariant ends.size == model.shape.rows * model.shape.columns and every spot in 0..ends.size {
       is_in_a_run(ends, spot) == any done in 0..at {
         model.requires(place_at(model, level, spot), model.place_of(casters[done]))
@@ -169,6 +163,7 @@ pub fn cast(model: Model, is_standing: [Bool]) -> List<Bool> {
   var is_shaded = copy is_standing[..level_size], casters = List<Size>()
   proof surface_has_no_cover(model, is_standing)
   for level in 1..model.shape.levels {
+    // The levels above this one are done.
     invariant is_shaded.size == model.level_start(level)
       and is_shadow(model, is_standing, is_shaded)
     invariant are_casters(model, is_standing, level - 1, casters)

@@ -1,7 +1,7 @@
 // Finds the ore that the sides of the model keep out of reach.
 part lemmas/unreached_ore
 
-import ./angles { all_reaches_add_up, ellipse_is_in_its_box }
+import ./angles { reaches_add_up, ellipse_is_in_its_box }
 import ./model { Model, Money, Pattern, Place, Step }
 import ./shadow { is_in_cone }
 

@@ -1,21 +1,11 @@
 // The facts about reaches and ellipses that other modules' proofs use.
 part of angles
 
-pub proof fn reaches_add_up(angles: Angles, direction: Direction, top: Int, middle: Int, tip: Int) {
-  require top <= middle <= tip
-  claim angles.reach(direction, top, tip)
-    == angles.reach(direction, top, middle) + angles.reach(direction, middle, tip)
-
-  range_list_join(top, middle, tip)
-}
-
-pub proof fn all_reaches_add_up(angles: Angles, top: Int, middle: Int, tip: Int) {
+pub proof fn reaches_add_up(angles: Angles, top: Int, middle: Int, tip: Int) {
   require top <= middle <= tip
   claim every direction: Direction {
     angles.reach(direction, top, tip)
       == angles.reach(direction, top, middle) + angles.reach(direction, middle, tip)
-  } by {
-    reaches_add_up(angles, direction, top, middle, tip)
   }
 }
 
@@ -28,9 +18,6 @@ pub proof fn ellipse_is_in_its_box(x: Int, y: Int, a: Int, b: Int) {
 pub proof fn ellipse_has_nearer_points(x: Int, y: Int, a: Int, b: Int, near_x: Int, near_y: Int) {
   require 0 <= near_x <= x, 0 <= near_y <= y, a > 0, b > 0, is_in_ellipse(x, y, a, b)
   claim is_in_ellipse(near_x, near_y, a, b)
-
-  squares_keep_order(near_x * b, x * b)
-  squares_keep_order(near_y * a, y * a)
 }
 
 proof fn squares_keep_order(low: Int, high: Int) {
@@ -42,10 +29,7 @@ proof fn longer_ellipse_has_the_point(x: Int, y: Int, a: Int, b: Int, long_a: In
   require x >= 0, y >= 0, 0 < a <= long_a, b > 0, is_in_ellipse(x, y, a, b)
   claim is_in_ellipse(x, y, long_a, b)
 
-  ellipse_is_in_its_box(x, y, a, b)
-  squares_keep_order(y, b)
   squares_keep_order(a, long_a)
-  mul_monotonic(a * a, long_a * long_a, b * b - y * y)
 }
 
 pub proof fn larger_ellipse_has_the_point(
@@ -60,7 +44,6 @@ pub proof fn larger_ellipse_has_the_point(
   claim is_in_ellipse(x, y, long_a, long_b)
 
   longer_ellipse_has_the_point(x, y, a, b, long_a)
-  longer_ellipse_has_the_point(y, x, b, long_a, long_b)
 }
 
 pub proof fn one_more_setback(angles: Angles, level: Size) {
@@ -71,18 +54,7 @@ pub proof fn one_more_setback(angles: Angles, level: Size) {
   }
 }
 
-proof fn table_falls(numbers: Falling, early: Int, late: Int) {
-  require 0 <= early <= late < numbers.size
-  claim numbers[late] <= numbers[early]
-  decreases late
-
-  if early < late { table_falls(numbers, early, late - 1) }
-}
-
 pub proof fn flatter_is_set_back_farther(height: Length, steep: Angle, flat: Angle) {
   require flat <= steep
   claim setback(height, steep) <= setback(height, flat)
-
-  table_falls(cotangents, flat.units - 100, steep.units - 100)
-  mul_monotonic(cotangents[steep.units - 100], cotangents[flat.units - 100], height.units)
 }

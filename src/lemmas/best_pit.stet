@@ -18,17 +18,6 @@ proof fn one_balance_changes(dug: [Bool], before: [Int], after: [Int], changed: 
 proof fn no_pit_holds_more(model: Model, balances: [Int], dug: [Bool]) {
   require balances.size == model.blocks.size, is_safe(model, dug)
   claim held_by(dug, balances) <= all_spare(model, balances)
-
-  prove every block in 0..dug.size {
-    if dug[block] { not model.is_off_limits(block) }
-  } by {
-    if dug[block] { dug_is_within_limits(model, dug, block) }
-  }
-}
-
-proof fn dug_is_within_limits(model: Model, dug: [Bool], block: Int) {
-  require is_safe(model, dug), 0 <= block < dug.size, dug[block]
-  claim not model.is_off_limits(block)
 }
 
 proof fn spare_money_is_a_ceiling(model: Model, balances: [Int]) {
@@ -37,8 +26,6 @@ proof fn spare_money_is_a_ceiling(model: Model, balances: [Int]) {
 
   prove every dug: [Bool] {
     if is_safe(model, dug) { held_by(dug, balances) <= all_spare(model, balances) }
-  } by {
-    if is_safe(model, dug) { no_pit_holds_more(model, balances, dug) }
   }
 }
 

@@ -36,11 +36,6 @@ pub proof fn nearer_ground_is_required(
   }
 }
 
-pub proof fn ground_overhead_is_required(model: Model, level: Int) {
-  require level > 0
-  claim model.requires_at(level, level - 1, 0, 0)
-}
-
 // With angles, an outline only grows as its two levels move apart.
 pub proof fn outlines_grow(
   model: Model,
@@ -59,8 +54,8 @@ pub proof fn outlines_grow(
   if model.slope is :angles(angles) and model.requires_at(lower, upper, rows, columns) {
     across: Direction = if columns < 0 { :west } else { :east }
     along: Direction = if rows < 0 { :north } else { :south }
-    all_reaches_add_up(angles, higher, upper, lower)
-    all_reaches_add_up(angles, higher, lower, deeper)
+    reaches_add_up(angles, higher, upper, lower)
+    reaches_add_up(angles, higher, lower, deeper)
     larger_ellipse_has_the_point(
       max(columns, -columns) * angles.block.west_to_east.units,
       max(rows, -rows) * angles.block.north_to_south.units,

@@ -23,18 +23,6 @@ spec fn Span.is_exact(self, model: Model, lower: Int, upper: Int) -> Bool {
   }
 }
 
-proof fn all_needs_the_middle(model: Model, lower: Int, upper: Int) {
-  claim if not model.requires_at(lower, upper, 0, 0) { is_outline(model, lower, upper, []) }
-
-  prove every rows in 1 - model.shape.rows..model.shape.rows {
-    every columns in 1 - model.shape.columns..model.shape.columns {
-      if model.requires_at(lower, upper, rows, columns) { model.requires_at(lower, upper, 0, 0) }
-    }
-  } by {
-    nearer_ground_is_required(model, lower, upper, rows, columns, 0, 0)
-  }
-}
-
 proof fn ends_decide_a_row(
   model: Model,
   lower: Int,

@@ -30,8 +30,6 @@ proof fn shadow_decides(model: Model, dug: [Bool], is_left: [Bool], block: Size)
 
   prove every upper: Place {
     if model.requires(tip, upper) { is_in_cone(model, tip, upper) }
-  } by {
-    prove is_in_cone(model, upper, upper)
   }
 
   prove every upper: Place {

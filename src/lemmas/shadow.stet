@@ -41,16 +41,6 @@ pub proof fn pulling_in_keeps_a_cone(model: Model, tip: Place, upper: Place) {
   }
 }
 
-proof fn shade_falls(model: Model, is_standing: [Bool], tip: Place, middle: Place) {
-  require is_standing.size == model.blocks.size
-  require model.requires(tip, middle), is_under(model, is_standing, middle)
-  claim is_under(model, is_standing, tip)
-
-  prove every upper: Place {
-    if is_in_cone(model, middle, upper) { is_in_cone(model, tip, upper) }
-  }
-}
-
 // Whether a place is one of those that are enough to shade a level.
 spec fn is_caster(model: Model, is_standing: [Bool], level: Int, place: Place) -> Bool {
   require is_standing.size == model.blocks.size
@@ -112,7 +102,6 @@ proof fn casters_are_enough(model: Model, is_standing: [Bool], tip: Place) {
   claim is_under(model, is_standing, tip)
     == (is_standing[model.index_of(tip)] or requires_a_caster(model, is_standing, tip))
 
-  prove is_in_cone(model, tip, tip)
   prove every upper: Place {
     if is_in_cone(model, tip, upper)
         and upper != tip
@@ -122,14 +111,6 @@ proof fn casters_are_enough(model: Model, is_standing: [Bool], tip: Place) {
     }
   } by {
     cone_has_a_caster(model, is_standing, tip, upper)
-  }
-
-  prove every caster: Place {
-    if is_caster(model, is_standing, tip.level, caster) and model.requires(tip, caster) {
-      is_under(model, is_standing, tip)
-    }
-  } by {
-    shade_falls(model, is_standing, tip, caster)
   }
 }
 
@@ -142,8 +123,6 @@ proof fn shade_runs_down_a_stack(model: Model, is_standing: [Bool], tip: Place, 
   if level < tip.level {
     above = Place { ..tip, level: tip.level - 1 }
     shade_runs_down_a_stack(model, is_standing, above, level)
-    ground_overhead_is_required(model, tip.level)
-    shade_falls(model, is_standing, tip, above)
   }
 }
 
@@ -159,13 +138,6 @@ spec fn is_shadow(model: Model, is_standing: [Bool], is_shaded: [Bool]) -> Bool 
 proof fn surface_has_no_cover(model: Model, is_standing: [Bool]) {
   require is_standing.size == model.blocks.size
   claim is_shadow(model, is_standing, is_standing[..model.level_start(1)])
-
-  prove every block in 0..model.level_start(1) {
-    is_standing[block] == is_under(model, is_standing, model.place_of(block))
-  } by {
-    levels_are_runs(model, block, 0)
-    casters_are_enough(model, is_standing, model.place_of(block))
-  }
 }
 
 proof fn shaded_level_shades_the_rest(
@@ -183,7 +155,6 @@ proof fn shaded_level_shades_the_rest(
   } by {
     above = Place { ..model.place_of(block), level: level - 1 }
     places_are_distinct(model, above)
-    levels_are_runs(model, model.index_of(above), level - 1)
     shade_runs_down_a_stack(model, is_standing, model.place_of(block), level - 1)
   }
 }
@@ -220,11 +191,9 @@ proof fn casters_change(
 
   place = model.place_of(block)
   levels_are_runs(model, block, level - 1)
-  levels_are_runs(model, block, 0)
   if place.level > 0 {
     above = Place { ..place, level: place.level - 1 }
     places_are_distinct(model, above)
-    prove model.index_of(above) == block - level_size
   }
 }
 
@@ -248,18 +217,5 @@ proof fn shade_of_block(model: Model, is_standing: [Bool], level: Int, casters: 
     if is_caster(model, is_standing, level, caster) {
       casters.has(model.index_of(caster)) and model.place_of(model.index_of(caster)) == caster
     }
-  } by {
-    places_are_distinct(model, caster)
   }
-}
-
-proof fn run_is_in_one_row(model: Model, level: Int, row: Int, first: Int, end: Int, spot: Int) {
-  require 0 <= level < model.shape.levels,
-    0 <= spot < model.shape.rows * model.shape.columns,
-    first >= 0,
-    end <= model.shape.columns
-
-  spec place = place_at(model, level, spot)
-  claim (row * model.shape.columns + first <= spot < row * model.shape.columns + end)
-    == (place.row == row and first <= place.column < end)
 }

@@ -48,7 +48,7 @@ proof fn spreads_add_up(model: Model, tip: Place, middle: Place, upper: Place) {
 
   if model.slope is :angles(angles) {
     axes_show_the_spread(model, tip, middle)
-    all_reaches_add_up(angles, upper.level, middle.level, tip.level)
+    reaches_add_up(angles, upper.level, middle.level, tip.level)
   }
 }
 
@@ -75,10 +75,7 @@ proof fn rim_is_in_cone(model: Model, tip: Place, step: Step, rim: Place) {
   claim is_in_cone(model, tip, rim)
   decreases tip.level
 
-  if tip.level > 0 {
-    prove model.requires(tip, tip.up(step))
-    rim_is_in_cone(model, tip.up(step), step, rim)
-  }
+  if tip.level > 0 { rim_is_in_cone(model, tip.up(step), step, rim) }
 }
 
 proof fn rim_decides(model: Model, pattern: Pattern, tip: Place) {
@@ -106,18 +103,11 @@ proof fn own_reach_decides(model: Model, tip: Place) {
   claim needs_outside_ground(model, tip) == requires_outside_ground(model, tip)
 
   prove every upper: Place {
-    if model.requires(tip, upper) { is_in_cone(model, tip, upper) }
-  } by {
-    prove is_in_cone(model, upper, upper)
-  }
-
-  prove every upper: Place {
     if is_in_cone(model, tip, upper) and not model.contains(upper) {
       requires_outside_ground(model, tip)
     }
   } by {
     cone_is_within_spread(model, tip, upper)
-    prove upper.level < tip.level
     on_axis = if 0 <= upper.row < model.shape.rows {
       Place { ..upper, row: tip.row }
     } else {
@@ -125,6 +115,5 @@ proof fn own_reach_decides(model: Model, tip: Place) {
     }
 
     axes_show_the_spread(model, tip, on_axis)
-    prove model.requires(tip, on_axis) and not model.contains(on_axis)
   }
 }

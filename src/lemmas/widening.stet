@@ -37,12 +37,6 @@ proof fn twin_is_the_same(widening: Widening, place: Place) {
 }
 
 // A cross-section that's given more rows requires more than it did, and any other model the same.
-proof fn requirements_carry_over(widening: Widening, lower: Place, upper: Place) {
-  require widening.fits(), widening.narrow.contains(lower), widening.narrow.contains(upper)
-  require widening.narrow.requires(lower, upper)
-  claim widening.wide.requires(widening.moved(lower), widening.moved(upper))
-}
-
 proof fn narrow_cone_is_dug(widening: Widening, dug: [Bool], tip: Place, upper: Place) {
   require widening.fits(), is_safe(widening.wide, dug)
   require widening.narrow.contains(tip),
@@ -61,7 +55,6 @@ proof fn narrow_cone_is_dug(widening: Widening, dug: [Bool], tip: Place, upper: 
   } by {
     pulling_in_keeps_a_requirement(model, tip, middle)
     pulling_in_keeps_a_cone(model, middle, upper)
-    requirements_carry_over(widening, tip, pulled_in(model, middle))
     narrow_cone_is_dug(widening, dug, pulled_in(model, middle), upper)
   }
 }
@@ -161,14 +154,12 @@ proof fn lost_ore_is_unreached(widening: Widening, dug: [Bool], block: Int) {
 
   model = widening.narrow
   tip = model.place_of(block)
-  twin_is_the_same(widening, tip)
   if dug[widening.twin(block)] {
     prove every upper: Place {
       if is_in_cone(model, tip, upper) and model.contains(upper) {
         model.blocks[model.index_of(upper)] is not :protected
       }
     } by {
-      twin_is_the_same(widening, upper)
       narrow_cone_is_dug(widening, dug, tip, upper)
     }
   }
