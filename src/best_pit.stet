@@ -168,7 +168,7 @@ fn certified(model: Model, cut: Cut) -> Pit? {
   balances = try balances_after(model, cut.payments)
   if spare_cents(model, balances) != pit.value.units { return none }
   proof spare_money_is_a_ceiling(model, balances)
-  if essential_blocks(model, balances, cut.payments) != pit.dug { return none }
+  if model.without_air(essential_blocks(model, balances, cut.payments)) != pit.dug { return none }
   pit
 }
 

@@ -40,6 +40,12 @@ test "a payment has to go to a required block" {
 }
 
 test "a best pit doesn't pass if it also digs air" {
+  model = section(["~ ~ ~ ~", "0 1 0 0"])
+  expect is_certified_in(model, ".... .#..", [])
+  expect not is_certified_in(model, each("###. .#..", "...# .#.."), [])
+}
+
+test "a best pit doesn't pass if it also digs rock that costs nothing" {
   model = section(["0 0 0 0", "0 1 0 0"])
   expect is_certified_in(model, "###. .#..", [])
 

@@ -26,7 +26,7 @@ pub data UnsafeOldPit {}
 pub fn Comparison.of(take model: Model) -> Comparison {
   claim if succeeds { result.model == old model }
 
-  // The old pit is the C code's own answer, which is refused only if it's unsafe.
+  // The old pit is the C code's own answer, less any air, and is refused only if it's unsafe.
   claim any old_module.propose_pit(asked) returned dug {
     asked == old model
       and succeeds == is_safe(asked, dug)

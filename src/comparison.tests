@@ -20,10 +20,30 @@ test "the new pit drops rock that the old method digs at a loss" {
     == Tally { old_blocks: 9, old_value: 1, new_blocks: 6, new_value: 2, dropped: 3 }
 }
 
+test "neither pit digs air or counts it, but both count rock that costs nothing" {
+  comparison = Comparison.of(section(["~ 0 ~ -1 ~ ~", "0 4 0 1 1 0"]))
+  expect drawn(comparison.model, comparison.old_pit.dug) == ".#.... .#...."
+  expect drawn(comparison.model, comparison.new_pit.dug) == ".#.#.. .#.##."
+  expect comparison.total()
+    == Tally { old_blocks: 2, old_value: 4, new_blocks: 5, new_value: 5, added: 3 }
+}
+
+test "both pits take the roof off a cave to get at its floor, unless it's protected" {
+  cave = Comparison.of(section(["-1 -1 -1 -1 -1", "-1 ~ ~ ~ -1", "0 0 9 0 0"]))
+  expect drawn(cave.model, cave.old_pit.dug) == "##### ..... ..#.."
+  expect cave.new_pit.dug == cave.old_pit.dug
+
+  built_on = Comparison.of(section(["-1 -1 X -1 -1", "-1 ~ ~ ~ -1", "0 0 9 0 0"]))
+  expect built_on.total() == Tally {}
+}
+
 test "an unsafe answer from the C code is refused" {
   overhanging = [false, true, false, false, true, false]
   protected = [false, false, true, false, false, false]
-  OldModule.dig_cones.answer_next(each(copy overhanging[..], copy protected[..], List<Bool>()))
+  too_long = List.filled(7, false)
+  OldModule.dig_cones.answer_next(
+    each(copy overhanging[..], copy protected[..], List<Bool>(), too_long)
+  )
   expect Comparison.of(section(["-1 -1 X", "0 9 0"])) fails UnsafeOldPit {}
 }
 

@@ -11,6 +11,7 @@ const legend = """
 fn pit_mark(block: Block, is_dug: Bool) -> u8 {
   match block {
     :protected => 'X'
+    :air => '~'
     :rock(value) if value > 0 => if is_dug { '$' } else { 'o' }
     :rock(_) => if is_dug { '#' } else { '.' }
   }
@@ -25,10 +26,11 @@ table difference_mark(in_old: Bool, in_new: Bool) -> u8 {
 
 // Whether someone who reads a pit's mark by the legend learns the truth about its block.
 spec fn tells_of_block(mark: u8, block: Block, is_dug: Bool) -> Bool {
-  mark is '$' | '#' | 'o' | '.' | 'X'
+  mark is '$' | '#' | 'o' | '.' | 'X' | '~'
     and (mark is '$' | '#') == is_dug
     and (mark is '$' | 'o') == (block is :rock(value) and value > 0)
     and (mark == 'X') == (block is :protected)
+    and (mark == '~') == (block is :air)
 }
 
 spec fn tells_of_difference(mark: u8, in_old: Bool, in_new: Bool) -> Bool {

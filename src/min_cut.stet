@@ -309,5 +309,5 @@ pub fn solve(model: Model) -> Cut {
     if forest.payment_at(block) is some(payment) { payments.push(payment) }
   }
 
-  Cut { dug: forest.reachable(), payments }
+  Cut { dug: model.without_air(forest.reachable()), payments }
 }

@@ -9,13 +9,13 @@ import ./angles {
 pub type Money = Decimal(2)
 
 // Rock has a profit if its value is positive, and a cost of removal if it's negative.
-pub type Block = rock(Money) | protected
+pub type Block = rock(Money) | protected | air
 
-// Protected ground is never dug, so it adds nothing to any pit.
+// Only rock is ever dug, so nothing else adds to a pit.
 pub fn Block.cents(self) -> Int {
   match self {
     :rock(value) => value.units
-    :protected => 0
+    :protected | :air => 0
   }
 }
 
@@ -236,9 +236,24 @@ pub fn Model.runs_past_side(self, place: Place) -> Bool {
   }
 }
 
-// Whether a block can't be dug whatever else is.
+// Whether no pit can reach a block, whatever else is dug.
 pub fn Model.is_off_limits(self, block: Size) -> Bool {
   require block < @blocks.size
 
   @blocks[block] is :protected or @runs_past_side(@place_of(block))
+}
+
+// Both methods work through air as if it were rock that costs nothing. This leaves it out of what
+// they'd dig.
+pub fn Model.without_air(self, take dug: List<Bool>) -> List<Bool> {
+  spec given = old dug
+  claim result.size == given.size and every block, is_dug in result {
+    is_dug == (given[block] and @blocks.get(block) is not some(:air))
+  }
+
+  for block, edit is_dug in dug {
+    if @blocks.get(block) is some(:air) { is_dug = false }
+  }
+
+  dug
 }

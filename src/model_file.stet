@@ -29,7 +29,8 @@ fn Problem.message(self) -> Text {
     :bad_from(after, levels) =>
       "the line should end with `from` and a level that's deeper than {after}, and at most {levels}"
     :pattern_not_alone => "a pattern can't have `from`, or be mixed with other `slope` lines"
-    :bad_block(column) => "block {column} should be X, or an amount with at most two decimal places"
+    :bad_block(column) =>
+      "block {column} should be X, ~ for air, or an amount with at most two decimal places"
     :wrong_row_length(found, expected) =>
       "the row has {found.with_noun("block", "blocks")}, but the size calls for {expected}"
     :too_many_rows => "there are more rows than the size calls for"
@@ -149,13 +150,18 @@ fn parse_slope(lines: [Line], levels: Extent) -> Slope {
 }
 
 fn parse_block(word: Str) -> Block? {
-  if word is "X" | "x" { :protected } else { :rock(try Money.read(word)) }
+  match word {
+    "X" | "x" => :protected
+    "~" => :air
+    else => :rock(try Money.read(word))
+  }
 }
 
 // Whether a word of the file stands for this block.
 spec fn spells(word: [u8], block: Block) -> Bool {
   match block {
     :protected => word == "X" or word == "x"
+    :air => word == "~"
     :rock(value) => word.utf8() is some(text) and Money.read(text) == value
   }
 }
@@ -207,7 +213,7 @@ fn parse_blocks(lines: [Line], shape: Shape) -> List<Block> {
   blocks
 }
 
-// **Each value and each X lands on the block where it's written, and no word is left over.**
+// **Each value, X and ~ lands on the block where it's written, and no word is left over.**
 spec fn spells_model(lines: [Line], model: Model) -> Bool {
   Shape { columns, rows, levels } = model.shape
   start = lines.size - levels * rows

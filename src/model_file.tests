@@ -47,7 +47,18 @@ test "an amount may be spelled in any way that comes to whole cents" {
 
 test "an amount is never rounded or guessed" {
   expect complaint("size 2 1 1\nslope five\n1 " + each("0.001", "1,000", "nan", "1e30", "-"))
-    == "line 3: block 2 should be X, or an amount with at most two decimal places"
+    == "line 3: block 2 should be X, ~ for air, or an amount with at most two decimal places"
+}
+
+test "`~` is air, and `0` is still rock" {
+  slope = each("slope three", "block 1 1 1\nslope 45")
+  expect parse("size 3 1 1\n{slope}\n~ 0 ~# sky").blocks == [:air, :rock(0), :air]
+}
+
+test "`~` stands alone" {
+  expect parse(
+    "size 2 1 1\nslope five\n~ " + each("~5", "5~", "~~", "-~", "~X")
+  ) fails InvalidModel { line_number: 3, problem: :bad_block(2) }
 }
 
 test "the rows have to match the size" {

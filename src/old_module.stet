@@ -39,6 +39,7 @@ spec fn Ground.describes(self, model: Model) -> Bool {
       match block {
         :rock(value) => not @is_protected[index] and @cents[index] == value.units
         :protected => @is_protected[index]
+        :air => not @is_protected[index] and @cents[index] == 0
       }
     }
 }
@@ -51,14 +52,16 @@ pub port OldModule {
 
 // Nothing is known about this answer until it has been checked.
 pub fn propose_pit(model: Model) -> List<Bool> {
-  claim any OldModule.dig_cones(ground) returned dug { ground.describes(model) and result == dug }
+  claim any OldModule.dig_cones(ground) returned dug {
+    ground.describes(model) and result == model.without_air(dug)
+  }
 
   (blocks_required, floors) = match model.slope {
     :pattern(pattern) => (pattern.block_count, List<List<Strip>>())
     :angles(_) => (0, cones.floors(model))
   }
 
-  OldModule.dig_cones(Ground {
+  dug = OldModule.dig_cones(Ground {
     columns: model.shape.columns,
     rows: model.shape.rows,
     levels: model.shape.levels,
@@ -67,4 +70,6 @@ pub fn propose_pit(model: Model) -> List<Bool> {
     cents: model.blocks.map(block => block.cents()),
     is_protected: model.blocks.map(block => block is :protected),
   })
+
+  model.without_air(dug)
 }

@@ -3,26 +3,35 @@ part lemmas/pit
 
 import ./model { Model, Money, Place, places_are_distinct }
 import ./shadow { is_in_cone, is_under }
+import ./unreached_ore { needs_outside_ground, reaches_outside }
 
 // `dug` says for each block of the model whether it's dug.
 pub type Pit { pub readonly dug: List<Bool>, pub readonly value: Money }
 
-// Every place that's required above this block is in the model, and is dug.
+// The place is in the model, and no ground is left standing there.
+pub spec fn is_open(model: Model, dug: [Bool], place: Place) -> Bool {
+  require dug.size == model.blocks.size
+
+  model.contains(place)
+    and (dug[model.index_of(place)] or model.blocks[model.index_of(place)] is :air)
+}
+
+// The block is open, and so is all that it requires, directly or through other blocks. A cone
+// doesn't stop at air, or a pit could undercut the ground above that.
 pub spec fn is_uncovered(model: Model, dug: [Bool], block: Int) -> Bool {
   require dug.size == model.blocks.size, 0 <= block < dug.size
 
   every upper: Place {
-    if model.requires(model.place_of(block), upper) {
-      model.contains(upper) and dug[model.index_of(upper)]
-    }
+    if is_in_cone(model, model.place_of(block), upper) { is_open(model, dug, upper) }
   }
 }
 
-// **No block is dug unless every block required above it is, and protected ground isn't touched.**
+// **No block is dug unless every block required above it is dug or is air, and neither air nor
+// protected ground is dug.**
 pub spec fn is_safe(model: Model, dug: [Bool]) -> Bool {
   dug.size == model.blocks.size and every block in 0..dug.size {
     if dug[block] {
-      model.blocks[block] is not :protected and is_uncovered(model, dug, block)
+      model.blocks[block] is :rock(_) and is_uncovered(model, dug, block)
     }
   }
 }
@@ -45,14 +54,15 @@ pub fn Pit.checked(model: Model, dug: [Bool]) -> Pit? {
   claim if result is some(pit) { pit.dug == dug and pit.is_sound(model) }
 
   if dug.size != model.blocks.size { return none }
-  is_left = dug.map(is_dug => not is_dug)
+  is_left = model.without_air(dug.map(is_dug => not is_dug))
   is_buried = shadow.cast(model, is_left)
   var cents = 0
   for block in 0..dug.size {
     if not dug[block] { continue }
     proof shadow_decides(model, dug, is_left, block)
-    if is_buried[block] or model.is_off_limits(block) { return none }
-    cents += model.blocks[block].cents()
+    :rock(value) = model.blocks[block] else return none
+    if is_buried[block] or reaches_outside(model, model.place_of(block)) { return none }
+    cents += value.units
   }
 
   Pit { dug, value: Money.units(cents) }

@@ -24,6 +24,22 @@ test "an unsafe pit is refused" {
   expect value_of(model, "###. #...") is none  // It runs past the side.
 }
 
+test "air needn't be dug, and a pit that digs it is refused" {
+  model = section(["~ -1 ~ ~", "0 9 0 0"])
+  expect value_of(model, ".#.. .#..") == 8
+  expect value_of(model, each("###. .#..", ".#.# .#..", "#... ....")) is none
+}
+
+test "air doesn't excuse a pit from the ground beyond it" {
+  cliff = section(["-1 ~ ~ ~ ~", "-1 ~ ~ ~ ~", "0 0 9 0 0"])
+  expect value_of(cliff, "#.... ..... ..#..") == 8
+  expect value_of(cliff, "..... ..... ..#..") is none  // It leaves too steep a wall.
+  expect value_of(cliff, "#.... ..... ...#.") is none  // It runs past the side.
+
+  bridge = section(["~ ~ X ~ ~", "~ ~ ~ ~ ~", "0 0 9 0 0"])
+  expect value_of(bridge, "..... ..... ..#..") is none
+}
+
 test "a pit of another size is refused" {
   expect value_of(section(["1 1"]), each("", "#", "##.")) is none
 }

@@ -193,6 +193,7 @@ pub fn at_the_limit(model: Model, seed: u64) -> Model {
   blocks = List.filled_by(amounts.size, index => match model.blocks[index] {
     :rock(_) => Block.rock(Money.units(amounts[index]))
     :protected => :protected
+    :air => :air
   })
 
   Model.of(model.shape, model.slope, blocks) else panic("the limit itself is allowed")

@@ -31,6 +31,7 @@ fn read_pit(model: Model, marks: Str) -> List<Bool> {
   for index, block in model.blocks {
     allowed = match block {
       :protected => "X"
+      :air => "~"
       :rock(value) => if value > 0 { "$o" } else { "#." }
     }
 

@@ -53,7 +53,7 @@ fn rim(tip: Place, step: Step) -> Place {
   }
 }
 
-fn reaches_outside(model: Model, tip: Place) -> Bool {
+pub fn reaches_outside(model: Model, tip: Place) -> Bool {
   require model.contains(tip)
   claim result == needs_outside_ground(model, tip)
 
