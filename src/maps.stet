@@ -1,12 +1,15 @@
 // Draws both pits from above, a level at a time, with a third map of where they differ.
 import unicode
 import ./comparison { Comparison }
-import ./model { Block, Place }
+import ./model { Block, Model, Place }
 
-const legend = """
-  Pits:        $ ore dug   # waste dug   o ore left   . waste left   X protected
-  Difference:  + new only  - old only    = both       . neither
+fn legend(model: Model) -> Text {
+  air = if model.blocks.has(:air) { "   ~ air" } else { "" }
   """
+    Pits:        $ ore dug   # waste dug   o ore left   . waste left   X protected{air}
+    Difference:  + new only  - old only    = both       . neither
+    """
+}
 
 fn pit_mark(block: Block, is_dug: Bool) -> u8 {
   match block {
@@ -84,5 +87,5 @@ pub fn draw(comparison: Comparison) -> Text {
     for row in 0..shape.rows { lines.push(draw_row(comparison, level, row)) }
   }
 
-  "{unicode.format_table(lines, [:right])}\n{legend}\n"
+  "{unicode.format_table(lines, [:right])}\n{legend(comparison.model)}\n"
 }

@@ -9,7 +9,7 @@ test "a cross-section shows what each method digs" {
         2  .$$#.o.oo.  .$$..o.$$.  .==-...++.
         3  ..$.......  ..o.......  ..-.......
 
-    {legend}
+    {legend(model)}
 
     """
 }
@@ -36,7 +36,7 @@ test "levels of several rows are drawn apart" {
            .oo.     .$$.     .++.
            ....     ....     ....
 
-    {legend}
+    {legend(model)}
 
     """
 }
