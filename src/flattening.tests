@@ -2,7 +2,7 @@ import random
 import ./angles { Angle, Walls }
 import ./best_pit
 import ./model_file
-import ./samples { marginal_model, medium_model }
+import ./samples { marginal_model, medium_model, with_air }
 
 fn flattened(walls: Walls, edit rng: random.Rng) -> Walls {
   var flat = walls
@@ -18,7 +18,8 @@ fn flattened(walls: Walls, edit rng: random.Rng) -> Walls {
 }
 
 test "flattening one wall of one zone never raises the new pit's value" (seed: u64) {
-  steep = each(medium_model(:angles, seed), marginal_model(:angles, seed))
+  marginal = marginal_model(:angles, seed)
+  steep = each(medium_model(:angles, seed), marginal, with_air(marginal, seed))
   :angles(given) = steep.slope else panic("the model has angles")
   var rng = random.new(seed), changed = copy given
   zone = rng.below(changed.deeper.size + 1)

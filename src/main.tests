@@ -3,7 +3,9 @@ import server/scenarios { CommandResult, run_command, start_command, write_file 
 import ./min_cut
 import ./model { Model, Shape }
 import ./old_module
-import ./samples { Kind, at_the_limit, marginal_model, medium_model, random_model, written }
+import ./samples {
+  Kind, at_the_limit, marginal_model, medium_model, random_model, with_air, written,
+}
 import ./surveyor { PrintedPits }
 
 const shared_cost = "size 5 1 2\nslope three\n-1000 -1000 -1000 -1000 0.5\n0 2500 2500 0 X\n"
@@ -702,6 +704,19 @@ test "the printed pits are safe, and add up to the printed figures" (kind: Kind,
   with_tool(() => {
     marginal = marginal_model(kind, seed)
     for model in [medium_model(kind, seed), marginal, at_the_limit(marginal, seed)] {
+      _ = audited_pits(model, seed)
+    }
+  })
+}
+
+test "air is never printed as dug, or counted" (kind: Kind, seed: u64) with scenarios {
+  with_tool(() => {
+    marginal = with_air(marginal_model(kind, seed), seed)
+    for model in [
+      with_air(medium_model(kind, seed), seed),
+      marginal,
+      at_the_limit(marginal, seed),
+    ] {
       _ = audited_pits(model, seed)
     }
   })

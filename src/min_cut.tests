@@ -2,7 +2,7 @@ import graph
 import ./model { Shape }
 import ./samples {
   Kind, at_the_limit, cents_of, drawn, marginal_model, medium_model, random_model, required_above,
-  section, sparse_model, tall_model,
+  section, sparse_model, tall_model, with_air,
 }
 
 fn best_pit(levels: [Str]) -> Text {
@@ -56,6 +56,9 @@ test "it finds the pit that trying every pit finds" (kind: Kind, seed: u64) {
 
   richest = at_the_limit(model, seed)
   expect solve(richest).dug == best_by_search(richest, required_above(richest), [])
+
+  hilly = with_air(model, seed)
+  expect solve(hilly).dug == best_by_search(hilly, required_above(hilly), [])
 }
 
 // The textbook network for a closure, solved by the library's algorithm, which is Dinic's.
@@ -76,6 +79,11 @@ fn best_by_library(model: Model) -> List<Bool> {
 
 test "it finds the cut that another algorithm finds" (kind: Kind, seed: u64) {
   model = each(medium_model(kind, seed), marginal_model(kind, seed), sparse_model(kind, seed))
+  expect solve(model).dug == best_by_library(model)
+}
+
+test "the two algorithms agree around air" (kind: Kind, seed: u64) {
+  model = with_air(each(medium_model(kind, seed), marginal_model(kind, seed)), seed)
   expect solve(model).dug == best_by_library(model)
 }
 

@@ -1,4 +1,4 @@
-import ./samples { Kind, at_the_limit, medium_model, written }
+import ./samples { Kind, at_the_limit, medium_model, with_air, written }
 
 const sample = "# Two levels\nsize 3 1 2\nslope three\n\n-1 X 0.5  # the top\n2.25\t-3 x\n"
 
@@ -23,7 +23,7 @@ test "the size is given as columns, rows and then levels" {
 
 test "any model is read back as it was written" (kind: Kind, seed: u64) {
   small = medium_model(kind, seed)
-  for model in [small, at_the_limit(small, seed)] {
+  for model in [small, at_the_limit(small, seed), with_air(small, seed)] {
     read_back = parse(written(model, seed))
     expect read_back.shape == model.shape and read_back.slope == model.slope
     expect read_back.blocks == model.blocks

@@ -2,7 +2,7 @@
 import ./model_file
 import ./samples {
   Kind, at_the_limit, cents_of, drawn, marginal_model, medium_model, required_above, section,
-  sparse_model, tall_model,
+  sparse_model, tall_model, with_air,
 }
 
 fn old_pit(levels: [Str]) -> Text {
@@ -75,6 +75,11 @@ fn plain_cones(model: Model) -> List<Bool> {
 
 test "it digs what a plain version does, block by block" (kind: Kind, seed: u64) {
   model = each(medium_model(kind, seed), marginal_model(kind, seed))
+  expect propose_pit(model) == plain_cones(model)
+}
+
+test "it does so around air" (kind: Kind, seed: u64) {
+  model = with_air(each(medium_model(kind, seed), marginal_model(kind, seed)), seed)
   expect propose_pit(model) == plain_cones(model)
 }
 

@@ -1,7 +1,7 @@
 import sim
 import ./angles { Angles, BlockSize, Walls }
 import ./old_module
-import ./samples { Kind, cents_of, medium_model, required_above, section }
+import ./samples { Kind, cents_of, medium_model, required_above, section, with_air }
 
 // Judges a pit that's drawn with a # for each dug block.
 fn value_of(model: Model, picture: Str) -> Money? {
@@ -45,7 +45,8 @@ test "a pit of another size is refused" {
 }
 
 test "changing one block of a pit is judged as the plain rule judges it" (kind: Kind, seed: u64) {
-  model = medium_model(kind, seed)
+  solid = medium_model(kind, seed)
+  model = each(solid, with_air(solid, seed))
   var dug = old_module.propose_pit(model)
   changed = Sim.below(dug.size)
   dug[changed] = not dug[changed]

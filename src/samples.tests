@@ -75,8 +75,8 @@ fn Kind.slope(self, levels: Int, seed: u64) -> Slope {
 
 // How many blocks the cone of a block on this level has, without the block itself.
 fn cover_size(shape: Shape, slope: Slope, level: Int) -> Int {
-  air = List.filled(shape.levels * shape.rows * shape.columns, Block.rock(0))
-  model = Model.of(shape, slope, air) else panic("there's a block for each place")
+  blocks = List.filled(shape.levels * shape.rows * shape.columns, Block.rock(0))
+  model = Model.of(shape, slope, blocks) else panic("there's a block for each place")
   plain_cone(model, level).size - 1
 }
 
@@ -175,6 +175,21 @@ pub fn tall_model(seed: u64) -> Model {
   Model.of(shape, slope, blocks) else panic("there's a block for each place")
 }
 
+// The same ground, with air above a rugged surface and in caves below it. Protected ground is kept,
+// even where that leaves it with air underneath.
+pub fn with_air(model: Model, seed: u64) -> Model {
+  var rng = random.new(seed +% 2), blocks = copy model.blocks
+  relief = 1 + rng.below(model.shape.levels + 1)
+  cave_percent = [0, 5, 40][rng.below(3)]
+  depths = List.filled_by(model.blocks_per_level(), _ => rng.below(relief))
+  for index, edit block in blocks {
+    is_sky = index / depths.size < depths[index % depths.size]
+    if block is :rock(_) and (is_sky or rng.below(100) < cave_percent) { block = :air }
+  }
+
+  Model.of(model.shape, model.slope, blocks) else panic("air adds nothing to the amounts")
+}
+
 // The same ground, scaled up until its profits and costs come to exactly the most that's allowed.
 // The cents that are left over go to random blocks, so that the last digit decides former ties.
 pub fn at_the_limit(model: Model, seed: u64) -> Model {
@@ -202,6 +217,7 @@ pub fn at_the_limit(model: Model, seed: u64) -> Model {
 fn pick(edit rng: random.Rng, choices: [Str]) -> Text { choices[rng.below(choices.size)] }
 
 fn written_block(block: Block, edit rng: random.Rng) -> Text {
+  if block is :air { return "~" }
   :rock(value) = block else return pick(edit rng, ["X", "x"])
   cents = value.units.abs()
   sign = if value < 0 { "-" } else { pick(edit rng, ["", "", "+"]) }
@@ -307,8 +323,8 @@ pub fn plain_outline(model: Model, lower: Int, upper: Int) -> List<(Int, Int)> {
   offsets
 }
 
-// The blocks that each block requires directly, or none for one that may never be dug.
-pub fn required_above(model: Model) -> List<List<Int>?> {
+// The blocks that each block requires directly, or none if it's protected or too near a side.
+fn directly_above(model: Model) -> List<List<Int>?> {
   Shape { columns, rows, levels } = model.shape
   var required = List<List<Int>?>()
   for level in 0..levels {
@@ -326,6 +342,31 @@ pub fn required_above(model: Model) -> List<List<Int>?> {
 
       required.push(if is_allowed { uppers } else { none })
     }
+  }
+
+  required
+}
+
+// Replaces any air among some blocks with what that air requires.
+fn past_air(model: Model, required: [List<Int>?], uppers: [Int]) -> List<Int>? {
+  var ground = Set<Int>()
+  for upper in uppers {
+    if model.blocks[upper] is :air { ground.extend(try required[upper]) } else { ground.add(upper) }
+  }
+
+  ground.keys()
+}
+
+// The ground that each block requires, directly or through air, or none for one that may never be
+// dug. So the plain versions never dig air, even for a moment.
+pub fn required_above(model: Model) -> List<List<Int>?> {
+  var required = List<List<Int>?>()
+  for direct in directly_above(model) {
+    required.push(if direct is some(uppers) { past_air(model, required, uppers) } else { none })
+  }
+
+  for index, block in model.blocks {
+    if block is :air { required[index] = none }
   }
 
   required

@@ -98,6 +98,8 @@ fn warning(model: Model) -> Text? {
 pub fn audit(model: Model, printed: Str) -> PrintedPits {
   lines = printed.lines().filter(line => not line.is_blank())
   legend_at = lines.find_where(line => line.starts_with("Pits:")) else panic("there's no legend")
+  last_mark = if model.blocks.has(:air) { "X protected   ~ air" } else { "X protected" }
+  expect lines[legend_at].ends_with(last_mark)
   maps = read_maps(model, lines[..legend_at])
   pits = PrintedPits {
     old_pit: read_pit(model, maps.old_pit),

@@ -2,7 +2,7 @@ import random
 import ./best_pit
 import ./model { Block, Pattern, Shape }
 import ./model_file
-import ./samples { Kind, at_the_limit, medium_model, section, unreached_amounts }
+import ./samples { Kind, at_the_limit, medium_model, section, unreached_amounts, with_air }
 
 test "ore counts if its cone leaves the model on any level" {
   expect find(section(["1 2 4 8 16", "0 0 0 0 0", "0 0 0 0 0"])) == UnreachedOre {}
@@ -14,6 +14,12 @@ test "ore counts if its cone leaves the model on any level" {
 
 test "ore counts even if it wouldn't pay, but air and waste don't" {
   expect find(section(["-9 -9", "0 -1", "0.01 X"])) == UnreachedOre { blocks: 1, value: 0.01 }
+  expect find(section(["-9 -9", "~ -1", "0.01 X"])) == UnreachedOre { blocks: 1, value: 0.01 }
+}
+
+test "a cone carries on through air, to the side or to protected ground" {
+  expect find(section(["~ ~ ~", "~ ~ ~", "0 5 0"])) == UnreachedOre { blocks: 1, value: 5 }
+  expect find(section(["X ~ ~", "~ ~ ~", "0 5 0"])) == UnreachedOre {}
 }
 
 test "ore doesn't count if there's protected ground anywhere in its cone" {
@@ -32,14 +38,14 @@ test "the end of one row isn't beside the start of the next" {
 
 test "it finds the same ore as following every cone does" (kind: Kind, seed: u64) {
   drawn = medium_model(kind, seed)
-  for model in [drawn, at_the_limit(drawn, seed)] {
+  for model in [drawn, at_the_limit(drawn, seed), with_air(drawn, seed)] {
     amounts = unreached_amounts(model)
     expect find(model) == UnreachedOre { blocks: amounts.size, value: Money.units(amounts.sum()) }
   }
 }
 
 // Adds up to `levels` blocks on each side, which may be enough for every cone. The new ground is
-// air or waste that costs a cent, so that it frees as much of the ore as it can.
+// waste that costs a cent or nothing, so that it frees as much of the ore as it can.
 fn widened(model: Model, seed: u64) -> Model {
   Shape { columns, rows, levels } = model.shape
   var rng = random.new(seed), blocks = List<Block>()
@@ -65,7 +71,8 @@ fn widened(model: Model, seed: u64) -> Model {
 }
 
 test "widening with waste gains no more than the unreached ore" (kind: Kind, seed: u64) {
-  model = medium_model(kind, seed)
+  solid = medium_model(kind, seed)
+  model = each(solid, with_air(solid, seed))
   wide = widened(model, seed)
   gain = best_pit.find(wide).value - best_pit.find(model).value
   expect gain <= find(model).value
@@ -75,7 +82,7 @@ test "widening with waste gains no more than the unreached ore" (kind: Kind, see
 }
 
 test "with angles, a cross-section that's given more rows needs cover to the north and south" {
-  (header, air) = ("block 10 10 10\nslope 45", "0 0 0")
+  (header, air) = ("block 10 10 10\nslope 45", each("0 0 0", "~ ~ ~"))
   one_row = model_file.parse("size 3 1 2\n{header}\n{air}\n0 5 0")
   expect best_pit.find(one_row).value == 5 and find(one_row) == UnreachedOre {}
 
@@ -88,6 +95,6 @@ test "widening with air can gain all of the unreached ore" {
   narrow = section(["0 0", "3 4"])
   expect best_pit.find(narrow).value == 0 and find(narrow).value == 7
 
-  wide = section(["0 0 0 0", "0 3 4 0"])
+  wide = section(each(["0 0 0 0", "0 3 4 0"], ["~ 0 0 ~", "~ 3 4 ~"]))
   expect best_pit.find(wide).value == 7 and find(wide) == UnreachedOre {}
 }
