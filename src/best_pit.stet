@@ -7,12 +7,15 @@
 // To be worth that much, a pit has to hold every positive balance, and can't be paid by a block
 // that it leaves. So some blocks are in every best pit, and a best pit that has no others is the
 // smallest.
+//
+// Money passes through air, so here a pit also has any air with no ground left in its cone.
 part essential_blocks, lemmas/best_pit
 
 import ./links { Links }
 import ./min_cut { Cut, Payment }
 import ./model { Model, Place }
-import ./pit { Pit, is_safe, worth }
+import ./pit { Pit, cover_is_uncovered, is_safe, is_uncovered, worth }
+import ./shadow { is_in_cone }
 import ./skips { Skips }
 
 // **No safe pit is worth more than this.**
@@ -22,40 +25,55 @@ pub spec fn is_ceiling(model: Model, cents: Int) -> Bool {
   }
 }
 
-// No safe pit is worth this much without digging the block.
+// No safe pit is worth this much without uncovering the block, which for rock means digging it.
 pub spec fn is_essential(model: Model, cents: Int, block: Int) -> Bool {
   0 <= block < model.blocks.size and every dug: [Bool] {
-    if is_safe(model, dug) and worth(model, dug) >= cents { dug[block] }
+    if is_safe(model, dug) and worth(model, dug) >= cents { is_uncovered(model, dug, block) }
   }
 }
 
 // **Nothing is dug for no gain.**
 pub spec fn is_smallest(model: Model, pit: Pit) -> Bool {
   every block in 0..pit.dug.size {
-    if pit.dug[block] { is_essential(model, pit.value.units, block) }
+    if pit.dug[block] {
+      block < model.blocks.size and every dug: [Bool] {
+        if is_safe(model, dug) and worth(model, dug) >= pit.value.units { dug[block] }
+      }
+    }
   }
 }
 
-spec fn held_by(dug: [Bool], balances: [Int]) -> Int {
-  range_list(0, dug.size).sum(block => if dug[block] { balances[block] } else { 0 })
+// Whether a safe pit has each block: the rock that it digs, and the air that it leaves uncovered.
+spec fn extent(model: Model, dug: [Bool]) -> [Bool] {
+  opaque
+
+  require is_safe(model, dug)
+  claim result.size == dug.size
+    and every block, has_it in result { has_it == is_uncovered(model, dug, block) }
+
+  range_list(0, dug.size).map(block => is_uncovered(model, dug, block))
+}
+
+spec fn held_by(has: [Bool], balances: [Int]) -> Int {
+  range_list(0, has.size).sum(block => if has[block] { balances[block] } else { 0 })
 }
 
 spec fn covers_every_pit(model: Model, balances: [Int]) -> Bool {
   balances.size == model.blocks.size and every dug: [Bool] {
-    if is_safe(model, dug) { worth(model, dug) <= held_by(dug, balances) }
+    if is_safe(model, dug) { worth(model, dug) <= held_by(extent(model, dug), balances) }
   }
 }
 
 // What a payment brings into a pit from a block that the pit leaves.
-spec fn brought_in(dug: [Bool], payment: Payment) -> Int {
-  if dug.get(payment.payee) == true and dug.get(payment.payer) != true { payment.cents } else { 0 }
+spec fn brought_in(has: [Bool], payment: Payment) -> Int {
+  if has.get(payment.payee) == true and has.get(payment.payer) != true { payment.cents } else { 0 }
 }
 
 // A pit that's paid by a block that it leaves is worth less than the balances that it holds.
 spec fn shows_outside_payers(model: Model, balances: [Int], payments: [Payment]) -> Bool {
   balances.size == model.blocks.size and every dug: [Bool] {
-    if is_safe(model, dug) and worth(model, dug) >= held_by(dug, balances) {
-      every payment in payments { brought_in(dug, payment) == 0 }
+    if is_safe(model, dug) and worth(model, dug) >= held_by(extent(model, dug), balances) {
+      every payment in payments { brought_in(extent(model, dug), payment) == 0 }
     }
   }
 }
@@ -84,7 +102,8 @@ fn pay(model: Model, edit balances: List<Int>, payment: Payment) {
   claim balances.size == model.blocks.size
   claim every dug: [Bool] {
     if is_safe(model, dug) {
-      held_by(dug, balances) == held_by(dug, old balances) + brought_in(dug, payment)
+      held_by(extent(model, dug), balances)
+        == held_by(extent(model, dug), old balances) + brought_in(extent(model, dug), payment)
     }
   }
 
@@ -95,14 +114,18 @@ fn pay(model: Model, edit balances: List<Int>, payment: Payment) {
 
   prove every dug: [Bool] {
     if is_safe(model, dug) {
-      held_by(dug, balances) == held_by(dug, before) + brought_in(dug, payment)
+      held_by(extent(model, dug), balances)
+        == held_by(extent(model, dug), before) + brought_in(extent(model, dug), payment)
     }
   } by {
     if is_safe(model, dug) {
       // This is why a payment can't leave a safe pit.
-      prove if dug[payment.payer] { dug[payment.payee] }
-      one_balance_changes(dug, before, between, payment.payer)
-      one_balance_changes(dug, between, balances, payment.payee)
+      prove if extent(model, dug)[payment.payer] { extent(model, dug)[payment.payee] } by {
+        cover_is_uncovered(model, dug, payment.payer, model.place_of(payment.payee))
+      }
+
+      one_balance_changes(extent(model, dug), before, between, payment.payer)
+      one_balance_changes(extent(model, dug), between, balances, payment.payee)
     }
   }
 }
@@ -114,6 +137,7 @@ fn balances_after(model: Model, payments: [Payment]) -> List<Int>? {
   }
 
   var balances = model.blocks.map(block => block.cents())
+  proof values_cover_every_pit(model, balances)
   for at, payment in payments {
     invariant covers_every_pit(model, balances)
     invariant shows_outside_payers(model, balances, payments[..at])
@@ -169,6 +193,7 @@ fn certified(model: Model, cut: Cut) -> Pit? {
   if spare_cents(model, balances) != pit.value.units { return none }
   proof spare_money_is_a_ceiling(model, balances)
   if model.without_air(essential_blocks(model, balances, cut.payments)) != pit.dug { return none }
+  proof essential_rock_is_dug(model, pit)
   pit
 }
 

@@ -12,6 +12,10 @@ pub type Comparison {
 }
   // Both pits are safe, and each one's value is the exact sum of its blocks.
   claim @old_pit.is_sound(@model) and @new_pit.is_sound(@model)
+  // Neither pit digs air, so it's never counted or drawn as dug.
+  claim every index, block in @model.blocks {
+    if block is :air { not @old_pit.dug[index] and not @new_pit.dug[index] }
+  }
   // No safe pit is worth more than the new one.
   claim is_ceiling(@model, @new_pit.value.units)
   // Every other pit that's worth as much digs all of the new one, and more.

@@ -8,6 +8,7 @@ import ./angles {
 import ./comparison { Comparison }
 import ./model { Model, Place }
 import ./pit { is_safe, is_uncovered, worth }
+import ./shadow { is_in_cone }
 
 // The ground is the same, and no wall on any level is steeper than it was.
 pub spec fn is_flattened(steep: Model, flat: Model) -> Bool {
@@ -54,7 +55,7 @@ proof fn reach_grows(steep: Angles, flat: Angles, direction: Direction, upper: I
 }
 
 proof fn requirement_stays(steep: Model, flat: Model, lower: Place, upper: Place) {
-  require is_flattened(steep, flat), steep.contains(lower), steep.requires(lower, upper)
+  require is_flattened(steep, flat), lower.level < steep.shape.levels, steep.requires(lower, upper)
   claim flat.requires(lower, upper)
 
   if steep.slope is :angles(before) and flat.slope is :angles(after) {
@@ -74,6 +75,21 @@ proof fn requirement_stays(steep: Model, flat: Model, lower: Place, upper: Place
   }
 }
 
+proof fn cone_stays(steep: Model, flat: Model, tip: Place, upper: Place) {
+  require is_flattened(steep, flat), tip.level < steep.shape.levels, is_in_cone(steep, tip, upper)
+  claim is_in_cone(flat, tip, upper)
+  decreases tip.level
+
+  prove every middle: Place {
+    if steep.requires(tip, middle) and is_in_cone(steep, middle, upper) {
+      is_in_cone(flat, tip, upper)
+    }
+  } by {
+    requirement_stays(steep, flat, tip, middle)
+    cone_stays(steep, flat, middle, upper)
+  }
+}
+
 proof fn flat_pit_was_safe(steep: Model, flat: Model, dug: [Bool]) {
   require is_flattened(steep, flat), is_safe(flat, dug)
   claim is_safe(steep, dug)
@@ -83,9 +99,9 @@ proof fn flat_pit_was_safe(steep: Model, flat: Model, dug: [Bool]) {
   } by {
     tip = steep.place_of(block)
     prove every upper: Place {
-      if steep.requires(tip, upper) { flat.requires(tip, upper) }
+      if is_in_cone(steep, tip, upper) { is_in_cone(flat, tip, upper) }
     } by {
-      requirement_stays(steep, flat, tip, upper)
+      cone_stays(steep, flat, tip, upper)
     }
   }
 }

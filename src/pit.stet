@@ -72,15 +72,11 @@ pub fn Pit.checked(model: Model, dug: [Bool]) -> Pit? {
 pub proof fn nothing_is_undermined(model: Model, dug: [Bool], place: Place, level: Int) {
   require is_safe(model, dug), model.contains(place), dug[model.index_of(place)]
   require 0 <= level <= place.level
-  claim dug[model.index_of(Place { ..place, level })]
+  claim is_open(model, dug, Place { ..place, level })
   claim model.blocks[model.index_of(Place { ..place, level })] is not :protected
-  decreases place.level
 
-  if level < place.level {
-    upper = Place { ..place, level: place.level - 1 }
-    places_are_distinct(model, place)
-    nothing_is_undermined(model, dug, upper, level)
-  }
+  places_are_distinct(model, place)
+  stack_is_in_cone(model, place, level)
 }
 
 pub proof fn digging_nothing_is_safe(model: Model) {

@@ -7,7 +7,7 @@ part lemmas/widening
 
 import ./comparison { Comparison }
 import ./model { Model, Place, places_are_distinct }
-import ./pit { is_safe, is_uncovered, worth, worth_between }
+import ./pit { is_open, is_safe, is_uncovered, worth, worth_between }
 import ./shadow { is_in_cone, pulled_in, pulling_in_keeps_a_cone, pulling_in_keeps_a_requirement }
 import ./unreached_ore {
   UnreachedOre, needs_outside_ground, needs_protected_ground, unreached_cents,
@@ -43,7 +43,7 @@ pub spec fn Widening.adds_only_waste(self) -> Bool {
   }
 }
 
-// **Widening with waste raises the new pit's value by no more than the warning's amount.**
+// **Widening with waste or air raises the new pit's value by no more than the warning's amount.**
 pub proof fn gain_is_bounded(
   widening: Widening,
   before: Comparison,

@@ -1,23 +1,62 @@
 // The facts about sums and essential blocks that best_pit.stet's proofs use.
 part of best_pit
 
-proof fn one_balance_changes(dug: [Bool], before: [Int], after: [Int], changed: Int) {
-  require before.size == dug.size, after.size == dug.size, 0 <= changed < dug.size
-  require every block in 0..dug.size { block == changed or before[block] == after[block] }
-  claim held_by(dug, after) - held_by(dug, before)
-    == if dug[changed] { after[changed] - before[changed] } else { 0 }
+proof fn one_balance_changes(has: [Bool], before: [Int], after: [Int], changed: Int) {
+  require before.size == has.size, after.size == has.size, 0 <= changed < has.size
+  require every block in 0..has.size { block == changed or before[block] == after[block] }
+  claim held_by(has, after) - held_by(has, before)
+    == if has[changed] { after[changed] - before[changed] } else { 0 }
 
   sum_differs_at(
-    range_list(0, dug.size),
+    range_list(0, has.size),
     changed,
-    block => if dug[block] { before[block] } else { 0 },
-    block => if dug[block] { after[block] } else { 0 },
+    block => if has[block] { before[block] } else { 0 },
+    block => if has[block] { after[block] } else { 0 },
   )
+}
+
+// A safe pit has just the rock that it digs, and nothing that's off limits.
+proof fn uncovered_rock_is_dug(model: Model, dug: [Bool], block: Int) {
+  require is_safe(model, dug), 0 <= block < dug.size
+  claim dug[block] == (is_uncovered(model, dug, block) and model.blocks[block] is not :air)
+  claim if is_uncovered(model, dug, block) { not model.is_off_limits(block) }
+
+  prove is_in_cone(model, model.place_of(block), model.place_of(block))
+  prove every upper: Place {
+    if is_uncovered(model, dug, block) and model.requires(model.place_of(block), upper) {
+      model.contains(upper)
+    }
+  } by {
+    cover_is_uncovered(model, dug, block, upper)
+  }
+}
+
+proof fn extent_adds_only_air(model: Model, dug: [Bool]) {
+  require is_safe(model, dug)
+  claim every block, has_it in extent(model, dug) {
+    dug[block] == (has_it and model.blocks[block] is not :air)
+      and if has_it { not model.is_off_limits(block) }
+  } by {
+    uncovered_rock_is_dug(model, dug, block)
+  }
+}
+
+proof fn values_cover_every_pit(model: Model, balances: [Int]) {
+  require balances == model.blocks.map(block => block.cents())
+  claim covers_every_pit(model, balances)
+
+  prove every dug: [Bool] {
+    if is_safe(model, dug) { worth(model, dug) <= held_by(extent(model, dug), balances) }
+  } by {
+    extent_adds_only_air(model, dug)
+  }
 }
 
 proof fn no_pit_holds_more(model: Model, balances: [Int], dug: [Bool]) {
   require balances.size == model.blocks.size, is_safe(model, dug)
-  claim held_by(dug, balances) <= all_spare(model, balances)
+  claim held_by(extent(model, dug), balances) <= all_spare(model, balances)
+
+  extent_adds_only_air(model, dug)
 }
 
 proof fn spare_money_is_a_ceiling(model: Model, balances: [Int]) {
@@ -25,14 +64,19 @@ proof fn spare_money_is_a_ceiling(model: Model, balances: [Int]) {
   claim is_ceiling(model, all_spare(model, balances))
 
   prove every dug: [Bool] {
-    if is_safe(model, dug) { held_by(dug, balances) <= all_spare(model, balances) }
+    if is_safe(model, dug) {
+      held_by(extent(model, dug), balances) <= all_spare(model, balances)
+    }
+  } by {
+    no_pit_holds_more(model, balances, dug)
   }
 }
 
 proof fn leaving_spare_money_loses_it(model: Model, balances: [Int], dug: [Bool], left: Int) {
   require balances.size == model.blocks.size, is_safe(model, dug), 0 <= left < dug.size
-  require not dug[left]
-  claim held_by(dug, balances) <= all_spare(model, balances) - spare_in(model, balances, left)
+  require not is_uncovered(model, dug, left)
+  claim held_by(extent(model, dug), balances)
+    <= all_spare(model, balances) - spare_in(model, balances, left)
 
   spec emptied = balances.with_item_at(left, 0)
   no_pit_holds_more(model, emptied, dug)
@@ -50,11 +94,11 @@ proof fn spare_money_is_essential(model: Model, balances: [Int], block: Int) {
   claim is_essential(model, all_spare(model, balances), block)
 
   prove every dug: [Bool] {
-    if is_safe(model, dug) and not dug[block] {
-      held_by(dug, balances) < all_spare(model, balances)
+    if is_safe(model, dug) and not is_uncovered(model, dug, block) {
+      held_by(extent(model, dug), balances) < all_spare(model, balances)
     }
   } by {
-    if is_safe(model, dug) and not dug[block] {
+    if is_safe(model, dug) and not is_uncovered(model, dug, block) {
       leaving_spare_money_loses_it(model, balances, dug, block)
     }
   }
@@ -64,6 +108,14 @@ proof fn cover_is_essential(model: Model, cents: Int, block: Int, upper: Place) 
   require is_essential(model, cents, block), model.contains(upper)
   require model.requires(model.place_of(block), upper)
   claim is_essential(model, cents, model.index_of(upper))
+
+  prove every dug: [Bool] {
+    if is_safe(model, dug) and is_uncovered(model, dug, block) {
+      is_uncovered(model, dug, model.index_of(upper))
+    }
+  } by {
+    cover_is_uncovered(model, dug, block, upper)
+  }
 }
 
 proof fn payer_is_essential(model: Model, balances: [Int], payments: [Payment], at: Int) {
@@ -73,8 +125,33 @@ proof fn payer_is_essential(model: Model, balances: [Int], payments: [Payment], 
   claim is_essential(model, all_spare(model, balances), payments[at].payer)
 
   prove every dug: [Bool] {
-    if is_safe(model, dug) { held_by(dug, balances) <= all_spare(model, balances) }
+    if is_safe(model, dug) {
+      held_by(extent(model, dug), balances) <= all_spare(model, balances)
+    }
   } by {
     if is_safe(model, dug) { no_pit_holds_more(model, balances, dug) }
+  }
+}
+
+proof fn essential_rock_is_dug(model: Model, pit: Pit) {
+  require pit.is_sound(model)
+  require every block in 0..pit.dug.size {
+    if pit.dug[block] { is_essential(model, pit.value.units, block) }
+  }
+
+  claim is_smallest(model, pit)
+
+  prove every block in 0..pit.dug.size {
+    if pit.dug[block] {
+      every dug: [Bool] {
+        if is_safe(model, dug) and worth(model, dug) >= pit.value.units { dug[block] }
+      }
+    }
+  } by {
+    prove every dug: [Bool] {
+      if is_safe(model, dug) and worth(model, dug) >= pit.value.units { dug[block] }
+    } by {
+      uncovered_rock_is_dug(model, dug, block)
+    }
   }
 }

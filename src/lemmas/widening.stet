@@ -37,25 +37,48 @@ proof fn twin_is_the_same(widening: Widening, place: Place) {
 }
 
 // A cross-section that's given more rows requires more than it did, and any other model the same.
-proof fn narrow_cone_is_dug(widening: Widening, dug: [Bool], tip: Place, upper: Place) {
+proof fn cone_is_moved(widening: Widening, tip: Place, upper: Place) {
+  require widening.fits(), widening.narrow.contains(tip), widening.narrow.contains(upper)
+  require is_in_cone(widening.narrow, tip, upper)
+  claim is_in_cone(widening.wide, widening.moved(tip), widening.moved(upper))
+  decreases tip.level
+
+  spec model = widening.narrow
+  prove every middle: Place {
+    if model.requires(tip, middle) and is_in_cone(model, middle, upper) {
+      is_in_cone(widening.wide, widening.moved(tip), widening.moved(upper))
+    }
+  } by {
+    pulling_in_keeps_a_requirement(model, tip, middle)
+    pulling_in_keeps_a_cone(model, middle, upper)
+    cone_is_moved(widening, pulled_in(model, middle), upper)
+    prove widening.wide.requires(widening.moved(tip), widening.moved(pulled_in(model, middle)))
+  }
+}
+
+proof fn narrow_cone_is_open(widening: Widening, dug: [Bool], tip: Place, upper: Place) {
   require widening.fits(), is_safe(widening.wide, dug)
   require widening.narrow.contains(tip),
     widening.narrow.contains(upper),
     is_in_cone(widening.narrow, tip, upper)
   require dug[widening.wide.index_of(widening.moved(tip))]
-  claim dug[widening.wide.index_of(widening.moved(upper))]
+  claim is_open(widening.wide, dug, widening.moved(upper))
+
+  places_are_distinct(widening.wide, widening.moved(tip))
+  cone_is_moved(widening, tip, upper)
+}
+
+proof fn cones_nest(model: Model, tip: Place, middle: Place, upper: Place) {
+  require is_in_cone(model, tip, middle), is_in_cone(model, middle, upper)
+  claim is_in_cone(model, tip, upper)
   decreases tip.level
 
-  spec model = widening.narrow
-  places_are_distinct(widening.wide, widening.moved(tip))
-  prove every middle: Place {
-    if model.requires(tip, middle) and is_in_cone(model, middle, upper) {
-      dug[widening.wide.index_of(widening.moved(upper))]
+  prove every next: Place {
+    if model.requires(tip, next) and is_in_cone(model, next, middle) {
+      is_in_cone(model, tip, upper)
     }
   } by {
-    pulling_in_keeps_a_requirement(model, tip, middle)
-    pulling_in_keeps_a_cone(model, middle, upper)
-    narrow_cone_is_dug(widening, dug, pulled_in(model, middle), upper)
+    cones_nest(model, next, middle, upper)
   }
 }
 
@@ -64,18 +87,19 @@ proof fn kept_cover_is_kept(widening: Widening, dug: [Bool], block: Int, upper: 
     is_safe(widening.wide, dug),
     0 <= block < widening.narrow.blocks.size
   require widening.kept(dug)[block],
-    widening.narrow.requires(widening.narrow.place_of(block), upper)
-  claim widening.narrow.contains(upper) and widening.kept(dug)[widening.narrow.index_of(upper)]
+    is_in_cone(widening.narrow, widening.narrow.place_of(block), upper)
+  claim is_open(widening.narrow, widening.kept(dug), upper)
 
   model = widening.narrow
   tip = model.place_of(block)
   prove every higher: Place {
     if is_in_cone(model, upper, higher) { is_in_cone(model, tip, higher) }
+  } by {
+    cones_nest(model, tip, upper, higher)
   }
 
-  prove is_in_cone(model, upper, upper)
   twin_is_the_same(widening, upper)
-  narrow_cone_is_dug(widening, dug, tip, upper)
+  narrow_cone_is_open(widening, dug, tip, upper)
 }
 
 proof fn kept_pit_is_safe(widening: Widening, dug: [Bool]) {
@@ -86,14 +110,12 @@ proof fn kept_pit_is_safe(widening: Widening, dug: [Bool]) {
   kept = widening.kept(dug)
   prove every block in 0..kept.size {
     if kept[block] {
-      model.blocks[block] is not :protected and is_uncovered(model, kept, block)
+      model.blocks[block] is :rock(_) and is_uncovered(model, kept, block)
     }
   } by {
     twin_is_the_same(widening, model.place_of(block))
     prove every upper: Place {
-      if model.requires(model.place_of(block), upper) {
-        model.contains(upper) and kept[model.index_of(upper)]
-      }
+      if is_in_cone(model, model.place_of(block), upper) { is_open(model, kept, upper) }
     } by {
       kept_cover_is_kept(widening, dug, block, upper)
     }
@@ -160,7 +182,8 @@ proof fn lost_ore_is_unreached(widening: Widening, dug: [Bool], block: Int) {
         model.blocks[model.index_of(upper)] is not :protected
       }
     } by {
-      narrow_cone_is_dug(widening, dug, tip, upper)
+      twin_is_the_same(widening, upper)
+      narrow_cone_is_open(widening, dug, tip, upper)
     }
   }
 }
