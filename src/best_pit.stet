@@ -15,7 +15,6 @@ import ./links { Links }
 import ./min_cut { Cut, Payment }
 import ./model { Model, Place }
 import ./pit { Pit, cover_is_uncovered, is_safe, is_uncovered, worth }
-import ./shadow { is_in_cone }
 import ./skips { Skips }
 
 // **No safe pit is worth more than this.**
@@ -139,6 +138,7 @@ fn balances_after(model: Model, payments: [Payment]) -> List<Int>? {
   var balances = model.blocks.map(block => block.cents())
   proof values_cover_every_pit(model, balances)
   for at, payment in payments {
+    // No payment takes money out of a safe pit, and one from outside it brings some in.
     invariant covers_every_pit(model, balances)
     invariant shows_outside_payers(model, balances, payments[..at])
 
@@ -193,7 +193,6 @@ fn certified(model: Model, cut: Cut) -> Pit? {
   if spare_cents(model, balances) != pit.value.units { return none }
   proof spare_money_is_a_ceiling(model, balances)
   if model.without_air(essential_blocks(model, balances, cut.payments)) != pit.dug { return none }
-  proof essential_rock_is_dug(model, pit)
   pit
 }
 

@@ -2,8 +2,8 @@
 part lemmas/pit
 
 import ./model { Model, Money, Place, places_are_distinct }
-import ./shadow { is_in_cone, is_under }
-import ./unreached_ore { needs_outside_ground, reaches_outside }
+import ./shadow { is_in_cone }
+import ./unreached_ore { reaches_outside }
 
 // `dug` says for each block of the model whether it's dug.
 pub type Pit { pub readonly dug: List<Bool>, pub readonly value: Money }
@@ -59,7 +59,6 @@ pub fn Pit.checked(model: Model, dug: [Bool]) -> Pit? {
   var cents = 0
   for block in 0..dug.size {
     if not dug[block] { continue }
-    proof shadow_decides(model, dug, is_left, block)
     :rock(value) = model.blocks[block] else return none
     if is_buried[block] or reaches_outside(model, model.place_of(block)) { return none }
     cents += value.units

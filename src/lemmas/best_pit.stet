@@ -20,15 +20,6 @@ proof fn uncovered_rock_is_dug(model: Model, dug: [Bool], block: Int) {
   require is_safe(model, dug), 0 <= block < dug.size
   claim dug[block] == (is_uncovered(model, dug, block) and model.blocks[block] is not :air)
   claim if is_uncovered(model, dug, block) { not model.is_off_limits(block) }
-
-  prove is_in_cone(model, model.place_of(block), model.place_of(block))
-  prove every upper: Place {
-    if is_uncovered(model, dug, block) and model.requires(model.place_of(block), upper) {
-      model.contains(upper)
-    }
-  } by {
-    cover_is_uncovered(model, dug, block, upper)
-  }
 }
 
 proof fn extent_adds_only_air(model: Model, dug: [Bool]) {
@@ -130,28 +121,5 @@ proof fn payer_is_essential(model: Model, balances: [Int], payments: [Payment], 
     }
   } by {
     if is_safe(model, dug) { no_pit_holds_more(model, balances, dug) }
-  }
-}
-
-proof fn essential_rock_is_dug(model: Model, pit: Pit) {
-  require pit.is_sound(model)
-  require every block in 0..pit.dug.size {
-    if pit.dug[block] { is_essential(model, pit.value.units, block) }
-  }
-
-  claim is_smallest(model, pit)
-
-  prove every block in 0..pit.dug.size {
-    if pit.dug[block] {
-      every dug: [Bool] {
-        if is_safe(model, dug) and worth(model, dug) >= pit.value.units { dug[block] }
-      }
-    }
-  } by {
-    prove every dug: [Bool] {
-      if is_safe(model, dug) and worth(model, dug) >= pit.value.units { dug[block] }
-    } by {
-      uncovered_rock_is_dug(model, dug, block)
-    }
   }
 }

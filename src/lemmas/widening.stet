@@ -52,7 +52,6 @@ proof fn cone_is_moved(widening: Widening, tip: Place, upper: Place) {
     pulling_in_keeps_a_requirement(model, tip, middle)
     pulling_in_keeps_a_cone(model, middle, upper)
     cone_is_moved(widening, pulled_in(model, middle), upper)
-    prove widening.wide.requires(widening.moved(tip), widening.moved(pulled_in(model, middle)))
   }
 }
 
