@@ -26,19 +26,26 @@ expect_total '126,634 73,367.00 126,634 73,367.00 0 0 0.00'
 test "$(tail -n 1 out)" = 'Warning: the model is too narrow to reach 1 ore block, worth 200,000.00.'
 
 # A flat seam lies under tall blocks. The setback is 34,641 millimetres, so each ore block requires
-# 949 others. The 17 blocks along each side can't be reached, and there's only air above those. So
+# 949 others. The 17 blocks along each side can't be reached, and the rock above those is free. So
 # the pit has 966 by 966 ore blocks, under all of the surface but 69 blocks in each corner.
 awk 'BEGIN {
   print "size 1000 1000 2"
   print "block 2 2 20"
   print "slope 30"
   for (column = 0; column < 1000; column++) {
-    air = air " 0"
+    free = free " 0"
     waste = waste (column < 17 || column >= 983 ? " 0" : " -1")
     ore = ore " 4.8"
   }
-  for (row = 0; row < 1000; row++) print (row < 17 || row >= 983 ? air : waste)
+  for (row = 0; row < 1000; row++) print (row < 17 || row >= 983 ? free : waste)
   for (row = 0; row < 1000; row++) print ore
 }' > model
 expect_total '0 0.00 1,932,880 3,545,992.80 1,932,880 0 +3,545,992.80'
+test "$(tail -n 1 out)" = 'Warning: the model is too narrow to reach 66,844 ore blocks, worth 320,851.20.'
+
+# With air in place of the free rock, the pit is worth the same, but has just 966 by 966 blocks on
+# each level.
+sed 's/ 0/ ~/g' model > with_air
+mv with_air model
+expect_total '0 0.00 1,866,312 3,545,992.80 1,866,312 0 +3,545,992.80'
 test "$(tail -n 1 out)" = 'Warning: the model is too narrow to reach 66,844 ore blocks, worth 320,851.20.'

@@ -17,3 +17,10 @@ awk 'BEGIN {
 "$PROGRAM" seam > out
 test "$(grep '^Total' out | tr -s ' ')" = 'Total 0 0.00 1,181,700 77,184.00 1,181,700 0 +77,184.00'
 test "$(tail -n 1 out)" = 'Warning: the model is too narrow to reach 29,596 ore blocks, worth 3,551,520.00.'
+
+# Now the top ten levels are air. The seam is as deep, so the same ore is within reach, but the pit
+# loses the squares of 200, 198 and so on down to 182 blocks a side, which come to 365,140.
+sed '3,2002s/-1/~/g' seam > with_air
+"$PROGRAM" with_air > out
+test "$(grep '^Total' out | tr -s ' ')" = 'Total 0 0.00 816,560 442,324.00 816,560 0 +442,324.00'
+test "$(tail -n 1 out)" = 'Warning: the model is too narrow to reach 29,596 ore blocks, worth 3,551,520.00.'
