@@ -22,7 +22,7 @@ Build it with `stet build -o tmp/pit`, which needs a C compiler. Keep the folder
 
     The new pit is worth 4.00, which is 3.00 more than the old pit.
 
-"Added" counts the blocks that only the new pit digs, and "Dropped" those that only the old one does. examples/road.txt is a model in three dimensions, and examples/angles.txt has wall angles. `--no-maps` prints only the figures. With no file, or with `-`, the model is read from standard input.
+"Added" counts the blocks that only the new pit digs, and "Dropped" those that only the old one does. examples/road.txt is a model in three dimensions, examples/angles.txt has wall angles, and examples/hillside.txt has air. `--no-maps` prints only the figures. With no file, or with `-`, the model is read from standard input.
 
 | Exit code | Meaning |
 |-|-|
@@ -41,11 +41,11 @@ With angles of 30 degrees or more, the memory is the same. These times are for 2
 
 | The ore | Seconds with angles |
 |-|-|
-| lies in a few bodies | 2 to 4 |
+| lies in a few bodies | 2 to 7 |
 | is a wide seam | up to 10 |
 | is scattered at random | 12 to 20 |
 
-Other shapes of model and block took up to 8 seconds for a few bodies, and up to about 30 otherwise. The exception was a seam that barely pays, under blocks 1 metre wide and 100 high, which took a minute. Flatter angles work too, but no time is promised for them.
+Other shapes of model and block took up to 8 seconds for a few bodies, and up to about 30 otherwise. The exception was a seam that barely pays, under blocks 1 metre wide and 100 high, which took a minute. No time is promised for blocks as extreme as that, or for flatter angles, though both work.
 
 ## The model
 
@@ -60,7 +60,7 @@ Other shapes of model and block took up to 8 seconds for a few bodies, and up to
 
 After the size and the slope, which is a pattern or [angles](#wall-angles), there's a line for each row of blocks: all the rows of the top level, then those of the next, and so on. Blank lines and anything after a `#` are ignored.
 
-A block is a profit or, if it's negative, a cost, in whole cents. A point is always a decimal point, so `12.000` is twelve, and `12.345` and `12,000` are refused. `X` or `x` is protected ground. Write air as `0`, which counts as a block of waste. The profits and costs together, without their signs, can't be more than 92,233,720,368,547,758.07.
+A block is a profit or, if it's negative, a cost, in whole cents. A point is always a decimal point, so `12.000` is twelve, and `12.345` and `12,000` are refused. `X` or `x` is protected ground. `~` is [air](#air). The profits and costs together, without their signs, can't be more than 92,233,720,368,547,758.07.
 
 | Pattern | A block requires, on the level above |
 |-|-|
@@ -69,6 +69,19 @@ A block is a profit or, if it's negative, a cost, in whole cents. A point is alw
 | `nine` | the block over it, and all eight around that one |
 
 A block that requires ground outside the model is never dug, so leave room around the ore. Under `five` or `nine`, that rules out everything below the surface of a model with fewer than three rows.
+
+## Air
+Write a block of air as `~`, on its own, with a pattern or with angles. Air is open already: it's worth nothing, neither pit digs it, and it doesn't have to be dug to get at the rock below. So it's never counted in "Old blocks", "New blocks", "Added" or "Dropped". `0` is rock that costs nothing, and is counted when it's dug.
+
+Both pits' maps show air as `~`, and the map of differences shows it as `.`. The legend lists `~` only if the model has some. Levels are numbered from the top of the model, even if they're all air.
+
+    Level  Old pit    New pit    Difference
+        1  .#~~~~~~~  .#~~~~~~~  .=.......
+        2  ..###~~~~  ..###~~~~  ..===....
+        3  ...###...  ...###...  ...===...
+        4  ....$....  ....$....  ....=....
+
+**The slope carries on through air, up to level 1.** So changing `0` to `~` changes the counts and the marks, but not the rest of either pit, its value or the warning. A cliff or a cave's roof in a block's cone still has to come off, and protected ground there still holds the block back. Levels of air count toward the room that ore needs at the sides, so leave out any at the top that are all air.
 
 ## Wall angles
 In place of a pattern, a model may give the size of its blocks and the angles of its walls:
@@ -103,8 +116,9 @@ The amount is the sum of those ore blocks alone, whether or not they'd pay for t
 ## What's proved
 The C code and the minimum cut only propose pits. Their answers are **checked on every run**, and it's proved that two pits which pass those checks keep these rules, for any model, with a pattern or with angles:
 
-- In either pit, no block is dug unless every block required above it is dug too. With angles, that's its whole outline on every level above it, so no wall is steeper than its angles allow.
-- Neither pit touches protected ground, or digs directly beneath it.
+- In either pit, no block is dug unless every block required above it, directly or through other blocks, is dug too or is air. With angles, that's its whole outline on every level above it, so no wall is steeper than its angles allow.
+- Neither pit touches protected ground, or digs directly beneath it, even with air between.
+- Neither pit digs air. So by the table below, air is never counted or marked as dug.
 - Each pit's total value is the exact sum of its blocks.
 - No pit that keeps the slope and leaves protected ground alone is worth more than the new pit.
 - Any such pit that's worth as much digs every block of the new pit, so nothing is dug for no gain.
@@ -118,11 +132,11 @@ These are proved of the code around those checks:
 
 | Part | What's proved | Where the proof stops |
 |-|-|-|
-| Reading | If a file is accepted, each value and each `X` lands on the block where it's written, and no word is left over. | It starts from the lines without their comments, and from the size and the slope, with any block size and angles, as they were read. It doesn't say which files are accepted. |
+| Reading | If a file is accepted, each value, `X` and `~` lands on the block where it's written, and no word is left over. | It starts from the lines without their comments, and from the size and the slope, with any block size and angles, as they were read. It doesn't say which files are accepted. |
 | The limit on money | No model is over it, however the model was made. The C code is only given amounts within it, and lists that match the size. | Nothing is proved about the C code itself, or that the later sums fit. With angles, its sums rely on no cone listing a block twice, which is only tested. Outside C, an overflow is caught at run time, and exits with 101. |
-| The old pit | The C code is given the model's own size, values and protected ground, and its pattern or the cones that were worked out from its angles. The old pit is its answer, unchanged, and is refused only if it's unsafe. | It doesn't say that those cones have the right shape, or that the C code dug the right ones. |
+| The old pit | The C code is given the model's own size, values and protected ground, with air as rock worth zero, and its pattern or the cones that were worked out from its angles. The old pit is its answer, less the air, and is refused only if it's unsafe. | It doesn't say that those cones have the right shape, or that the C code dug the right ones. |
 | The figures | For each level and for the total, both values, both counts of blocks, "Added" and "Dropped" are exact. The levels' values add up to the total. | It ends at the numbers, before they're put in the table. The "Difference" column and the sentence under the table come after it. |
-| The maps | In a row of the maps, each mark says truly whether its block is dug, is ore or is protected, and which pits dig it. | It ends before the rows are put in order and labeled. |
+| The maps | In a row of the maps, each mark says truly whether its block is dug, is ore, is protected or is air, and which pits dig it. | It ends before the rows are put in order and labeled, and doesn't cover the legend. |
 | The warning | The report ends with the warning exactly when some block counts, and the line gives the exact count and sum of those blocks. | It takes the library's way of writing an amount as given. |
 | Printing | The report is written once, only after both pits have passed their checks, and is made from the pits of the model that was read. A run that fails doesn't exit with 0. | Apart from the warning, it doesn't say what the report looks like. |
 
@@ -132,8 +146,8 @@ These are proved of the code around those checks:
 - That the old method's cones have the right shape under angles. They're compared with following each block's outlines up to the surface.
 - That the C code digs just the cones that pay. It's compared with a plain version.
 - That the old method is quick on a long seam under a pattern, whichever way it has to dig along it. The minimum cut is timed on the same seams, and on one that nearly breaks even.
-- That two million blocks with angles give the known answer within 90 seconds, for one deep cone and for a seam under tall blocks. The times above were measured by hand.
+- That two million blocks with angles give the known answer within 90 seconds, for one deep cone and for a seam under tall blocks, with and without air. The times above were measured by hand.
 - That a valid file is accepted, with its comments, its size and its pattern or angles, and that a bad one is refused with its line's number. Random models are written out untidily and read back.
-- The printed page. On random models, a test reads the maps back as a surveyor would. Both pits have to keep the slope, leave protected ground alone, and add up to every printed figure. The warning has to agree with following each ore block's cover up to the surface.
+- The printed page. On random models, with and without air, a test reads the maps back as a surveyor would. Both pits have to keep the slope, leave protected ground alone, and add up to every printed figure. The legend has to list air just when there is some. The warning has to agree with following each ore block's cover up to the surface.
 - That amounts at the limit on money pass through the C code, the minimum cut and the report to the cent.
 - Exit codes 1 to 4, and 101 when the C code dies, for which a script gives it too little memory. Bad cuts are tested against the check, but no test sends one through the whole program. None tests exit code 102, or how much memory is used.
