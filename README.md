@@ -81,7 +81,7 @@ Both pits' maps show air as `~`, and the map of differences shows it as `.`. The
         3  ...###...  ...###...  ...===...
         4  ....$....  ....$....  ....=....
 
-**The slope carries on through air, up to level 1.** So changing `0` to `~` changes the counts and the marks, but not the rest of either pit, its value or the warning. A cliff or a cave's roof in a block's cone still has to come off, and protected ground there still holds the block back. Levels of air count toward the room that ore needs at the sides, so leave out any at the top that are all air.
+**The slope carries on through air, up to level 1.** So changing `0` to `~` only takes that block out of the pits. Their other blocks, their values and the warning stay the same. A cliff or a cave's roof in a block's cone still has to come off, and protected ground there still holds the block back. Levels of air count toward the room that ore needs at the sides.
 
 ## Wall angles
 In place of a pattern, a model may give the size of its blocks and the angles of its walls:
