@@ -114,25 +114,25 @@ The pit's value may then be too low. **Widen the model, or use `slope three` for
 The amount is the sum of those ore blocks alone, whether or not they'd pay for their cover. So widening the model with waste can gain no more than that, and may gain nothing.
 
 ## What's proved
-The C code and the minimum cut only propose pits. Their answers are **checked on every run**, and it's proved that two pits which pass those checks keep these rules, for any model, with a pattern or with angles:
+The C code and the minimum cut only propose pits. Their answers are **checked on every run**, and if either fails, there's no report. It's proved that two pits which pass keep these rules, for any model, with a pattern or with angles:
 
-- In either pit, no block is dug unless every block required above it, directly or through other blocks, is dug too or is air. With angles, that's its whole outline on every level above it, so no wall is steeper than its angles allow.
-- Neither pit touches protected ground, or digs directly beneath it, even with air between.
-- Neither pit digs air. So by the table below, air is never counted or marked as dug.
+- In either pit, no block is dug unless every block required above it, directly or through other blocks, is dug too or is air. With angles, that's every block whose centre is in its outline, on every level above it. So a wall keeps to its angles to within a block, and a single step of it can be steeper.
+- Neither pit digs protected ground, or directly beneath it, even with air between. A pit may dig right beside it.
+- Neither pit digs air, so it's never counted or marked as dug.
 - Each pit's total value is the exact sum of its blocks.
-- No pit that keeps the slope and leaves protected ground alone is worth more than the new pit.
-- Any such pit that's worth as much digs every block of the new pit, so nothing is dug for no gain.
+- No pit that keeps those rules is worth more than the new pit, unless it requires ground outside the model.
+- Of the pits that tie for that value, the new pit is the smallest, so nothing is dug for no gain.
 - The new pit is never worth less than the old pit, or less than zero. If it's worth zero, it's empty.
 - Widening the model with waste or air, on any of its sides, can't raise the new pit's value by more than the warning's amount, or at all if there's no warning.
 - Flattening any angles, on any levels, never raises the new pit's value.
 
-With angles, these start from each angle's setback. That the setbacks are rounded correctly is only tested.
+With angles, the proofs take each setback as given. Working it out from the angle and the block's height is only tested.
 
 These are proved of the code around those checks:
 
 | Part | What's proved | Where the proof stops |
 |-|-|-|
-| Reading | If a file is accepted, each value, `X` and `~` lands on the block where it's written, and no word is left over. | It starts from the lines without their comments, and from the size and the slope, with any block size and angles, as they were read. It doesn't say which files are accepted. |
+| Reading | If a file is accepted, each value, `X` and `~` lands on the block where it's written, and no word is left over. | Skipping comments, and reading the `size`, `block` and `slope` lines, are only tested. That includes which angle goes to which side and level. So is which files are accepted. |
 | The limit on money | No model is over it, however the model was made. The C code is only given amounts within it, and lists that match the size. | Nothing is proved about the C code itself, or that the later sums fit. With angles, its sums rely on no cone listing a block twice, which is only tested. Outside C, an overflow is caught at run time, and exits with 101. |
 | The old pit | The C code is given the model's own size, values and protected ground, with air as rock worth zero, and its pattern or the cones that were worked out from its angles. The old pit is its answer, less the air, and is refused only if it's unsafe. | It doesn't say that those cones have the right shape, or that the C code dug the right ones. |
 | The figures | For each level and for the total, both values, both counts of blocks, "Added" and "Dropped" are exact. The levels' values add up to the total. | It ends at the numbers, before they're put in the table. The "Difference" column and the sentence under the table come after it. |
@@ -142,10 +142,10 @@ These are proved of the code around those checks:
 
 ## What's only tested
 - That the minimum cut finishes and passes its check. It's compared with trying every pit, and with another flow algorithm.
-- That a setback is rounded to the nearest millimetre. Every height and every angle is compared with a calculation to 24 digits.
+- That a setback is right to the nearest millimetre. Every height and every angle is compared with a calculation to 24 digits.
 - That the old method's cones have the right shape under angles. They're compared with following each block's outlines up to the surface.
 - That the C code digs just the cones that pay. It's compared with a plain version.
-- That the old method is quick on a long seam under a pattern, whichever way it has to dig along it. The minimum cut is timed on the same seams, and on one that nearly breaks even.
+- That the old method is quick on a long, shallow seam under a pattern, whichever way it has to dig along it. The minimum cut is timed on the same seams, and on one that nearly breaks even.
 - That two million blocks with angles give the known answer within 90 seconds, for one deep cone and for a seam under tall blocks, with and without air. The times above were measured by hand.
 - That a valid file is accepted, with its comments, its size and its pattern or angles, and that a bad one is refused with its line's number. Random models are written out untidily and read back.
 - The printed page. On random models, with and without air, a test reads the maps back as a surveyor would. Both pits have to keep the slope, leave protected ground alone, and add up to every printed figure. The legend has to list air just when there is some. The warning has to agree with following each ore block's cover up to the surface.
