@@ -50,3 +50,44 @@ These follow README.md or NOTES.md as written, but could hurt a user. In the mod
 2. **Rock beyond air holds back bare ore, with no warning.** In `size 5 1 3 / slope three / -10 ~ ~ ~ ~ / -10 ~ ~ ~ ~ / -1 -1 9 -1 -1`, all three blocks that the 9 requires are air, but no pit is worth digging, because the cliff's top would have to come off. If the cliff costs 5 a block, both pits dig its top. This and the last are the open question in NOTES.md.
 3. **`slope three` is accepted for a model of many rows, with no warning.** Its north and south walls are then vertical at any depth, even right beside protected ground, and its value can be too high. Should that be warned of?
 4. **A file that's cut inside its last number is accepted.** A last block of `1250.75`, cut to `12`, is read as 12.00. Should a missing final newline be warned of?
+
+## 2027-01-09, a second review, of commit e1c65d7
+The code is the same as in the review above, so its bugs still stand. I found no wrong answer. I found two more slow models, both deep cross-sections. They resemble bugs 2 and 1 above, so try them on any fix for those.
+
+### What I tried
+- About 3,900 random models of middling size, up to 400 columns or 50 levels, against a separate program that I wrote from README.md's rules. They had wide outlines, up to 13 `slope` lines, uneven blocks, air and protected ground, and in half of them the two pits differed. Both pits' maps and the warning always matched.
+- About 500 models of up to two million blocks, for time: pipes, veins, stacked seams, nuggets, uneven grades, deep air, and flat or long blocks with up to 2,000 levels. Apart from the bugs below and others like them, the slowest took 32 seconds, with three other runs going.
+- A cone in 132 million blocks, which gave its known answer in 25 seconds and 10 GB.
+- Interrupting, pausing and killing the program, killing the C code (101), running out of memory (102), replacing the model during a run, closed and non-blocking input and output, an empty environment, and a link on the PATH. Each did as README.md says or ended at once, and no interrupted run left a process behind.
+- UTF-16, CR alone, `45°`, a spreadsheet's `#N/A` for a block, and headers in the wrong order, which were all refused.
+
+### Bugs
+Both are within the sizes that NOTES.md promises times for, and neither is one of its exceptions. Each was timed alone, with `--no-maps`, and exited with 0.
+
+**1. A cross-section of a million blocks takes 85 seconds at 45 degrees, if its richest block is in the east.**
+
+    awk 'BEGIN { print "size 2000 1 500"; print "block 10 10 10"; print "slope 45"
+      for (l = 1; l <= 500; l++) {
+        for (c = 1; c <= 2000; c++)
+          printf "%d ", (l < 500 ? ((l + c) % 4 ? -1 : 1) : c == 1500 ? 300000 : 500)
+        print "" } }' > model
+
+- Right: at most about 30 seconds, which README.md gives for other shapes with angles, at twice this size.
+- Seen: 85 seconds. With the rich block at `c == 501`, the totals are the same, and it takes 4. On 1,000 levels under `slope three`, the same seam took 70, with three other runs going.
+
+**2. Under `slope three`, a thick body of ore beneath deep air takes over a minute, though every block of ore that can be reached is worth digging.**
+
+    awk 'BEGIN { print "size 2000 1 1000"; print "slope three"
+      for (l = 1; l <= 1000; l++) {
+        for (c = 1; c <= 2000; c++) printf "%s ", (l <= 500 ? "~" : l < 520 ? -1 : 5)
+        print "" } }' > model
+
+- Right: at most about 30 seconds. Nothing here barely pays: the pit is worth 1,140,552.00, and has only 18,658 of waste.
+- Seen: 83 seconds, or 180 with three other runs going. Without the levels of air, the pit has three times as many blocks, and it takes 19. A model of this size in which every block is `5` takes 36.
+
+### For the owner to decide
+These follow README.md as written, but could hurt a user. In the models, `/` separates lines.
+
+1. **With flat blocks, a pit can have a high vertical wall against protected ground.** Take `size 3 1 5 / block 25 25 5 / slope 45`, and five levels of `X 5 X`. Both pits dig all five, which is a shaft 25 metres deep, with protected ground as its walls. Should protected ground have a margin, or should README.md tell users to mark one?
+2. **A pattern ignores the `block` line, with no warning.** With `block 10 10 30`, `slope three` gives walls of 72 degrees. In `size 5 1 3`, with `20` in the middle of the last level and `-1` elsewhere, that pit is worth 12.00, but at `slope 45` there's none. Should the report say what angle a pattern comes to?
+3. **A `slope` line that starts on the last level is accepted, and does nothing,** since a block's reach comes from the levels above it. `size 3 1 2 / block 10 10 10 / slope 85 / slope 10 from 2 / -9 -1 -9 / -9 5 -9` digs straight down, just as it does without the second `slope` line. Is that what a surveyor means by `from`?
