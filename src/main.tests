@@ -210,6 +210,7 @@ test "under `slope three`, only the ends of a row are out of reach" with scenari
     Total           4       2.00           4       2.00      0        0        0.00
 
     The new pit is worth 2.00, which is the same as the old pit.
+    Warning: slope three is for one row, so the north and south walls here can be vertical.
     Warning: the model is too narrow to reach 1 ore block, worth 0.01.
 
     """)
@@ -223,6 +224,60 @@ test "the warning's count and amount are written as in the table" with scenarios
     expect figures_for("size 2 1 2\nslope three\n0 0\n92233720368547758.06 0.01").last()
       == "Warning: the model is too narrow to reach 2 ore blocks, worth 92,233,720,368,547,758.07."
   })
+}
+
+test "`slope three` on several rows warns of vertical walls" with scenarios {
+  model = "size 3 3 2\nslope three\nX X X\n-1 -1 -1\nX X X\nX X X\n-1 9 -1\nX X X\n"
+  expect_report("", model, """
+    Level  Old pit  New pit  Difference
+        1  XXX      XXX      ...
+           ###      ###      ===
+           XXX      XXX      ...
+
+        2  XXX      XXX      ...
+           .$.      .$.      .=.
+           XXX      XXX      ...
+
+    Pits:        $ ore dug   # waste dug   o ore left   . waste left   X protected
+    Difference:  + new only  - old only    = both       . neither
+
+    Level  Old blocks  Old value  New blocks  New value  Added  Dropped  Difference
+        1           3      -3.00           3      -3.00      0        0        0.00
+        2           1       9.00           1       9.00      0        0        0.00
+    Total           4       6.00           4       6.00      0        0        0.00
+
+    The new pit is worth 6.00, which is the same as the old pit.
+    Warning: slope three is for one row, so the north and south walls here can be vertical.
+
+    """)
+}
+
+test "vertical walls are warned of even if nothing is dug" with scenarios {
+  model = "size 3 2 1\nblock 10 10 10\nslope three\n-1 -1 -1\n-1 ~ -1\n"
+  expect_report("--no-maps", model, """
+    Level  Old blocks  Old value  New blocks  New value  Added  Dropped  Difference
+        1           0       0.00           0       0.00      0        0        0.00
+    Total           0       0.00           0       0.00      0        0        0.00
+
+    No pit is worth digging.
+    Warning: slope three is for one row, so the north and south walls here can be vertical.
+
+    """)
+}
+
+test "vertical walls are warned of before a model that's too narrow" with scenarios {
+  model = "size 4 2 2\nslope three\n-1 -1 -1 -1\n-1 -1 -1 -1\n7 2 2 -1\n-1 5 -1 -1\n"
+  expect_report("--no-maps", model, """
+    Level  Old blocks  Old value  New blocks  New value  Added  Dropped  Difference
+        1           3      -3.00           3      -3.00      0        0        0.00
+        2           1       5.00           1       5.00      0        0        0.00
+    Total           4       2.00           4       2.00      0        0        0.00
+
+    The new pit is worth 2.00, which is the same as the old pit.
+    Warning: slope three is for one row, so the north and south walls here can be vertical.
+    Warning: the model is too narrow to reach 1 ore block, worth 7.00.
+
+    """)
 }
 
 test "at 45 degrees, a cone of cubes is round" with scenarios {
