@@ -8,6 +8,9 @@ const headings: List<Text> = [
   "Level", "Old blocks", "Old value", "New blocks", "New value", "Added", "Dropped", "Difference",
 ]
 
+const vertical_walls =
+  "Warning: slope three is for one row, so the north and south walls here can be vertical.\n"
+
 fn amount(value: Money) -> Text { value.text().with_commas() }
 
 fn change(value: Money) -> Text {
@@ -54,7 +57,21 @@ fn warning(model: Model) -> Text {
 
 // Each level's blocks and values, and then the totals, the verdict and any warning.
 pub fn figures(comparison: Comparison) -> Text {
-  claim result.ends_with("\n{verdict(comparison)}\n{warning(comparison.model)}")
+  spec model = comparison.model
+  spec walls = if model.slope is :pattern(:three) and model.shape.rows > 1 {
+    vertical_walls
+  } else {
+    ""
+  }
+
+  claim result.ends_with("\n{verdict(comparison)}\n{walls}{warning(model)}")
+
+  // Unless the report warns of it, no pattern lets a pit go straight down beside another row.
+  claim if model.slope is :pattern(_) and model.shape.rows > 1 {
+    result.ends_with("\n{vertical_walls}{warning(model)}") or every level in 1..model.shape.levels {
+      model.requires_at(level, level - 1, -1, 0) and model.requires_at(level, level - 1, 1, 0)
+    }
+  }
 
   var rows: List<List<Text>> = [headings]
   for level in 0..comparison.model.shape.levels {

@@ -1,7 +1,7 @@
 // Reads what the command prints as a surveyor would, and judges it against the model. None of the
 // code that finds, counts or draws a pit is used here.
 import ./model { Model }
-import ./samples { required_above, unreached_amounts }
+import ./samples { plain_outline, required_above, unreached_amounts }
 
 // The marks of the three maps, each in reading order.
 data Maps { old_pit: Text = "", new_pit: Text = "", difference: Text = "" }
@@ -87,6 +87,13 @@ fn verdict(model: Model, pits: PrintedPits, blocks: [Int]) -> Text {
   "{start} {amount(new_cents - old_cents)} more than the old pit."
 }
 
+// Whether the model has rows that its pattern never looks at.
+fn ignores_other_rows(model: Model) -> Bool {
+  model.slope is :pattern(_)
+    and model.shape.rows > 1
+    and plain_outline(model, 1, 0).all(((down, _)) => down == 0)
+}
+
 fn warning(model: Model) -> Text? {
   amounts = unreached_amounts(model)
   if amounts.is_empty() { return none }
@@ -120,6 +127,12 @@ pub fn audit(model: Model, printed: Str) -> PrintedPits {
 
   expected.push("Total {figures(model, pits, blocks)}")
   expected.push(verdict(model, pits, blocks))
+  if ignores_other_rows(model) {
+    expected.push(
+      "Warning: slope three is for one row, so the north and south walls here can be vertical."
+    )
+  }
+
   if warning(model) is some(line) { expected.push(line) }
   expect lines[legend_at + 2..].map(line => line.words().list().join(" ")) == expected
   pits
