@@ -15,6 +15,7 @@
 9. Widening the model with waste or air can't raise the new pit's value by more than the warning's amount, or at all if there's no warning.
 10. Flattening an angle never raises the new pit's value.
 11. Air is never counted or drawn as dug, in either pit.
+12. The warning about vertical walls appears exactly when the pattern is `three` and there's more than one row. It changes nothing else in the report.
 
 ## Other rules
 - An amount may have a `+`, an exponent or extra zeros, as in `+5`, `1.5e3` or `1.500`, if it comes to a whole number of cents. So may a block's length or an angle, if it comes to whole millimetres or tenths of a degree.

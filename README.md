@@ -70,6 +70,10 @@ A block is a profit or, if it's negative, a cost, in whole cents. A point is alw
 
 A block that requires ground outside the model is never dug, so leave room around the ore. Under `five` or `nine`, that rules out everything below the surface of a model with fewer than three rows.
 
+**`three` is for one row.** It requires nothing to the north or south, so with several rows, each is dug as if the others weren't there. The wall between two rows can then be vertical at any depth, and the pit's value can be too high. For such a model, use [angles](#wall-angles), `five` or `nine`. Under `three` it still gets its pits and exit code 0, but whatever is dug, with or without `--no-maps`, this line follows the sentence under the table:
+
+    Warning: slope three is for one row, so the north and south walls here can be vertical.
+
 ## Air
 Write a block of air as `~`, on its own, with a pattern or with angles. Air is open already: it's worth nothing, neither pit digs it, and it doesn't have to be dug to get at the rock below. So it's never counted in "Old blocks", "New blocks", "Added" or "Dropped". `0` is rock that costs nothing, and is counted when it's dug.
 
@@ -137,8 +141,8 @@ These are proved of the code around those checks:
 | The old pit | The C code is given the model's own size, values and protected ground, with air as rock worth zero, and its pattern or the cones that were worked out from its angles. The old pit is its answer, less the air, and is refused only if it's unsafe. | It doesn't say that those cones have the right shape, or that the C code dug the right ones. |
 | The figures | For each level and for the total, both values, both counts of blocks, "Added" and "Dropped" are exact. The levels' values add up to the total. | It ends at the numbers, before they're put in the table. The "Difference" column and the sentence under the table come after it. |
 | The maps | In a row of the maps, each mark says truly whether its block is dug, is ore, is protected or is air, and which pits dig it. | It ends before the rows are put in order and labeled, and doesn't cover the legend. |
-| The warning | The report ends with the warning exactly when some block counts, and the line gives the exact count and sum of those blocks. | It takes the library's way of writing an amount as given. |
-| Printing | The report is written once, only after both pits have passed their checks, and is made from the pits of the model that was read. A run that fails doesn't exit with 0. | Apart from the warning, it doesn't say what the report looks like. |
+| The warnings | The report ends with the warning that the model is too narrow exactly when some block counts, and the line gives the exact count and sum of those blocks. Between that and the sentence under the table is the warning about vertical walls, exactly when the pattern is `three` and there's more than one row. | It takes the library's way of writing an amount as given. |
+| Printing | The report is written once, only after both pits have passed their checks, and is made from the pits of the model that was read. A run that fails doesn't exit with 0. | Apart from the warnings, it doesn't say what the report looks like. |
 
 ## What's only tested
 - That the minimum cut finishes and passes its check. It's compared with trying every pit, and with another flow algorithm.

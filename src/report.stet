@@ -39,6 +39,11 @@ fn verdict(comparison: Comparison) -> Text {
   "The new pit is worth {amount(new_value)}, which is {margin} the old pit."
 }
 
+// A whole line, or nothing if the slope holds between rows as well as along them.
+fn wall_warning(model: Model) -> Text {
+  if model.slope is :pattern(:three) and model.shape.rows > 1 { vertical_walls } else { "" }
+}
+
 // A whole line, or nothing if the model is wide enough.
 fn warning(model: Model) -> Text {
   claim (result != "") == any block in 0..model.blocks.size { is_unreached(model, block) }
@@ -55,7 +60,7 @@ fn warning(model: Model) -> Text {
   "Warning: the model is too narrow to reach {blocks}, worth {amount(ore.value)}.\n"
 }
 
-// Each level's blocks and values, and then the totals, the verdict and any warning.
+// Each level's blocks and values, and then the totals, the verdict and any warnings.
 pub fn figures(comparison: Comparison) -> Text {
   spec model = comparison.model
   spec walls = if model.slope is :pattern(:three) and model.shape.rows > 1 {
@@ -80,5 +85,5 @@ pub fn figures(comparison: Comparison) -> Text {
 
   rows.push(figures_row("Total", comparison.total()))
   grid = unicode.format_table(rows, List.filled(headings.size, unicode.Align.right))
-  "{grid}\n{verdict(comparison)}\n{warning(comparison.model)}"
+  "{grid}\n{verdict(comparison)}\n{wall_warning(comparison.model)}{warning(comparison.model)}"
 }
