@@ -731,6 +731,73 @@ test "a word such as `~5` exits with 1, and gives its line" with scenarios {
   })
 }
 
+// A model's file. The function is given each block's level, row and column, which count from 1.
+fn model_of(shape: Shape, slope: Str, value: fn(Int, Int, Int) -> Int) -> Text {
+  var text = "size {shape.columns} {shape.rows} {shape.levels}\n{slope}\n"
+  for level in 1..=shape.levels {
+    for row in 1..=shape.rows {
+      for column in 1..=shape.columns { text.add("{value(level, row, column)} ") }
+      text.add("\n")
+    }
+  }
+
+  text
+}
+
+test "a seam under low-grade ore is dug from its richest block in the south-east" with scenarios {
+  shape = Shape { columns: 16, rows: 16, levels: 4 }
+  model = model_of(shape, "slope nine", (level, row, column) => {
+    if level < 4 {
+      return if (level + row + column) % 4 == 0 { 1 } else { -1 }
+    }
+
+    if row == 13 and column == 13 { 200 } else { 12 }
+  })
+
+  expect_report("--no-maps", model, """
+    Level  Old blocks  Old value  New blocks  New value  Added  Dropped  Difference
+        1         256    -128.00         256    -128.00      0        0        0.00
+        2         196     -98.00         196     -98.00      0        0        0.00
+        3         144     -72.00         144     -72.00      0        0        0.00
+        4         100   1,388.00         100   1,388.00      0        0        0.00
+    Total         696   1,090.00         696   1,090.00      0        0        0.00
+
+    The new pit is worth 1,090.00, which is the same as the old pit.
+    Warning: the model is too narrow to reach 199 ore blocks, worth 1,915.00.
+
+    """)
+}
+
+test "a cross-section's seam is dug from its richest block in the east" with scenarios {
+  shape = Shape { columns: 40, rows: 1, levels: 10 }
+  model = model_of(shape, "block 10 10 10\nslope 45", (level, _, column) => {
+    if level < 10 {
+      return if (level + column) % 4 == 0 { 1 } else { -1 }
+    }
+
+    if column == 30 { 120 } else { 10 }
+  })
+
+  expect_report("--no-maps", model, """
+    Level  Old blocks  Old value  New blocks  New value  Added  Dropped  Difference
+        1          40     -20.00          40     -20.00      0        0        0.00
+        2          38     -18.00          38     -18.00      0        0        0.00
+        3          36     -18.00          36     -18.00      0        0        0.00
+        4          34     -16.00          34     -16.00      0        0        0.00
+        5          32     -16.00          32     -16.00      0        0        0.00
+        6          30     -14.00          30     -14.00      0        0        0.00
+        7          28     -14.00          28     -14.00      0        0        0.00
+        8          26     -12.00          26     -12.00      0        0        0.00
+        9          24     -12.00          24     -12.00      0        0        0.00
+       10          22     330.00          22     330.00      0        0        0.00
+    Total         310     190.00         310     190.00      0        0        0.00
+
+    The new pit is worth 190.00, which is the same as the old pit.
+    Warning: the model is too narrow to reach 34 ore blocks, worth 196.00.
+
+    """)
+}
+
 // The deepest reaches are over 4,000 kilometres, so the test of an ellipse needs more than 128
 // bits.
 test "a very deep model with the flattest walls is still judged exactly" with scenarios {
