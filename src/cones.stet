@@ -9,7 +9,8 @@ import ./outline { Span }
 pub data Strip { level: Int, row: Int, first: Int, last: Int }
 
 pub data Cone {
-  // The lowest block that the cone has in each stack. It has all of those above them too.
+  // The lowest block that the cone has in each stack, from the tip upward. It has all of those
+  // above them too.
   floor: List<Strip>,
   // The fewest blocks that lead to all the others. The tip requires each of these directly.
   steps: List<Strip>,

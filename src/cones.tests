@@ -26,6 +26,7 @@ test "a cone's floor has the lowest block of each stack, once" (seed: u64) {
     lowest = whole.keys().filter(place => not whole.has(Place { ..place, level: place.level + 1 }))
     floor = places_in(cone.floor)
     expect floor.size == lowest.size and Set.of(floor) == Set.of(lowest)
+    expect floor.map(place => -place.level).is_sorted()
   }
 }
 

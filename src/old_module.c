@@ -1,56 +1,48 @@
-// The survey office's old method, the "floating cone". It lists the blocks that must come off above
+// The survey office's old method, the "floating cone". It takes the blocks that must come off above
 // each profitable block, and digs that cone if it pays by itself. It never finds two cones that
 // would only pay together.
+//
+// It may go round the model thousands of times, so it remembers what's left in each cone, and
+// subtracts the blocks that have been dug since.
 //
 // Each sum here counts a block at most once, so the model's limit on money keeps it within 64 bits.
 // With angles, that relies on a cone's floor having each stack only once.
 #include <stdlib.h>
+#include <string.h>
 #include "stet.h"
 
 static int64_t smaller(int64_t a, int64_t b) { return a < b ? a : b; }
 static int64_t larger(int64_t a, int64_t b) { return a > b ? a : b; }
 
-// The blocks below one spot of the surface. A depth is a number of blocks, counted from the top.
-typedef struct {
-  int64_t dug_depth;
-  int64_t allowed_depth;  // Protected ground begins here.
-  int64_t *cents_to;      // The value of the blocks down to each depth.
-} Stack;
-
-// The part of a cone that's in one stack, from what's already dug down to `depth`.
-typedef struct {
-  Stack *stack;
-  int64_t depth;
-} Cut;
-
-// A set of blocks, as a binary tree. Node 1 is the root, and the children of node n are 2n and
-// 2n + 1. There's a leaf for each block, and a node is true if any leaf below it is in the set.
+// A set of numbers, as a binary tree. Node 1 is the root, and the children of node n are 2n and
+// 2n + 1. There's a leaf for each number, and a node is true if any leaf below it is in the set.
 typedef struct {
   bool *nodes;
   int64_t first_leaf;
-} BlockSet;
+} Set;
 
-static BlockSet empty_set(int64_t block_count) {
+static Set empty_set(int64_t capacity) {
   int64_t leaves = 1;
-  while (leaves < block_count) leaves *= 2;
-  return (BlockSet){.nodes = stet_allocate(2 * leaves * sizeof(bool)), .first_leaf = leaves};
+  while (leaves < capacity) leaves *= 2;
+  return (Set){.nodes = stet_allocate(2 * leaves * sizeof(bool)), .first_leaf = leaves};
 }
 
-static bool is_empty(BlockSet set) { return !set.nodes[1]; }
+static bool is_empty(Set set) { return !set.nodes[1]; }
 
-static void add_block(BlockSet set, int64_t block) {
-  for (int64_t node = set.first_leaf + block; node > 0 && !set.nodes[node]; node /= 2) {
+static void add(Set set, int64_t number) {
+  for (int64_t node = set.first_leaf + number; !set.nodes[node]; node = larger(node / 2, 1)) {
     set.nodes[node] = true;
   }
 }
 
-// Removes the first block at or after `start`, going round to the beginning if there's none. The set
-// mustn't be empty.
-static int64_t take_next(BlockSet set, int64_t start) {
+// Removes the first number that's at least `start`, or returns -1 if there's none.
+static int64_t take_next(Set set, int64_t start) {
+  if (start >= set.first_leaf) return -1;
   int64_t leaf = set.first_leaf + start;
   while (!set.nodes[leaf]) {
-    // Go to the next subtree on the right. After the last one, that's the root.
+    // Go to the next subtree on the right.
     while (leaf % 2 == 1) leaf /= 2;
+    if (leaf == 0) return -1;
     leaf++;
   }
 
@@ -66,279 +58,379 @@ typedef struct {
   int64_t north, east, south, west;
 } Spread;
 
-// With angles, a cone is given by the lowest block that it has in each stack.
+// A cone is given by the lowest block that it has in each stack. The strips are in order of level,
+// from the tip upward, and the cone has its tip's column in each of its rows.
 typedef struct {
   StripList strips;
   Spread spread;
-  int64_t mean_length;  // Of the strips.
 } Floor;
 
+// A stack is the blocks below one spot of the surface. Spots are numbered row by row.
 typedef struct {
-  int64_t level, row, column;
-} Tip;
+  int64_t level, spot, cents;
+} Block;
 
-// What's still in place in some stacks of a cone.
+// A level's spots are looked at in batches of this many.
+enum { BATCH = 64 };
+
+// Stands for a number of dug blocks, on a level whose cones have never been added up.
+enum { NEVER = -1 };
+
+// The cones whose tips are on one level. The arrays are by spot.
 typedef struct {
-  int64_t cents;
-  int64_t protected_stacks;
-} Contents;
+  Floor floor;
+  bool *is_tip;  // Whether the block is ore that's still in place, and whose cone may be dug.
+  int64_t tip_count;
+  int64_t *cents;  // What was left in each tip's cone when it was last looked at.
+
+  // What has to be added to `cents` at this spot and at every later one. So a block is taken out of
+  // a whole row of cones by two entries, which have opposite signs.
+  int64_t *changes;
+  Set to_look_at;      // The batches that have changes, or cones that may pay.
+  int64_t subtracted;  // How many of the dug blocks these figures allow for.
+} Level;
+
+// What a cone has on one level. Rows and columns are counted from its tip, so the arrays, which are
+// by row, go from -north to south.
+typedef struct {
+  int64_t north, south;
+  int64_t *first_columns, *last_columns;
+} Outline;
 
 typedef struct {
   Ground ground;
-  Stack *stacks;  // Row by row.
-  Cut *cone;      // A pattern's cone that was listed last. It has room for a cut in every stack.
-  size_t cone_size;
-  BlockSet to_try;  // The blocks whose cones may pay.
+  int64_t spots;
+  Level *levels;
+  int64_t level_count;
+  int64_t *cents_down_to;  // By block, the value of that block and those above it in its stack.
+  int64_t *dug_depth;      // By spot, how many blocks have been dug, counted from the top.
+  int64_t *dug_cents;      // By spot, what those blocks are worth.
+  int64_t *allowed_depth;  // By spot, where protected ground begins.
+  bool has_protected;
+  Block *dug;  // In the order that they were dug, without those that are worth nothing.
+  int64_t dug_count;
 
-  Floor *floors;       // With angles, by level.
-  int64_t last_level;  // No deeper block has a cone that can be dug.
-
-  // With angles a cone can be very wide, and then it mostly overlaps the last one in its row. So
-  // only the difference between them is added up, or dug.
-  Tip last_tried, last_dug;
-  Contents last_contents;  // What's in the last cone that was tried.
-
-  // A cone that didn't pay can't do so until something near it is dug, so its block is set aside.
-  // The surface is divided into tiles, half as wide as the widest cone, and each has a linked list
-  // of those blocks. A list ends with 0, since that block is on the surface and is never set aside.
-  int64_t tile_rows, tile_columns;
-  int64_t tiles_across;
-  int64_t *first_aside;  // By tile, row by row.
-  int64_t *next_aside;   // By block.
+  // Room for working on one level.
+  int64_t *tips, *totals;
+  Outline *outlines;  // By level.
+  int64_t *outline_columns;
 } Mine;
 
-static bool has_angles(const Mine *mine) { return mine->ground.blocks_required == 0; }
-
-static Spread spread_of(const Mine *mine, int64_t level) {
-  if (has_angles(mine)) return mine->floors[level].spread;
-  int64_t rows = mine->ground.blocks_required == 3 ? 0 : level;
-  return (Spread){.north = rows, .east = level, .south = rows, .west = level};
-}
-
-static Floor *measure_floors(Ground ground) {
-  Floor *floors = stet_allocate(ground.floors.size * sizeof(Floor));
-  for (size_t level = 0; level < ground.floors.size; level++) {
-    StripList strips = ground.floors.data[level];
-    Spread spread = {0};
-    int64_t stacks = 0;
-    for (size_t i = 0; i < strips.size; i++) {
-      Strip strip = strips.data[i];
-      spread.north = larger(spread.north, -strip.row);
-      spread.east = larger(spread.east, strip.last);
-      spread.south = larger(spread.south, strip.row);
-      spread.west = larger(spread.west, -strip.first);
-      stacks += strip.last - strip.first + 1;
-    }
-
-    floors[level] = (Floor){strips, spread, .mean_length = stacks / larger(strips.size, 1)};
+static Floor floor_of(StripList strips) {
+  Spread spread = {0};
+  for (size_t i = 0; i < strips.size; i++) {
+    Strip strip = strips.data[i];
+    spread.north = larger(spread.north, -strip.row);
+    spread.east = larger(spread.east, strip.last);
+    spread.south = larger(spread.south, strip.row);
+    spread.west = larger(spread.west, -strip.first);
   }
 
-  return floors;
+  return (Floor){strips, spread};
 }
 
-static Mine survey(Ground ground) {
-  int64_t stack_count = ground.rows * ground.columns;
-  Stack *stacks = stet_allocate(stack_count * sizeof(Stack));
-  int64_t *totals = stet_allocate(stack_count * (ground.levels + 1) * sizeof(int64_t));
-  for (int64_t spot = 0; spot < stack_count; spot++) {
-    Stack *stack = &stacks[spot];
-    stack->cents_to = &totals[spot * (ground.levels + 1)];
-    for (int64_t level = 0; level < ground.levels; level++) {
-      int64_t block = level * stack_count + spot;
-      if (ground.is_protected.data[block]) break;
-      stack->cents_to[level + 1] = stack->cents_to[level] + ground.cents.data[block];
-      stack->allowed_depth = level + 1;
-    }
-  }
-
-  Mine mine = {
-      .ground = ground,
-      .stacks = stacks,
-      .cone = stet_allocate(stack_count * sizeof(Cut)),
-      .to_try = empty_set(ground.cents.size),
-      .floors = measure_floors(ground),
-      .last_tried = {.level = -1},
-      .last_dug = {.level = -1},
-      .next_aside = stet_allocate(ground.cents.size * sizeof(int64_t)),
-  };
-  mine.last_level = (has_angles(&mine) ? (int64_t)ground.floors.size : ground.levels) - 1;
-
-  Spread widest = spread_of(&mine, mine.last_level);
-  mine.tile_rows = (widest.north + widest.south) / 2 + 1;
-  mine.tile_columns = (widest.west + widest.east) / 2 + 1;
-  mine.tiles_across = (ground.columns - 1) / mine.tile_columns + 1;
-  int64_t tiles_down = (ground.rows - 1) / mine.tile_rows + 1;
-  mine.first_aside = stet_allocate(mine.tiles_across * tiles_down * sizeof(int64_t));
-  return mine;
+// How far a pattern's cone spreads along a row, once it has risen this far. It's negative if the
+// cone has nothing in that row.
+static int64_t half_width(int64_t blocks_required, int64_t rise, int64_t row) {
+  if (llabs(row) > (blocks_required == 3 ? 0 : rise)) return -1;
+  return blocks_required == 5 ? rise - llabs(row) : rise;
 }
 
-static bool is_within_sides(const Mine *mine, Tip tip) {
-  if (tip.level > mine->last_level) return false;
-  Spread spread = spread_of(mine, tip.level);
-  return spread.north <= tip.row && spread.south < mine->ground.rows - tip.row &&
-         spread.west <= tip.column && spread.east < mine->ground.columns - tip.column;
-}
-
-// Lists a block and all that's still in place above it, under a pattern. Returns false if the cone
-// reaches protected ground.
-static bool list_cone(Mine *mine, int64_t level, int64_t row, int64_t column) {
-  Ground ground = mine->ground;
-  int64_t row_reach = spread_of(mine, level).north;
+static StripList pattern_floor(int64_t blocks_required, int64_t tip_level) {
+  int64_t rows = blocks_required == 3 ? 0 : tip_level;
+  Strip *strips = stet_allocate(2 * (rows + 1) * (tip_level + 1) * sizeof(Strip));
   size_t size = 0;
-  for (int64_t down = -row_reach; down <= row_reach; down++) {
-    for (int64_t across = -level; across <= level; across++) {
-      int64_t rows_apart = llabs(down), columns_apart = llabs(across);
-      int64_t farther = larger(rows_apart, columns_apart);
-      int64_t distance = ground.blocks_required == 5 ? rows_apart + columns_apart : farther;
-      int64_t depth = level + 1 - distance;
-      Stack *stack = &mine->stacks[(row + down) * ground.columns + column + across];
-      if (depth > stack->allowed_depth) return false;
-      if (depth > stack->dug_depth) mine->cone[size++] = (Cut){stack, depth};
-    }
-  }
-
-  mine->cone_size = size;
-  return true;
-}
-
-static bool cone_pays(const Mine *mine) {
-  int64_t cents = 0;
-  for (size_t i = 0; i < mine->cone_size; i++) {
-    const Stack *stack = mine->cone[i].stack;
-    cents += stack->cents_to[mine->cone[i].depth] - stack->cents_to[stack->dug_depth];
-  }
-
-  return cents > 0;
-}
-
-typedef enum { DUG, DOESNT_PAY, PROTECTED } Outcome;
-
-static Outcome try_pattern_cone(Mine *mine, Tip tip) {
-  if (!list_cone(mine, tip.level, tip.row, tip.column)) return PROTECTED;
-  if (!cone_pays(mine)) return DOESNT_PAY;
-  for (size_t i = 0; i < mine->cone_size; i++) mine->cone[i].stack->dug_depth = mine->cone[i].depth;
-  return DUG;
-}
-
-// How many columns a tip lies to the east of an earlier one in its row. For any other, it's a shift
-// that leaves no overlap.
-static int64_t shift_from(const Mine *mine, Tip earlier, Tip tip) {
-  bool is_along = earlier.level == tip.level && earlier.row == tip.row && earlier.column < tip.column;
-  return is_along ? tip.column - earlier.column : mine->ground.columns;
-}
-
-static Stack *stack_at(const Mine *mine, Tip tip, int64_t rows_away, int64_t columns_away) {
-  return &mine->stacks[(tip.row + rows_away) * mine->ground.columns + tip.column + columns_away];
-}
-
-typedef enum { WEST, EAST } End;
-
-// Adds up one end of each strip of a cone's floor, with at most `width` stacks from each.
-static Contents contents_at(const Mine *mine, Tip tip, End end, int64_t width) {
-  StripList floor = mine->floors[tip.level].strips;
-  Contents contents = {0};
-  for (size_t i = 0; i < floor.size; i++) {
-    Strip strip = floor.data[i];
-    int64_t depth = strip.level + 1, count = smaller(strip.last - strip.first + 1, width);
-    const Stack *stack = stack_at(mine, tip, strip.row, end == WEST ? strip.first : strip.last + 1 - count);
-    for (; count > 0; count--, stack++) {
-      if (depth > stack->allowed_depth) {
-        contents.protected_stacks++;
-      } else if (depth > stack->dug_depth) {
-        contents.cents += stack->cents_to[depth] - stack->cents_to[stack->dug_depth];
+  for (int64_t rise = 0; rise <= tip_level; rise++) {
+    for (int64_t row = -rows; row <= rows; row++) {
+      int64_t level = tip_level - rise, outer = half_width(blocks_required, rise, row);
+      if (outer < 0) continue;
+      if (rise == 0 || half_width(blocks_required, rise - 1, row) < 0) {
+        strips[size++] = (Strip){.level = level, .row = row, .first = -outer, .last = outer};
+      } else {
+        strips[size++] = (Strip){.level = level, .row = row, .first = -outer, .last = -outer};
+        strips[size++] = (Strip){.level = level, .row = row, .first = outer, .last = outer};
       }
     }
   }
 
-  return contents;
+  return (StripList){.data = strips, .size = size};
 }
 
-static Contents contents_of(const Mine *mine, Tip tip) {
-  // The difference takes two ends of each strip, so it's only quicker if the strips are long.
-  int64_t shift = shift_from(mine, mine->last_tried, tip);
-  if (2 * shift >= mine->floors[tip.level].mean_length) return contents_at(mine, tip, EAST, mine->ground.columns);
+// How many levels have cones that fit between the sides.
+static int64_t count_levels(Ground ground) {
+  if (ground.blocks_required == 0) return ground.floors.size;
+  int64_t width = ground.columns;
+  if (ground.blocks_required != 3) width = smaller(width, ground.rows);
+  return smaller(ground.levels, (width + 1) / 2);
+}
 
-  Contents last = mine->last_contents;
-  Contents lost = contents_at(mine, mine->last_tried, WEST, shift);
-  Contents gained = contents_at(mine, tip, EAST, shift);
-  return (Contents){
-      .cents = last.cents - lost.cents + gained.cents,
-      .protected_stacks = last.protected_stacks - lost.protected_stacks + gained.protected_stacks,
+static Level new_level(Ground ground, int64_t number) {
+  int64_t spots = ground.rows * ground.columns;
+  int64_t pattern = ground.blocks_required;
+  Level level = {
+      .floor = floor_of(pattern == 0 ? ground.floors.data[number] : pattern_floor(pattern, number)),
+      .is_tip = stet_allocate(spots * sizeof(bool)),
+      .cents = stet_allocate(spots * sizeof(int64_t)),
+      .changes = stet_allocate((spots + 1) * sizeof(int64_t)),
+      .to_look_at = empty_set(spots / BATCH + 1),
+      .subtracted = NEVER,
   };
+
+  Spread spread = level.floor.spread;
+  for (int64_t row = spread.north; row < ground.rows - spread.south; row++) {
+    for (int64_t column = spread.west; column < ground.columns - spread.east; column++) {
+      int64_t spot = row * ground.columns + column;
+      level.is_tip[spot] = ground.cents.data[number * spots + spot] > 0;
+      level.tip_count += level.is_tip[spot];
+    }
+  }
+
+  return level;
 }
 
-static Outcome try_angled_cone(Mine *mine, Tip tip) {
-  mine->last_contents = contents_of(mine, tip);
-  mine->last_tried = tip;
-  if (mine->last_contents.protected_stacks > 0) return PROTECTED;
-  if (mine->last_contents.cents <= 0) return DOESNT_PAY;
+static Mine survey(Ground ground) {
+  int64_t spots = ground.rows * ground.columns, level_count = count_levels(ground);
+  Mine mine = {
+      .ground = ground,
+      .spots = spots,
+      .levels = stet_allocate(level_count * sizeof(Level)),
+      .level_count = level_count,
+      .cents_down_to = stet_allocate(level_count * spots * sizeof(int64_t)),
+      .dug_depth = stet_allocate(spots * sizeof(int64_t)),
+      .dug_cents = stet_allocate(spots * sizeof(int64_t)),
+      .allowed_depth = stet_allocate(spots * sizeof(int64_t)),
+      .dug = stet_allocate(level_count * spots * sizeof(Block)),
+      .tips = stet_allocate(spots * sizeof(int64_t)),
+      .totals = stet_allocate((spots + 1) * sizeof(int64_t)),
+      .outline_columns = stet_allocate(2 * (level_count + 1) * ground.rows * sizeof(int64_t)),
+      .outlines = stet_allocate(level_count * sizeof(Outline)),
+  };
 
-  StripList floor = mine->floors[tip.level].strips;
-  int64_t shift = shift_from(mine, mine->last_dug, tip);
+  for (int64_t level = 0, block = 0; level < level_count; level++) {
+    mine.levels[level] = new_level(ground, level);
+    for (int64_t spot = 0; spot < spots; spot++, block++) {
+      int64_t above = level > 0 ? mine.cents_down_to[block - spots] : 0;
+      mine.cents_down_to[block] = above + ground.cents.data[block];
+      if (ground.is_protected.data[block]) {
+        mine.has_protected = true;
+      } else if (mine.allowed_depth[spot] == level) {
+        mine.allowed_depth[spot]++;
+      }
+    }
+  }
+
+  return mine;
+}
+
+typedef enum { CENTS_LEFT, PROTECTED_STACKS } Measure;
+
+// Measures some stacks down to a level, and keeps a running total. A strip on that level then takes
+// one subtraction, however long it is.
+static void run_totals(Mine *mine, Measure measure, int64_t level, int64_t first, int64_t last) {
+  const int64_t *cents_down_to = &mine->cents_down_to[level * mine->spots];
+  int64_t total = 0;
+  mine->totals[first] = 0;
+  for (int64_t spot = first; spot <= last; spot++) {
+    if (measure == PROTECTED_STACKS) {
+      total += level >= mine->allowed_depth[spot];
+    } else if (level >= mine->dug_depth[spot]) {
+      total += cents_down_to[spot] - mine->dug_cents[spot];
+    }
+
+    mine->totals[spot + 1] = total;
+  }
+}
+
+// Measures all of a level's cones together, and leaves the answers in its `cents`.
+static void add_up(Mine *mine, Level *level, Measure measure) {
+  int64_t *tips = mine->tips, *cents = level->cents, count = 0, columns = mine->ground.columns;
+  for (int64_t spot = 0; spot < mine->spots; spot++) {
+    cents[spot] = 0;
+    if (level->is_tip[spot]) tips[count++] = spot;
+  }
+
+  if (count == 0) return;
+  const Strip *strip = level->floor.strips.data, *floor_end = strip + level->floor.strips.size;
+  while (strip < floor_end) {
+    // Take the strips that are on one level.
+    const Strip *end = strip;
+    int64_t back = 0, ahead = 0;
+    for (; end < floor_end && end->level == strip->level; end++) {
+      back = smaller(back, end->row * columns + end->first);
+      ahead = larger(ahead, end->row * columns + end->last);
+    }
+
+    run_totals(mine, measure, strip->level, tips[0] + back, tips[count - 1] + ahead);
+    const int64_t *totals = mine->totals;
+    for (; strip < end; strip++) {
+      int64_t first = strip->row * columns + strip->first;
+      int64_t past = strip->row * columns + strip->last + 1;
+      for (int64_t at = 0; at < count; at++) {
+        cents[tips[at]] += totals[tips[at] + past] - totals[tips[at] + first];
+      }
+    }
+  }
+}
+
+static void remove_tip(Level *level, int64_t spot) {
+  level->tip_count -= level->is_tip[spot];
+  level->is_tip[spot] = false;
+}
+
+static void add_up_afresh(Mine *mine, Level *level) {
+  if (level->subtracted == NEVER && mine->has_protected) {
+    add_up(mine, level, PROTECTED_STACKS);
+    for (int64_t spot = 0; spot < mine->spots; spot++) {
+      if (level->cents[spot] > 0) remove_tip(level, spot);
+    }
+  }
+
+  add_up(mine, level, CENTS_LEFT);
+  memset(level->changes, 0, (mine->spots + 1) * sizeof(int64_t));
+  for (int64_t batch = 0; batch <= mine->spots / BATCH; batch++) add(level->to_look_at, batch);
+  level->subtracted = mine->dug_count;
+}
+
+static int64_t rows_of(Floor floor) { return floor.spread.north + 1 + floor.spread.south; }
+
+// Works out a cone's outline on each level. It's the one below, with the strips of the floor there.
+static void trace_outlines(Mine *mine, int64_t tip_level) {
+  Floor floor = mine->levels[tip_level].floor;
+  const Strip *strip = floor.strips.data, *end = strip + floor.strips.size;
+  int64_t north = 0, south = 0, rows = rows_of(floor);
+  int64_t *firsts = &mine->outline_columns[floor.spread.north], *lasts = firsts + rows;
+  firsts[0] = lasts[0] = 0;
+  for (int64_t level = tip_level; level >= 0; level--, firsts += 2 * rows, lasts += 2 * rows) {
+    for (; strip < end && strip->level == level; strip++) {
+      for (; north < -strip->row; north++) firsts[-north - 1] = lasts[-north - 1] = 0;
+      for (; south < strip->row; south++) firsts[south + 1] = lasts[south + 1] = 0;
+      firsts[strip->row] = smaller(firsts[strip->row], strip->first);
+      lasts[strip->row] = larger(lasts[strip->row], strip->last);
+    }
+
+    mine->outlines[level] = (Outline){north, south, firsts, lasts};
+    for (int64_t row = -north; level > 0 && row <= south; row++) {
+      firsts[2 * rows + row] = firsts[row];
+      lasts[2 * rows + row] = lasts[row];
+    }
+  }
+}
+
+static inline void add_change(Level *level, int64_t spot, int64_t cents) {
+  level->changes[spot] += cents;
+  add(level->to_look_at, (uint64_t)spot / BATCH);
+}
+
+// Takes each newly dug block out of the cones on one level that have it. Their outlines must have
+// been traced.
+static void subtract_dug(Mine *mine, int64_t tip_level) {
+  Level level = mine->levels[tip_level];
+  Spread spread = level.floor.spread;
+  int64_t rows = mine->ground.rows, columns = mine->ground.columns;
+  for (int64_t next = level.subtracted; next < mine->dug_count; next++) {
+    Block block = mine->dug[next];
+    if (block.level > tip_level) continue;
+
+    int64_t row = block.spot / columns, column = block.spot % columns;
+    Outline outline = mine->outlines[block.level];
+    int64_t top = larger(row - outline.south, spread.north);
+    int64_t bottom = smaller(row + outline.north, rows - 1 - spread.south);
+    for (int64_t tip_row = top; tip_row <= bottom; tip_row++) {
+      int64_t first = larger(column - outline.last_columns[row - tip_row], spread.west);
+      int64_t end = smaller(column - outline.first_columns[row - tip_row] + 1, columns - spread.east);
+      if (first >= end) continue;
+      add_change(&level, tip_row * columns + first, -block.cents);
+      add_change(&level, tip_row * columns + end, block.cents);
+    }
+  }
+
+  mine->levels[tip_level].subtracted = mine->dug_count;
+}
+
+static void deepen(Mine *mine, int64_t spot, int64_t depth) {
+  for (int64_t level = mine->dug_depth[spot]; level < depth; level++) {
+    int64_t cents = mine->ground.cents.data[level * mine->spots + spot];
+    if (cents != 0) mine->dug[mine->dug_count++] = (Block){level, spot, cents};
+    if (cents > 0) remove_tip(&mine->levels[level], spot);
+    mine->dug_cents[spot] += cents;
+  }
+
+  mine->dug_depth[spot] = depth;
+}
+
+// The cone that's `shift` spots earlier has been dug, so only the end of a long strip is left.
+static void dig_cone(Mine *mine, StripList floor, int64_t tip, int64_t shift) {
   for (size_t i = 0; i < floor.size; i++) {
     Strip strip = floor.data[i];
-    for (int64_t across = larger(strip.first, strip.last + 1 - shift); across <= strip.last; across++) {
-      Stack *stack = stack_at(mine, tip, strip.row, across);
-      stack->dug_depth = larger(stack->dug_depth, strip.level + 1);
-    }
-  }
-
-  mine->last_contents.cents = 0;
-  mine->last_dug = tip;
-  return DUG;
-}
-
-static bool is_dug(const Mine *mine, int64_t block) {
-  int64_t stack_count = mine->ground.rows * mine->ground.columns;
-  return block / stack_count < mine->stacks[block % stack_count].dug_depth;
-}
-
-static void set_aside(Mine *mine, int64_t block, Tip tip) {
-  int64_t tile = tip.row / mine->tile_rows * mine->tiles_across + tip.column / mine->tile_columns;
-  mine->next_aside[block] = mine->first_aside[tile];
-  mine->first_aside[tile] = block;
-}
-
-// Brings back every block that was set aside, and whose cone may overlap this one.
-static void retry_near(Mine *mine, Tip tip) {
-  Spread own = spread_of(mine, tip.level), widest = spread_of(mine, mine->last_level);
-  int64_t top = larger(tip.row - own.north - widest.south, 0);
-  int64_t bottom = smaller(tip.row + own.south + widest.north, mine->ground.rows - 1);
-  int64_t left = larger(tip.column - own.west - widest.east, 0);
-  int64_t right = smaller(tip.column + own.east + widest.west, mine->ground.columns - 1);
-  for (int64_t down = top / mine->tile_rows; down <= bottom / mine->tile_rows; down++) {
-    for (int64_t across = left / mine->tile_columns; across <= right / mine->tile_columns; across++) {
-      int64_t *first = &mine->first_aside[down * mine->tiles_across + across];
-      for (; *first != 0; *first = mine->next_aside[*first]) add_block(mine->to_try, *first);
+    int64_t last = tip + strip.row * mine->ground.columns + strip.last;
+    int64_t length = smaller(strip.last - strip.first + 1, shift);
+    for (int64_t spot = last + 1 - length; spot <= last; spot++) {
+      if (mine->dug_depth[spot] <= strip.level) deepen(mine, spot, strip.level + 1);
     }
   }
 }
 
-// Digs a block's cone if it pays. One that can't be dug now never can, so it isn't tried again.
-static void try_cone(Mine *mine, int64_t block) {
-  int64_t rows = mine->ground.rows, columns = mine->ground.columns, line = block / columns;
-  Tip tip = {.level = line / rows, .row = line % rows, .column = block % columns};
-  if (is_dug(mine, block) || !is_within_sides(mine, tip)) return;
+// Allows for all that's been dug since a level's last turn, in whichever way takes fewer steps.
+// Subtracting a block takes one for each row of a cone, and a few to find those rows.
+static void catch_up(Mine *mine, int64_t number) {
+  Level *level = &mine->levels[number];
+  int64_t strips = level->floor.strips.size;
+  int64_t afresh = level->tip_count * strips + mine->spots * smaller(number + 1, strips);
+  int64_t by_subtracting = (mine->dug_count - level->subtracted) * (rows_of(level->floor) + 4);
+  if (level->subtracted == NEVER || afresh < by_subtracting) {
+    add_up_afresh(mine, level);
+  } else {
+    subtract_dug(mine, number);
+  }
+}
 
-  Outcome outcome = has_angles(mine) ? try_angled_cone(mine, tip) : try_pattern_cone(mine, tip);
-  if (outcome == DUG) retry_near(mine, tip);
-  if (outcome == DOESNT_PAY) set_aside(mine, block, tip);
+// Goes through a level in reading order, and digs each cone that pays.
+static void dig_level(Mine *mine, int64_t number) {
+  Level *level = &mine->levels[number];
+  if (level->tip_count == 0) return;
+  if (level->subtracted == mine->dug_count && is_empty(level->to_look_at)) return;
+
+  trace_outlines(mine, number);
+  catch_up(mine, number);
+
+  int64_t last_dug = -mine->ground.columns;
+  for (int64_t batch = 0; (batch = take_next(level->to_look_at, batch)) >= 0; batch++) {
+    int64_t change = 0, end = smaller((batch + 1) * BATCH, mine->spots);
+    for (int64_t spot = batch * BATCH; spot < end; spot++) {
+      change += level->changes[spot];
+      level->changes[spot] = 0;
+      int64_t cents = level->cents[spot] += change;
+      bool pays = level->is_tip[spot] & (cents > 0);  // With &&, the branch is hard to predict.
+      if (!pays) continue;
+
+      dig_cone(mine, level->floor.strips, spot, spot - last_dug);
+      last_dug = spot;
+      subtract_dug(mine, number);
+
+      // The new changes up to this spot have been passed, and come to minus the cone's value. Carry
+      // that on to the later spots now, and cancel it here so that the next round doesn't as well.
+      add_change(level, spot, cents);
+      change -= cents;
+    }
+
+    if (change != 0 && end < mine->spots) add_change(level, end, change);
+  }
 }
 
 static BoolList old_module_dig_cones(Ground ground) {
   Mine mine = survey(ground);
-  for (size_t block = 0; block < ground.cents.size; block++) {
-    if (ground.cents.data[block] > 0) add_block(mine.to_try, block);
-  }
 
   // Go round and round in reading order, since digging one cone can uncover another.
-  int64_t apex = 0;
-  while (!is_empty(mine.to_try)) {
-    apex = take_next(mine.to_try, apex);
-    try_cone(&mine, apex);
-  }
+  int64_t dug_before;
+  do {
+    dug_before = mine.dug_count;
+    for (int64_t level = 0; level < mine.level_count; level++) dig_level(&mine, level);
+  } while (mine.dug_count > dug_before);
 
   BoolList dug = {.data = stet_allocate(ground.cents.size * sizeof(bool)), .size = ground.cents.size};
-  for (size_t block = 0; block < dug.size; block++) dug.data[block] = is_dug(&mine, block);
+  for (size_t block = 0; block < dug.size; block++) {
+    dug.data[block] = (int64_t)block / mine.spots < mine.dug_depth[block % mine.spots];
+  }
+
   return dug;
 }

@@ -2,7 +2,7 @@
 import ./model_file
 import ./samples {
   Kind, at_the_limit, cents_of, drawn, marginal_model, medium_model, required_above, section,
-  sparse_model, tall_model, with_air,
+  sparse_model, spreading_model, tall_model, with_air,
 }
 
 fn old_pit(levels: [Str]) -> Text {
@@ -88,12 +88,17 @@ test "it does so where cones only touch at their edges" (kind: Kind, seed: u64) 
   expect propose_pit(model) == plain_cones(model)
 }
 
+test "it does so over many rounds" (kind: Kind, seed: u64) {
+  model = each(spreading_model(kind, seed), at_the_limit(spreading_model(kind, seed), seed))
+  expect propose_pit(model) == plain_cones(model)
+}
+
 test "it still does so at the limit on money" (kind: Kind, seed: u64) {
   model = at_the_limit(each(medium_model(kind, seed), marginal_model(kind, seed)), seed)
   expect propose_pit(model) == plain_cones(model)
 }
 
-test "it does so under tall blocks, where it only adds up the edges of a cone" (seed: u64) {
+test "it does so under tall blocks, where it only digs the edge of a cone" (seed: u64) {
   model = each(tall_model(seed), at_the_limit(tall_model(seed), seed))
   expect propose_pit(model) == plain_cones(model)
 }

@@ -175,6 +175,34 @@ pub fn tall_model(seed: u64) -> Model {
   Model.of(shape, slope, blocks) else panic("there's a block for each place")
 }
 
+// A seam under low-grade ore. Each of its blocks pays for about the edge of a cone, and a few pay
+// for a whole one. So the old method spreads out from those, and takes many rounds to go north or
+// west.
+pub fn spreading_model(kind: Kind, seed: u64) -> Model {
+  var rng = random.new(seed), blocks = List<Block>()
+  is_section = kind is :three or (kind is :angles and rng.below(2) == 0)
+  shape = if is_section {
+    Shape { columns: 70 + rng.below(80), rows: 1, levels: 3 + rng.below(5) }
+  } else {
+    Shape { columns: 12 + rng.below(8), rows: 12 + rng.below(8), levels: 2 + rng.below(3) }
+  }
+
+  slope = kind.slope(shape.levels, seed)
+  cover = cover_size(shape, slope, shape.levels - 1)
+  (edge, spots) = (2 * cover / shape.levels + 2, shape.rows * shape.columns)
+  for _ in 0..(shape.levels - 1) * spots {
+    cents = if rng.below(4) == 0 { 1 + rng.below(6) } else { -2 }
+    blocks.push(if rng.below(1500) == 0 { :protected } else { :rock(Money.units(cents)) })
+  }
+
+  for _ in 0..spots {
+    cents = if rng.below(spots) < 4 { 2 * cover + 1 } else { edge + rng.below(edge) }
+    blocks.push(:rock(Money.units(cents)))
+  }
+
+  Model.of(shape, slope, blocks) else panic("there's a block for each place")
+}
+
 // The same ground, with air above a rugged surface and in caves below it. Protected ground is kept,
 // even where that leaves it with air underneath.
 pub fn with_air(model: Model, seed: u64) -> Model {
