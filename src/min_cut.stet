@@ -9,7 +9,9 @@
 // to pay.
 import ./links { Links }
 import ./model { Model }
+import ./shadow
 import ./skips { Skips }
+import ./unreached_ore { reaches_outside }
 
 pub data Payment { payer: Size, payee: Size, cents: Int }
 
@@ -32,6 +34,8 @@ type Forest {
   nodes: List<Node>,
   links: Links,
   has_angles: Bool,
+  // Blocked ground is left out of the search, or its ore would pay for rock that other ore needs.
+  is_blocked: List<Bool>,
   // A label is a lower bound on how many moves money needs to get from a block to an unpaid cost.
   // No block's label is below its parent's.
   labels: List<Size>,
@@ -45,28 +49,58 @@ type Forest {
 // The label of a block whose money can't reach any unpaid cost. No other label comes near it.
 const stranded = 1 << 56
 
-// No amount of ore pays for a block that's off limits, so no cut includes one.
-const unpayable = Int.min_value()
-
-fn Forest.new(model: Model) -> Forest {
-  size = model.blocks.size
-  var forest = Forest {
-    nodes: List.filled_by(size, block => Node {
-      balance: if model.is_off_limits(block) { unpayable } else { model.blocks[block].cents() },
-    }),
-    links: Links.of(model),
-    has_angles: model.slope is :angles(_),
-    labels: List.filled(size, 0),
-    label_skips: Skips.new(size),
-    label_counts: [size],
-    rich_roots: [Deque()],
+// Whether each block's cone has protected ground, or ground outside the model.
+fn blocked_ground(model: Model) -> List<Bool> {
+  var is_blocked = shadow.cast(model, model.blocks.map(block => block is :protected))
+  for block, edit blocked in is_blocked {
+    blocked = blocked or reaches_outside(model, model.place_of(block))
   }
 
-  for block in 0..size {
+  is_blocked
+}
+
+fn Forest.new(model: Model) -> Forest {
+  is_blocked = blocked_ground(model)
+  var forest = Forest {
+    nodes: model.blocks.map(block => Node { balance: block.cents() }),
+    links: Links.of(model),
+    has_angles: model.slope is :angles(_),
+    labels: is_blocked.map(blocked => if blocked { stranded } else { 0 }),
+    label_skips: Skips.new(model.blocks.size),
+    label_counts: [is_blocked.count(blocked => not blocked)],
+    rich_roots: [Deque()],
+    is_blocked,
+  }
+
+  forest.write_off_blocked(model)
+  for block in 0..model.blocks.size {
     if forest.nodes[block].balance > 0 { forest.enqueue(block) }
   }
 
   forest
+}
+
+// Passes the blocked ore's money up to blocks that are off limits, where the check doesn't count
+// it.
+fn Forest.write_off_blocked(edit self, model: Model) {
+  for block in reverse 0..@nodes.size {
+    if not @is_blocked[block] { continue }
+    cents = replace(edit @nodes[block].balance, 0)
+    if cents <= 0 or model.is_off_limits(block) { continue }
+
+    payee = @blocker_of(block)
+    @attach(block, payee, cents)
+    @nodes[payee].balance += cents
+  }
+}
+
+fn Forest.blocker_of(self, block: Size) -> Size {
+  for run in @links.above(block) {
+    first = block - run.back
+    if @is_blocked[first..first + run.size].find(true) is some(at) { return first + at }
+  }
+
+  panic("a blocked block is off limits, or is linked to another")
 }
 
 fn Forest.enqueue(edit self, root: Size) {
@@ -191,27 +225,10 @@ fn scattered(block: Size, label: Size, count: Size) -> Size {
   Int((i128(mixed) * count) >> 64)
 }
 
-// Finds a required block that's one move nearer to an unpaid cost.
+// Finds a required block that's one move nearer to an unpaid cost. Each block starts looking at a
+// different place. Otherwise neighbors would all pay the same way, and the money would have to be
+// passed on again and again.
 fn Forest.find_payee(edit self, block: Size) -> Size? {
-  if @has_angles { return @find_scattered_payee(block) }
-
-  // Each of a pattern's runs is a single block.
-  runs = @links.above(block)
-  for step in @nodes[block].next_step..runs.size {
-    upper = block - runs[step].back
-    if @labels[upper] + 1 == @labels[block] {
-      @nodes[block].next_step = step
-      return upper
-    }
-  }
-
-  @nodes[block].next_step = runs.size
-  none
-}
-
-// With angles, each block starts looking at a different place. Otherwise neighbors with wide
-// outlines would all pay the same block, and the money would have to be passed on again and again.
-fn Forest.find_scattered_payee(edit self, block: Size) -> Size? {
   (runs, label) = (@links.above(block), @labels[block])
   if label == 0 { return none }
 
