@@ -1,42 +1,84 @@
 // The links from each block up to enough of the blocks that it requires to lead to all the rest.
 // They're the same for every block on a level, so they're only stored once.
-import ./cones
+import ./cones { Strip }
 import ./model { Model }
 
-// Links to `size` blocks in a row, of which the first is `back` blocks earlier in the model.
-pub data Run { back: Int, size: Int }
+// A link can be followed up to a required block, or down to a block that requires this one.
+pub type Way = up | down
 
-// The last level's runs stand for any deeper levels too.
-pub type Links { by_level: List<List<Run>>, level_size: Size }
+pub fn Way.opposite(self) -> Way {
+  if self is :up { :down } else { :up }
+}
 
-fn run_at(model: Model, rise: Int, row: Int, first: Int, last: Int) -> Run {
+// Links to `size` blocks in a row. The first is `back` blocks earlier in the model, and `aside`
+// blocks later within its level.
+pub data Run { back: Int, aside: Int, size: Int }
+
+// The runs are by level. Going up, the last level's stand for any deeper levels too.
+pub type Links { up: List<List<Run>>, down: List<List<Run>>, level_size: Size }
+
+fn run_up(model: Model, level: Int, step: Strip) -> Run {
+  aside = step.row * model.shape.columns + step.first
   Run {
-    back: rise * model.blocks_per_level() - row * model.shape.columns - first,
-    size: last - first + 1,
+    back: (level - step.level) * model.blocks_per_level() - aside,
+    aside,
+    size: step.last - step.first + 1,
   }
+}
+
+fn Run.reversed(self) -> Run {
+  Run { back: @size - 1 - @back, aside: 1 - @size - @aside, size: @size }
+}
+
+// The steps from each level, at least as far down as a cone fits between the sides.
+fn steps_by_level(model: Model) -> List<List<Strip>> {
+  :pattern(pattern) = model.slope else return cones.by_level(model).map(cone => cone.steps)
+
+  List.filled_by(min(model.shape.levels, model.shape.columns + 1), level => {
+    if level == 0 { return [] }
+    pattern.steps().map(step => Strip {
+      level: level - 1,
+      row: step.rows,
+      first: step.columns,
+      last: step.columns,
+    })
+  })
 }
 
 pub fn Links.of(model: Model) -> Links {
-  var by_level = List<List<Run>>()
-  match model.slope {
-    :pattern(pattern) => {
-      by_level.push([])
-      by_level.push(
-        pattern.steps().map(step => run_at(model, 1, step.rows, step.columns, step.columns))
-      )
-    }
-    :angles(_) => for level, cone in cones.by_level(model) {
-      by_level.push(
-        cone.steps.map(step => run_at(model, level - step.level, step.row, step.first, step.last))
-      )
+  var links = Links { up: [], down: [], level_size: model.blocks_per_level() }
+  for level, steps in steps_by_level(model) {
+    links.up.push([])
+    links.down.push([])
+    for step in steps {
+      run = run_up(model, level, step)
+      links.up[level].push(run)
+      links.down[step.level].push(run.reversed())
     }
   }
 
-  Links { by_level, level_size: model.blocks_per_level() }
+  links
 }
 
+// How many blocks the deepest level's are each linked up to.
+pub fn Links.most(self) -> Int { @up[@up.size - 1].sum(run => run.size) }
+
 // This is only for a block that isn't off limits.
-pub fn Links.above(self, block: Size) -> [Run] {
-  last = @by_level.size - 1
-  @by_level[if block >= last * @level_size { last } else { block / @level_size }]
+pub fn Links.above(self, block: Size) -> [Run] { @up[min(block / @level_size, @up.size - 1)] }
+
+// One block's links, one way. Its spot is its position within its level.
+pub type Fan { pub readonly runs: [Run], block: Size, spot: Size, level_size: Size }
+
+// This is only for a block whose cone is within the model.
+pub inline fn Links.from(self, block: Size, way: Way) -> Fan {
+  level = block / @level_size
+  runs = if way is :up { @up[level][..] } else { @down[level][..] }
+  Fan { runs, block, spot: block % @level_size, level_size: @level_size }
+}
+
+// Where a run starts and ends in the model. Going down, it may pass a side. So it's cut off at the
+// ends of its level, and where it wraps into another row, those blocks' cones aren't in the model.
+pub inline fn Fan.ends(self, run: Run) -> (Int, Int) {
+  (level_start, first) = (@block - run.back - run.aside - @spot, @spot + run.aside)
+  (level_start + max(first, 0), level_start + min(first + run.size, @level_size))
 }

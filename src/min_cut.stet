@@ -7,7 +7,12 @@
 // Payments are only made along the links of a forest, so each block stores just one, and the
 // slope's edges are never stored at all. Only the root of a tree has money to spare or a cost left
 // to pay.
-import ./links { Links }
+//
+// Most of the work is in trees that search and find nothing, so it matters which side searches. If
+// most blocks are in trees with money to spare, the unpaid costs look downward for money instead.
+// That's the same algorithm upside down, with every balance negated. The names and comments here
+// describe it the right way up.
+import ./links { Fan, Links, Way }
 import ./model { Model }
 import ./shadow
 import ./skips { Skips }
@@ -36,6 +41,7 @@ type Forest {
   has_angles: Bool,
   // Blocked ground is left out of the search, or its ore would pay for rock that other ore needs.
   is_blocked: List<Bool>,
+  way: Way = :up,
   // A label is a lower bound on how many moves money needs to get from a block to an unpaid cost.
   // No block's label is below its parent's.
   labels: List<Size>,
@@ -44,6 +50,8 @@ type Forest {
   // The roots that have money to spare, by label. There are none above `highest_label`.
   rich_roots: List<Deque<Size>>,
   highest_label: Size = 0,
+  // How many times a label has risen by one, which measures the work that's been done.
+  rises: Int = 0,
 }
 
 // The label of a block whose money can't reach any unpaid cost. No other label comes near it.
@@ -127,6 +135,14 @@ fn Forest.next_rich_root(edit self) -> Size? {
   }
 }
 
+fn Forest.add_children(self, block: Size, edit list: List<Size>) {
+  var children = @nodes[block].first_child
+  while children is some(child) {
+    list.push(child)
+    children = @nodes[child].next_sibling
+  }
+}
+
 // Takes a whole tree out of the search. Its root keeps its money.
 fn Forest.strand(edit self, root: Size) {
   var waiting: List<Size> = [root]
@@ -134,11 +150,7 @@ fn Forest.strand(edit self, root: Size) {
     @label_counts[@labels[block]] -= 1
     @labels[block] = stranded
     if @has_angles { @label_skips.forget(block) }
-    var children = @nodes[block].first_child
-    while children is some(child) {
-      waiting.push(child)
-      children = @nodes[child].next_sibling
-    }
+    @add_children(block, edit waiting)
   }
 }
 
@@ -154,6 +166,7 @@ fn Forest.raise_label(edit self, block: Size) {
   @labels[block] = label
   if @has_angles { @label_skips.forget(block) }
   @nodes[block].next_step = 0
+  @rises += 1
 }
 
 fn Forest.attach(edit self, child: Size, parent: Size, payment: Int) {
@@ -199,7 +212,7 @@ fn Forest.send_to_root(edit self, start: Size) {
   var block = start, cents = replace(edit @nodes[start].balance, 0)
   while @nodes[block].parent is some(parent) {
     payment = @nodes[block].payment
-    if parent < block {
+    if (parent < block) == (@way is :up) {
       @nodes[block].payment += cents
     } else if cents <= payment {
       @nodes[block].payment -= cents
@@ -229,21 +242,22 @@ fn scattered(block: Size, label: Size, count: Size) -> Size {
 // different place. Otherwise neighbors would all pay the same way, and the money would have to be
 // passed on again and again.
 fn Forest.find_payee(edit self, block: Size) -> Size? {
-  (runs, label) = (@links.above(block), @labels[block])
+  label = @labels[block]
   if label == 0 { return none }
 
-  start = scattered(block, label, runs.size)
-  for step in @nodes[block].next_step..runs.size {
-    run = runs[if start + step < runs.size { start + step } else { start + step - runs.size }]
-    (first, end) = (block - run.back, block - run.back + run.size)
+  fan = @links.from(block, @way)
+  (count, start) = (fan.runs.size, scattered(block, label, fan.runs.size))
+  for step in @nodes[block].next_step..count {
+    (first, end) =
+      fan.ends(fan.runs[if start + step < count { start + step } else { start + step - count }])
     if @label_skips.find_below(@labels, first, end, label) is some(upper) {
       @nodes[block].next_step = step
-      middle = first + scattered(upper + block, label, run.size)
+      middle = first + scattered(upper + block, label, end - first)
       return @label_skips.find_below(@labels, max(middle, upper), end, label) else upper
     }
   }
 
-  @nodes[block].next_step = runs.size
+  @nodes[block].next_step = count
   none
 }
 
@@ -284,47 +298,124 @@ fn Forest.payment_at(self, block: Size) -> Payment? {
   Payment { payer: max(block, parent), payee: min(block, parent), cents }
 }
 
-// The blocks that spare money can reach, by a payment or a refund. Every best pit includes them.
-fn Forest.reachable(self) -> List<Bool> {
-  var is_reached = @nodes.map(node => node.balance > 0)
-  var waiting = List<Size>(), neighbors = List<Size>(), skips = Skips.new(@nodes.size)
-  for block, is_rich in is_reached {
-    if is_rich { waiting.push(block) }
+// Returns whether the flow reached its maximum before about this many more labels had risen.
+fn Forest.search(edit self, allowance: Int) -> Bool {
+  limit = @rises + allowance
+  while @rises <= limit {
+    root = @next_rich_root() else return true
+    @spend(root)
   }
 
-  while waiting.pop() is some(block) {
-    for run in @links.above(block) {
-      first = block - run.back
-      while skips.find_below(is_reached, first, first + run.size, true) is some(upper) {
-        is_reached[upper] = true
-        waiting.push(upper)
-      }
-    }
+  false
+}
 
-    if @payment_at(block) is some(payment) { neighbors.push(payment.payer) }
-    var children = @nodes[block].first_child
-    while children is some(child) {
-      if @payment_at(child) is some(payment) { neighbors.push(payment.payer) }
-      children = @nodes[child].next_sibling
-    }
-
-    while neighbors.pop() is some(neighbor) {
-      if not replace(edit is_reached[neighbor], true) { waiting.push(neighbor) }
+// The way in which fewer blocks would have to search.
+fn Forest.cheaper_way(self) -> Way {
+  var rich_less_poor = 0, waiting = List<Size>()
+  for root, node in @nodes {
+    if node.balance == 0 or @labels[root] == stranded { continue }
+    waiting.push(root)
+    while waiting.pop() is some(block) {
+      rich_less_poor += node.balance.sign()
+      @add_children(block, edit waiting)
     }
   }
 
-  is_reached
+  if rich_less_poor > 0 { @way.opposite() } else { @way }
+}
+
+// Starts the search again from the payments so far, with every label as high as it can be.
+fn Forest.restart(edit self, way: Way) {
+  for block in 0..@nodes.size {
+    if way != @way { @nodes[block].balance = -@nodes[block].balance }
+    @nodes[block].next_step = 0
+
+    // Without these links, money can move both ways along each link of a tree.
+    if @nodes[block].payment == 0 and @nodes[block].parent is some(parent) {
+      @detach(block, parent)
+    }
+  }
+
+  @way = way
+  @relabel()
+  @label_skips = Skips.new(@nodes.size)
+  @rich_roots = List.filled(@label_counts.size, Deque())
+  @highest_label = 0
+  for block in 0..@nodes.size {
+    if @nodes[block].balance > 0 and @labels[block] != stranded { @enqueue(block) }
+  }
+}
+
+// A search outward from the unpaid costs, and the blocks that it has just found.
+type Frontier { blocks: List<Size> = [], is_seen: List<Bool>, skips: Skips }
+
+fn Frontier.add(edit self, block: Size) {
+  if not replace(edit @is_seen[block], true) { @blocks.push(block) }
+}
+
+fn Frontier.add_linked(edit self, fan: Fan) {
+  for run in fan.runs {
+    (first, end) = fan.ends(run)
+    while @skips.find_below(@is_seen, first, end, true) is some(block) { @add(block) }
+  }
+}
+
+// Gives out the labels a move at a time. Any block that's never reached is stranded.
+fn Forest.relabel(edit self) {
+  var frontier = Frontier { is_seen: copy @is_blocked, skips: Skips.new(@nodes.size) }
+  for block, node in @nodes {
+    if node.balance < 0 { frontier.add(block) }
+  }
+
+  @labels.fill(stranded)
+  @label_counts.clear()
+  loop {
+    // A parent's label can't be above its child's, so it's taken at once.
+    var passed = 0
+    while frontier.blocks.get(passed) is some(block) {
+      if @nodes[block].parent is some(parent) { frontier.add(parent) }
+      passed += 1
+    }
+
+    var children = List<Size>()
+    for block in replace(edit frontier.blocks, []) {
+      @labels[block] = @label_counts.size
+      frontier.add_linked(@links.from(block, @way.opposite()))
+      @add_children(block, edit children)
+    }
+
+    for child in children { frontier.add(child) }
+    @label_counts.push(passed)
+    if frontier.blocks.is_empty() { return }
+  }
+}
+
+// Call this once the flow is at its maximum.
+fn Forest.cut(edit self, model: Model) -> Cut {
+  // Every best pit has the blocks that spare money can reach, by a payment or a refund. Upside
+  // down, those are the blocks that aren't stranded.
+  @restart(:down)
+  dug = model.without_air(@labels.map(label => label != stranded))
+
+  var payments = List<Payment>()
+  for block in 0..@nodes.size {
+    if @payment_at(block) is some(payment) { payments.push(payment) }
+  }
+
+  Cut { dug, payments }
 }
 
 // Proposes the smallest of the most valuable pits.
 pub fn solve(model: Model) -> Cut {
   var forest = Forest.new(model)
-  while forest.next_rich_root() is some(root) { forest.spend(root) }
 
-  var payments = List<Payment>()
-  for block in 0..model.blocks.size {
-    if forest.payment_at(block) is some(payment) { payments.push(payment) }
+  // Most models need a few rises for each block, and no restart. With few links, rises are cheap
+  // enough to allow more. The allowance doubles, so restarts are a small part of a long search.
+  var allowance = forest.label_counts[0] * (2 + 18 / max(forest.links.most(), 1))
+  while not forest.search(allowance) {
+    forest.restart(forest.cheaper_way())
+    allowance *= 2
   }
 
-  Cut { dug: model.without_air(forest.reachable()), payments }
+  forest.cut(model)
 }

@@ -1,4 +1,5 @@
 import graph
+import random
 import ./model { Shape }
 import ./samples {
   Kind, at_the_limit, cents_of, drawn, marginal_model, medium_model, random_model, required_above,
@@ -95,4 +96,45 @@ test "the two algorithms agree on deeper mines" {
 test "the two algorithms agree under tall blocks, whose runs of links are long" (seed: u64) {
   model = tall_model(seed)
   expect solve(model).dug == best_by_library(model)
+}
+
+// What's left on the blocks that aren't off limits, once the payments have been made.
+fn spare_cents(model: Model, payments: [Payment]) -> Int {
+  var balances = model.blocks.map(block => block.cents()), spare = 0
+  for payment in payments {
+    balances[payment.payer] -= payment.cents
+    balances[payment.payee] += payment.cents
+  }
+
+  for block, balance in balances {
+    if balance > 0 and not model.is_off_limits(block) { spare += balance }
+  }
+
+  spare
+}
+
+test "the cut is the same whichever side searches, and however often that changes" (
+  kind: Kind,
+  seed: u64,
+) {
+  model =
+    each(with_air(medium_model(kind, seed), seed), marginal_model(kind, seed), tall_model(seed))
+  var rng = random.new(seed), forest = Forest.new(model), allowance = 1
+  loop {
+    forest.restart(Way.all[rng.below(2)])
+    if forest.search(allowance) { break }
+    allowance += 1 + rng.below(allowance)
+  }
+
+  cut = forest.cut(model)
+  expect cut.dug == best_by_library(model)
+  expect spare_cents(model, cut.payments) == cents_of(model, cut.dug)
+}
+
+test "the costs can search for money at the limit on money" (kind: Kind, seed: u64) {
+  model = at_the_limit(marginal_model(kind, seed), seed)
+  var forest = Forest.new(model)
+  forest.restart(:down)
+  while not forest.search(100) {}
+  expect forest.cut(model).dug == solve(model).dug
 }
