@@ -45,12 +45,19 @@ fn steps_by_level(model: Model) -> List<List<Strip>> {
   })
 }
 
+// It's quicker to look at a few blocks one by one than to skip along them.
+fn split_if_short(step: Strip) -> List<Strip> {
+  size = step.last - step.first + 1
+  if size > 8 { return [step] }
+  List.filled_by(size, at => Strip { ..step, first: step.first + at, last: step.first + at })
+}
+
 pub fn Links.of(model: Model) -> Links {
   var links = Links { up: [], down: [], level_size: model.blocks_per_level() }
   for level, steps in steps_by_level(model) {
     links.up.push([])
     links.down.push([])
-    for step in steps {
+    for step in steps.flat_map(step => split_if_short(step)) {
       run = run_up(model, level, step)
       links.up[level].push(run)
       links.down[step.level].push(run.reversed())
@@ -62,6 +69,8 @@ pub fn Links.of(model: Model) -> Links {
 
 // How many blocks the deepest level's are each linked up to.
 pub fn Links.most(self) -> Int { @up[@up.size - 1].sum(run => run.size) }
+
+pub fn Links.has_long_runs(self) -> Bool { @up.any(runs => runs.any(run => run.size > 1)) }
 
 // This is only for a block that isn't off limits.
 pub fn Links.above(self, block: Size) -> [Run] { @up[min(block / @level_size, @up.size - 1)] }
@@ -81,4 +90,17 @@ pub inline fn Links.from(self, block: Size, way: Way) -> Fan {
 pub inline fn Fan.ends(self, run: Run) -> (Int, Int) {
   (level_start, first) = (@block - run.back - run.aside - @spot, @spot + run.aside)
   (level_start + max(first, 0), level_start + min(first + run.size, @level_size))
+}
+
+// The first of some runs that's either long, or is a single block that passes a test. A search
+// spends most of its time here.
+pub inline fn Fan.next_run(self, start: Int, end: Int, is_wanted: fn(Int) -> Bool) -> Int? {
+  if start >= end { return none }
+  for passed, run in @runs[start..end] {
+    if run.size > 1 or (0 <= @spot + run.aside < @level_size and is_wanted(@block - run.back)) {
+      return start + passed
+    }
+  }
+
+  none
 }

@@ -23,6 +23,9 @@ pub data Payment { payer: Size, payee: Size, cents: Int }
 // The payments are the evidence that no pit is better than this one.
 pub data Cut { dug: List<Bool>, payments: List<Payment> }
 
+// Labels are read at random, so it matters how many of them fit in the cache.
+type Label = u32
+
 type Node {
   balance: Int,
   // What the lower of this block and its parent pays the upper.
@@ -38,13 +41,13 @@ type Node {
 type Forest {
   nodes: List<Node>,
   links: Links,
-  has_angles: Bool,
+  has_long_runs: Bool,
   // Blocked ground is left out of the search, or its ore would pay for rock that other ore needs.
   is_blocked: List<Bool>,
   way: Way = :up,
   // A label is a lower bound on how many moves money needs to get from a block to an unpaid cost.
   // No block's label is below its parent's.
-  labels: List<Size>,
+  labels: List<Label>,
   label_skips: Skips,
   label_counts: List<Size>,
   // The roots that have money to spare, by label. There are none above `highest_label`.
@@ -55,7 +58,7 @@ type Forest {
 }
 
 // The label of a block whose money can't reach any unpaid cost. No other label comes near it.
-const stranded = 1 << 56
+const stranded = u32.max_value()
 
 // Whether each block's cone has protected ground, or ground outside the model.
 fn blocked_ground(model: Model) -> List<Bool> {
@@ -68,16 +71,16 @@ fn blocked_ground(model: Model) -> List<Bool> {
 }
 
 fn Forest.new(model: Model) -> Forest {
-  is_blocked = blocked_ground(model)
+  (is_blocked, links) = (blocked_ground(model), Links.of(model))
   var forest = Forest {
     nodes: model.blocks.map(block => Node { balance: block.cents() }),
-    links: Links.of(model),
-    has_angles: model.slope is :angles(_),
+    has_long_runs: links.has_long_runs(),
     labels: is_blocked.map(blocked => if blocked { stranded } else { 0 }),
     label_skips: Skips.new(model.blocks.size),
     label_counts: [is_blocked.count(blocked => not blocked)],
     rich_roots: [Deque()],
     is_blocked,
+    links,
   }
 
   forest.write_off_blocked(model)
@@ -113,7 +116,7 @@ fn Forest.blocker_of(self, block: Size) -> Size {
 
 fn Forest.enqueue(edit self, root: Size) {
   @rich_roots[@labels[root]].push_back(root)
-  @highest_label = max(@highest_label, @labels[root])
+  @highest_label = max(@highest_label, Int(@labels[root]))
 }
 
 // Returns none when the flow is at its maximum. The farthest money goes first, so that it gathers
@@ -149,7 +152,7 @@ fn Forest.strand(edit self, root: Size) {
   while waiting.pop() is some(block) {
     @label_counts[@labels[block]] -= 1
     @labels[block] = stranded
-    if @has_angles { @label_skips.forget(block) }
+    if @has_long_runs { @label_skips.forget(block) }
     @add_children(block, edit waiting)
   }
 }
@@ -164,7 +167,7 @@ fn Forest.raise_label(edit self, block: Size) {
   @label_counts[label - 1] -= 1
   @label_counts[label] += 1
   @labels[block] = label
-  if @has_angles { @label_skips.forget(block) }
+  if @has_long_runs { @label_skips.forget(block) }
   @nodes[block].next_step = 0
   @rises += 1
 }
@@ -247,13 +250,20 @@ fn Forest.find_payee(edit self, block: Size) -> Size? {
 
   fan = @links.from(block, @way)
   (count, start) = (fan.runs.size, scattered(block, label, fan.runs.size))
-  for step in @nodes[block].next_step..count {
-    (first, end) =
-      fan.ends(fan.runs[if start + step < count { start + step } else { start + step - count }])
-    if @label_skips.find_below(@labels, first, end, label) is some(upper) {
-      @nodes[block].next_step = step
-      middle = first + scattered(upper + block, label, end - first)
-      return @label_skips.find_below(@labels, max(middle, upper), end, label) else upper
+
+  // Try the runs from `start` to the last, and then go round to the first.
+  for lap in [0, Int(count)] {
+    var next = max(start + @nodes[block].next_step - lap, 0)
+    stop = min(start + count - lap, count)
+    while fan.next_run(next, stop, other => @labels[other] < label) is some(at) {
+      (first, end) = fan.ends(fan.runs[at])
+      if @label_skips.find_below(@labels, first, end, label) is some(upper) {
+        @nodes[block].next_step = at + lap - start
+        middle = first + scattered(upper + block, label, end - first)
+        return @label_skips.find_below(@labels, max(middle, upper), end, label) else upper
+      }
+
+      next = at + 1
     }
   }
 
@@ -261,7 +271,7 @@ fn Forest.find_payee(edit self, block: Size) -> Size? {
   none
 }
 
-fn Forest.first_with_label(self, siblings: Size?, label: Size) -> Size? {
+fn Forest.first_with_label(self, siblings: Size?, label: Label) -> Size? {
   var block = try siblings
   while @labels[block] != label { block = try @nodes[block].next_sibling }
   block
@@ -354,9 +364,11 @@ fn Frontier.add(edit self, block: Size) {
 }
 
 fn Frontier.add_linked(edit self, fan: Fan) {
-  for run in fan.runs {
-    (first, end) = fan.ends(run)
+  var next = 0
+  while fan.next_run(next, fan.runs.size, block => not @is_seen[block]) is some(at) {
+    (first, end) = fan.ends(fan.runs[at])
     while @skips.find_below(@is_seen, first, end, true) is some(block) { @add(block) }
+    next = at + 1
   }
 }
 
@@ -379,7 +391,7 @@ fn Forest.relabel(edit self) {
 
     var children = List<Size>()
     for block in replace(edit frontier.blocks, []) {
-      @labels[block] = @label_counts.size
+      @labels[block] = u32(@label_counts.size)
       frontier.add_linked(@links.from(block, @way.opposite()))
       @add_children(block, edit children)
     }
