@@ -42,6 +42,10 @@ type Forest {
   nodes: List<Node>,
   links: Links,
   has_long_runs: Bool,
+  // Whether each block starts looking for a payee at a different link. Otherwise neighbors all pay
+  // the same way, and the money has to be passed on again and again. But under `five` and `nine`,
+  // it's quicker on the whole to start with the block straight above.
+  is_scattered: Bool,
   // Blocked ground is left out of the search, or its ore would pay for rock that other ore needs.
   is_blocked: List<Bool>,
   way: Way = :up,
@@ -75,6 +79,7 @@ fn Forest.new(model: Model) -> Forest {
   var forest = Forest {
     nodes: model.blocks.map(block => Node { balance: block.cents() }),
     has_long_runs: links.has_long_runs(),
+    is_scattered: model.slope is not :pattern(:five | :nine),
     labels: is_blocked.map(blocked => if blocked { stranded } else { 0 }),
     label_skips: Skips.new(model.blocks.size),
     label_counts: [is_blocked.count(blocked => not blocked)],
@@ -241,15 +246,14 @@ fn scattered(block: Size, label: Size, count: Size) -> Size {
   Int((i128(mixed) * count) >> 64)
 }
 
-// Finds a required block that's one move nearer to an unpaid cost. Each block starts looking at a
-// different place. Otherwise neighbors would all pay the same way, and the money would have to be
-// passed on again and again.
+// Finds a required block that's one move nearer to an unpaid cost.
 fn Forest.find_payee(edit self, block: Size) -> Size? {
   label = @labels[block]
   if label == 0 { return none }
 
   fan = @links.from(block, @way)
-  (count, start) = (fan.runs.size, scattered(block, label, fan.runs.size))
+  count = fan.runs.size
+  start = if @is_scattered { scattered(block, label, count) } else { 0 }
 
   // Try the runs from `start` to the last, and then go round to the first.
   for lap in [0, Int(count)] {
@@ -420,13 +424,16 @@ fn Forest.cut(edit self, model: Model) -> Cut {
 // Proposes the smallest of the most valuable pits.
 pub fn solve(model: Model) -> Cut {
   var forest = Forest.new(model)
+  blocks = forest.label_counts[0]
 
-  // Most models need a few rises for each block, and no restart. With few links, rises are cheap
-  // enough to allow more. The allowance doubles, so restarts are a small part of a long search.
-  var allowance = forest.label_counts[0] * (2 + 18 / max(forest.links.most(), 1))
-  while not forest.search(allowance) {
-    forest.restart(forest.cheaper_way())
-    allowance *= 2
+  // Most models need a few rises for each block. With few links, rises are cheap enough to allow
+  // more. The allowance doubles, so restarts are a small part of a long search.
+  var rises_each = 2 + 18 / max(forest.links.most(), 1)
+  while not forest.search(rises_each * blocks) {
+    // Exact labels leave no gaps to strand money at, so they'd only slow a short search down.
+    way = forest.cheaper_way()
+    if way != forest.way or rises_each >= 8 { forest.restart(way) }
+    rises_each *= 2
   }
 
   forest.cut(model)
