@@ -1,10 +1,10 @@
 # Notes
 
 ## Open questions
-- Should a cone stop where it meets air? It's been taken to carry on up to the surface, as it does through `0`, since otherwise a pit could undercut a cliff, a cave's roof or protected ground. So rock above air still has to come off, and ore under air still needs room at the sides, or it counts toward the warning.
+None.
 
 ## Rules that must always hold
-1. No block is dug unless every block required above it, directly or through other blocks, is dug too or is air. With angles, that's on every level above it, so no wall of either pit is steeper than its angles allow.
+1. No block is dug unless every block required above it, directly or through other blocks, is dug too or is air. A cone carries on through air, up to level 1. With angles, that's on every level above it, so no wall of either pit is steeper than its angles allow.
 2. Protected ground is never touched.
 3. A pit's value is the exact sum of its blocks.
 4. No pit that keeps rules 1 and 2 is worth more than the new pit.
@@ -12,7 +12,7 @@
 6. Of several equally valuable pits, the new pit is the smallest, so nothing is dug for no gain.
 7. The printed maps and figures show those two pits, in the ground that the file describes.
 8. The warning that the model is too narrow appears exactly when some block counts toward it, and its count and amount are exact. A block counts if it's worth more than zero, and of all the ground that it requires, directly or through other blocks, some is outside the model and none is protected.
-9. Widening the model with waste or air can't raise the new pit's value by more than the warning's amount, or at all if there's no warning.
+9. Widening the model with waste or air can't raise the new pit's value by more than that warning's amount, or at all if there's no such warning.
 10. Flattening an angle never raises the new pit's value.
 11. Air is never counted or drawn as dug, in either pit.
 12. The warning about vertical walls appears exactly when the pattern is `three` and there's more than one row. It changes nothing else in the report.

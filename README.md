@@ -60,13 +60,17 @@ Other shapes of model and block took up to 8 seconds for a few bodies, and up to
 
 After the size and the slope, which is a pattern or [angles](#wall-angles), there's a line for each row of blocks: all the rows of the top level, then those of the next, and so on. Blank lines and anything after a `#` are ignored.
 
-A block is a profit or, if it's negative, a cost, in whole cents. A point is always a decimal point, so `12.000` is twelve, and `12.345` and `12,000` are refused. `X` or `x` is protected ground. `~` is [air](#air). The profits and costs together, without their signs, can't be more than 92,233,720,368,547,758.07.
+A block is a profit or, if it's negative, a cost, in whole cents. A point is always a decimal point, so `12.000` is twelve, and `12.345` and `12,000` are refused. `X` or `x` is protected ground. A pit may dig right beside it, even straight down if the blocks are flat enough, so a margin beside protected ground has to be marked `X` too. `~` is [air](#air). The profits and costs together, without their signs, can't be more than 92,233,720,368,547,758.07.
+
+A file that's cut inside its last number isn't noticed: a last block of `1250.75`, cut to `12`, is read as 12.00. So check that a copied file is whole.
 
 | Pattern | A block requires, on the level above |
 |-|-|
 | `three` | the block over it, and that block's two neighbors in the row. Use it for a cross-section. |
 | `five` | the block over it, and the four that share a side with that one |
 | `nine` | the block over it, and all eight around that one |
+
+A pattern counts blocks, whatever their size, so its walls are steeper when the blocks are taller. Along a row, they're at 45 degrees on cubes, but 72 on blocks 10 metres wide and 30 high. To keep to an angle, give [angles](#wall-angles).
 
 A block that requires ground outside the model is never dug, so leave room around the ore. Under `five` or `nine`, that rules out everything below the surface of a model with fewer than three rows.
 
@@ -85,7 +89,7 @@ Both pits' maps show air as `~`, and the map of differences shows it as `.`. The
         3  ...###...  ...###...  ...===...
         4  ....$....  ....$....  ....=....
 
-**The slope carries on through air, up to level 1.** So changing `0` to `~` only takes that block out of the pits. Their other blocks, their values and the warning stay the same. A cliff or a cave's roof in a block's cone still has to come off, and protected ground there still holds the block back. Levels of air count toward the room that ore needs at the sides.
+**The slope carries on through air, up to level 1.** So changing `0` to `~` only takes that block out of the pits. Their other blocks, their values and any warnings stay the same. A cliff or a cave's roof in a block's cone still has to come off, and protected ground there still holds the block back. Levels of air count toward the room that ore needs at the sides. So top levels which are all air can be left out, to need less room. If you do that, lower the number after each `from` to match.
 
 ## Wall angles
 In place of a pattern, a model may give the size of its blocks and the angles of its walls:
@@ -97,7 +101,7 @@ In place of a pattern, a model may give the size of its blocks and the angles of
 
 - `block` comes directly after `size`. Each length is from 1 to 100 metres, with at most three decimal places. Angles need this line. With a pattern it's allowed, and changes nothing.
 - A `slope` line has one angle or four. Each is from 10 to 85 degrees above the horizontal, with at most one decimal place. The first row is the northernmost, and the first column the westernmost.
-- The first `slope` line starts at level 1. Each later one ends with `from` and a deeper level of the model, and holds until the next one starts.
+- The first `slope` line starts at level 1. Each later one ends with `from` and a deeper level of the model, and holds until the next one starts. One that starts on the last level changes nothing, since a block's reach comes from the levels above it.
 - A pattern can't be mixed with angles, or have `from`.
 
 A level's *setback* in each direction is the block height divided by the tangent of that level's angle, to the nearest millimetre. A block's *reach* on a higher level is the sum of the setbacks from that level down to the one just above the block. The four reaches, measured from straight above the block's centre, are joined by quarter ellipses. On every higher level, the block requires each block whose centre is inside that outline, or exactly on it. The old method's cone is all that a block requires, directly or through other blocks.
@@ -127,7 +131,7 @@ The C code and the minimum cut only propose pits. Their answers are **checked on
 - No pit that keeps those rules is worth more than the new pit, unless it requires ground outside the model.
 - Of the pits that tie for that value, the new pit is the smallest, so nothing is dug for no gain.
 - The new pit is never worth less than the old pit, or less than zero. If it's worth zero, it's empty.
-- Widening the model with waste or air, on any of its sides, can't raise the new pit's value by more than the warning's amount, or at all if there's no warning.
+- Widening the model with waste or air, on any of its sides, can't raise the new pit's value by more than the amount in the warning that it's too narrow, or at all if there's no such warning.
 - Flattening any angles, on any levels, never raises the new pit's value.
 
 With angles, the proofs take each setback as given. Working it out from the angle and the block's height is only tested.
@@ -152,6 +156,6 @@ These are proved of the code around those checks:
 - That the old method is quick on a long, shallow seam under a pattern, whichever way it has to dig along it. The minimum cut is timed on the same seams, and on one that nearly breaks even.
 - That two million blocks with angles give the known answer within 90 seconds, for one deep cone and for a seam under tall blocks, with and without air. The times above were measured by hand.
 - That a valid file is accepted, with its comments, its size and its pattern or angles, and that a bad one is refused with its line's number. Random models are written out untidily and read back.
-- The printed page. On random models, with and without air, a test reads the maps back as a surveyor would. Both pits have to keep the slope, leave protected ground alone, and add up to every printed figure. The legend has to list air just when there is some. The warning has to agree with following each ore block's cover up to the surface.
+- The printed page. On random models, with and without air, a test reads the maps back as a surveyor would. Both pits have to keep the slope, leave protected ground alone, and add up to every printed figure. The legend has to list air just when there is some. The warnings have to agree with the slope rule, and with following each ore block's cover up to the surface.
 - That amounts at the limit on money pass through the C code, the minimum cut and the report to the cent.
 - Exit codes 1 to 4, and 101 when the C code dies, for which a script gives it too little memory. Bad cuts are tested against the check, but no test sends one through the whole program. None tests exit code 102, or how much memory is used.

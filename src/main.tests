@@ -721,6 +721,28 @@ test "a model that's all air has no pit" with scenarios {
     """)
 }
 
+test "a cone carries on through air, to a cliff that has to come off" with scenarios {
+  model = "size 5 1 3\nslope three\n-10 ~ ~ ~ ~\n-10 ~ ~ ~ ~\n-1 -1 9 -1 -1\n"
+  expect_report("", model, """
+    Level  Old pit  New pit  Difference
+        1  .~~~~    .~~~~    .....
+        2  .~~~~    .~~~~    .....
+        3  ..o..    ..o..    .....
+
+    Pits:        $ ore dug   # waste dug   o ore left   . waste left   X protected   ~ air
+    Difference:  + new only  - old only    = both       . neither
+
+    Level  Old blocks  Old value  New blocks  New value  Added  Dropped  Difference
+        1           0       0.00           0       0.00      0        0        0.00
+        2           0       0.00           0       0.00      0        0        0.00
+        3           0       0.00           0       0.00      0        0        0.00
+    Total           0       0.00           0       0.00      0        0        0.00
+
+    No pit is worth digging.
+
+    """)
+}
+
 test "a word such as `~5` exits with 1, and gives its line" with scenarios {
   with_tool(() => {
     expect run_command("--no-maps", input: "size 3 1 2\nslope three\n~ ~ ~\n-1 ~5 -1\n")
