@@ -35,7 +35,7 @@ Build it with `stet build -o tmp/pit`, which needs a C compiler. Keep the folder
 
 With 1, 2, 4 or 101, nothing is written to standard output.
 
-Two million blocks take about 220 MB. They take a few seconds if the ore lies in a few bodies, and up to 30 if it's a wide seam or scattered at random. A very long seam that pays for its cover by a few cents can take longer, since the time then grows with the square of its length: under a second for 10,000 columns on two levels, but 80 seconds for 100,000.
+Two million blocks take about 220 MB. They take a few seconds if the ore lies in a few bodies, and up to 30 if it's a wide seam or scattered at random. A cross-section of 2,000 columns takes a few seconds, at any depth under `slope three`. A very long seam that pays for its cover by a few cents can take longer, since the time then grows with the square of its length: under a second for 10,000 columns on two levels, but 7 seconds for 100,000, and 20 for 200,000.
 
 With angles of 30 degrees or more, the memory is the same. These times are for 200 by 200 by 50 blocks, of 10 by 10 by 10 or 15 metres:
 
@@ -43,9 +43,9 @@ With angles of 30 degrees or more, the memory is the same. These times are for 2
 |-|-|
 | lies in a few bodies | 2 to 7 |
 | is a wide seam | up to 10 |
-| is scattered at random | 12 to 20 |
+| is scattered at random | up to 12 |
 
-Other shapes of model and block took up to 8 seconds for a few bodies, and up to about 30 otherwise. The exception was a seam that barely pays, under blocks 1 metre wide and 100 high, which took a minute. No time is promised for blocks as extreme as that, or for flatter angles, though both work.
+The slowest that was found at that size, 18 seconds, is a seam 25 levels thick which pays in one half of the model and not in the other. Other shapes of model and block took up to 9 seconds for a few bodies, and up to about 30 otherwise. A seam that barely pays, under blocks 1 metre wide and 100 high, took 17 seconds at 45 degrees, and can take far longer. No time is promised for blocks as extreme as that, or for flatter angles, though both work.
 
 ## The model
 
@@ -149,11 +149,12 @@ These are proved of the code around those checks:
 | Printing | The report is written once, only after both pits have passed their checks, and is made from the pits of the model that was read. A run that fails doesn't exit with 0. | Apart from the warnings, it doesn't say what the report looks like. |
 
 ## What's only tested
-- That the minimum cut finishes and passes its check. It's compared with trying every pit, and with another flow algorithm.
+- That the minimum cut finishes and passes its check. It's compared with trying every pit, and with another flow algorithm, whether it searches from the ore, from the waste or from each in turn.
 - That a setback is right to the nearest millimetre. Every height and every angle is compared with a calculation to 24 digits.
 - That the old method's cones have the right shape under angles. They're compared with following each block's outlines up to the surface.
 - That the C code digs just the cones that pay. It's compared with a plain version.
 - That the old method is quick on a long, shallow seam under a pattern, whichever way it has to dig along it. The minimum cut is timed on the same seams, and on one that nearly breaks even.
+- That both methods are quick on deep models of up to two million blocks: seams under low-grade ore, whichever corner the digging starts from, and thick layers of air, waste and ore. Each method gets 6 to 20 seconds, by the model's size.
 - That two million blocks with angles give the known answer within 90 seconds, for one deep cone and for a seam under tall blocks, with and without air. The times above were measured by hand.
 - That a valid file is accepted, with its comments, its size and its pattern or angles, and that a bad one is refused with its line's number. Random models are written out untidily and read back.
 - The printed page. On random models, with and without air, a test reads the maps back as a surveyor would. Both pits have to keep the slope, leave protected ground alone, and add up to every printed figure. The legend has to list air just when there is some. The warnings have to agree with the slope rule, and with following each ore block's cover up to the surface.
