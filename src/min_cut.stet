@@ -406,6 +406,21 @@ fn Forest.relabel(edit self) {
   }
 }
 
+// Searches until the flow is at its maximum.
+fn Forest.finish(edit self) {
+  blocks = @label_counts[0]
+
+  // Most models need a few rises for each block. With few links, rises are cheap enough to allow
+  // more. The allowance doubles, so restarts are a small part of a long search.
+  var rises_each = 2 + 18 / max(@links.most(), 1)
+  while not @search(rises_each * blocks) {
+    // Exact labels leave no gaps to strand money at, so they'd only slow a short search down.
+    way = @cheaper_way()
+    if way != @way or rises_each >= 8 { @restart(way) }
+    rises_each *= 2
+  }
+}
+
 // Call this once the flow is at its maximum.
 fn Forest.cut(edit self, model: Model) -> Cut {
   // Every best pit has the blocks that spare money can reach, by a payment or a refund. Upside
@@ -424,17 +439,6 @@ fn Forest.cut(edit self, model: Model) -> Cut {
 // Proposes the smallest of the most valuable pits.
 pub fn solve(model: Model) -> Cut {
   var forest = Forest.new(model)
-  blocks = forest.label_counts[0]
-
-  // Most models need a few rises for each block. With few links, rises are cheap enough to allow
-  // more. The allowance doubles, so restarts are a small part of a long search.
-  var rises_each = 2 + 18 / max(forest.links.most(), 1)
-  while not forest.search(rises_each * blocks) {
-    // Exact labels leave no gaps to strand money at, so they'd only slow a short search down.
-    way = forest.cheaper_way()
-    if way != forest.way or rises_each >= 8 { forest.restart(way) }
-    rises_each *= 2
-  }
-
+  forest.finish()
   forest.cut(model)
 }

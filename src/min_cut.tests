@@ -3,7 +3,7 @@ import random
 import ./model { Shape }
 import ./samples {
   Kind, at_the_limit, cents_of, drawn, marginal_model, medium_model, random_model, required_above,
-  section, sparse_model, tall_model, with_air,
+  scattered_model, section, sparse_model, tall_model, with_air, with_nugget,
 }
 
 fn best_pit(levels: [Str]) -> Text {
@@ -137,4 +137,30 @@ test "the costs can search for money at the limit on money" (kind: Kind, seed: u
   forest.restart(:down)
   while not forest.search(100) {}
   expect forest.cut(model).dug == solve(model).dug
+}
+
+// The work that a model takes, as a percentage of what a search that never restarts would do. It's
+// counted in rises, so it's the same on every machine.
+fn work_percent(model: Model) -> Int {
+  var forest = Forest.new(model), plain = Forest.new(model)
+  forest.finish()
+  while not plain.search(model.blocks.size) {}
+  expect forest.cut(model).dug == plain.cut(model).dug
+  100 * forest.rises / plain.rises
+}
+
+test "restarts don't add much work for scattered ore that barely pays, or doesn't" {
+  model = scattered_model(each(70, 85, 95, 100, 105, 120), u64(each(0..6)))
+  expect work_percent(model) <= 150
+}
+
+test "nor do they if there's one very rich block among that ore" {
+  expect work_percent(with_nugget(scattered_model(each(90, 100), u64(each(0..6))))) <= 150
+}
+
+test "where the ore is rich, restarts save work on the whole" {
+  price = each(200, 300)
+  percents = List.filled_by(10, seed => work_percent(scattered_model(price, u64(seed))))
+  expect percents.sum() / percents.size <= 85
+  expect percents.all(percent => percent <= 250)
 }

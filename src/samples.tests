@@ -203,6 +203,36 @@ pub fn spreading_model(kind: Kind, seed: u64) -> Model {
   Model.of(shape, slope, blocks) else panic("there's a block for each place")
 }
 
+// Ore that's scattered through some 60,000 flat blocks, on hundreds of levels. On average it pays
+// this percentage of the waste's cost. The seed picks the shape, the slope and how rare the ore is.
+pub fn scattered_model(percent: Int, seed: u64) -> Model {
+  var rng = random.new(seed), blocks = List<Block>()
+  side = 12 + rng.below(5)
+  shape = Shape { columns: side, rows: side, levels: 60_000 / (side * side) }
+  angle = Angle.units(780 + rng.below(71))
+  slope = Slope.angles(Angles {
+    block: BlockSize { west_to_east: 25, north_to_south: 25, height: 1 },
+    top: Walls { north: angle, east: angle, south: angle, west: angle },
+  })
+
+  one_in = [2, 3, 10, 20][rng.below(4)]
+  for _ in 0..shape.levels * side * side {
+    cents = if rng.below(one_in) == 0 { 1 + rng.below(2 * percent * (one_in - 1)) } else { -100 }
+    blocks.push(:rock(Money.units(cents)))
+  }
+
+  Model.of(shape, slope, blocks) else panic("there's a block for each place")
+}
+
+// The same ground, with one deep block that's worth more than all the rest.
+pub fn with_nugget(model: Model) -> Model {
+  Shape { columns, rows, levels } = model.shape
+  var blocks = copy model.blocks
+  nugget = model.index_of(Place { level: levels * 4 / 5, row: rows / 2, column: columns / 2 })
+  blocks[nugget] = :rock(Money.units(1 + blocks.sum(block => block.cents().abs())))
+  Model.of(model.shape, model.slope, blocks) else panic("the amounts are small")
+}
+
 // The same ground, with air above a rugged surface and in caves below it. Protected ground is kept,
 // even where that leaves it with air underneath.
 pub fn with_air(model: Model, seed: u64) -> Model {
