@@ -9,9 +9,9 @@
 // to pay.
 //
 // Most of the work is in trees that search and find nothing, so it matters which side searches. If
-// most blocks are in trees with money to spare, the unpaid costs look downward for money instead.
-// That's the same algorithm upside down, with every balance negated. The names and comments here
-// describe it the right way up.
+// most blocks are in trees with money that they won't be able to spend, the unpaid costs look
+// downward for money instead. That's the same algorithm upside down, with every balance negated.
+// The names and comments here describe it the right way up.
 import ./links { Fan, Links, Way }
 import ./model { Model }
 import ./shadow
@@ -338,6 +338,21 @@ fn Forest.cheaper_way(self) -> Way {
   if rich_less_poor > 0 { @way.opposite() } else { @way }
 }
 
+// Whether there's plainly more spare money than the unpaid costs could take.
+fn Forest.has_excess_money(self) -> Bool {
+  var unpaid = 0, spare = 0
+  for root, node in @nodes {
+    if @labels[root] != stranded { unpaid += max(-node.balance, 0) }
+  }
+
+  // One very rich tree says nothing about the rest of the ground, so it counts for little.
+  for root, node in @nodes {
+    if @labels[root] != stranded { spare += node.balance.clamp(0, unpaid.ceil_div(100)) }
+  }
+
+  spare - unpaid > unpaid / 7
+}
+
 // Starts the search again from the payments so far, with every label as high as it can be.
 fn Forest.restart(edit self, way: Way) {
   for block in 0..@nodes.size {
@@ -407,17 +422,25 @@ fn Forest.relabel(edit self) {
 }
 
 // Searches until the flow is at its maximum.
+//
+// A search that keeps stranding blocks is usually best left alone. Rich trees grow as they search,
+// so where the ore only just pays, the other way looks cheaper than it is. And exact labels leave
+// no gaps to strand money at.
 fn Forest.finish(edit self) {
-  blocks = @label_counts[0]
+  blocks = @label_counts.sum()
 
   // Most models need a few rises for each block. With few links, rises are cheap enough to allow
-  // more. The allowance doubles, so restarts are a small part of a long search.
-  var rises_each = 2 + 18 / max(@links.most(), 1)
-  while not @search(rises_each * blocks) {
-    // Exact labels leave no gaps to strand money at, so they'd only slow a short search down.
-    way = @cheaper_way()
-    if way != @way or rises_each >= 8 { @restart(way) }
-    rises_each *= 2
+  // more. Each later allowance doubles the total, so restarts are a small part of a long search.
+  var allowance = (2 + 18 / max(@links.most(), 1)) * blocks
+  loop {
+    unsettled = @label_counts.sum()
+    if @search(allowance) { return }
+
+    // Scattered ore strands a block for every 10 to 60 rises, and a thick seam strands almost none.
+    is_stalled = unsettled - @label_counts.sum() < allowance / 250
+    way = if is_stalled or @has_excess_money() { @cheaper_way() } else { @way }
+    if way != @way or (is_stalled and allowance >= 8 * blocks) { @restart(way) }
+    allowance = @rises
   }
 }
 
