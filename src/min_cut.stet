@@ -74,13 +74,17 @@ fn blocked_ground(model: Model) -> List<Bool> {
   is_blocked
 }
 
+fn first_labels(is_blocked: [Bool]) -> List<Label> {
+  is_blocked.map(blocked => if blocked { stranded } else { 0 })
+}
+
 fn Forest.new(model: Model) -> Forest {
   (is_blocked, links) = (blocked_ground(model), Links.of(model))
   var forest = Forest {
     nodes: model.blocks.map(block => Node { balance: block.cents() }),
     has_long_runs: links.has_long_runs(),
     is_scattered: model.slope is not :pattern(:five | :nine),
-    labels: is_blocked.map(blocked => if blocked { stranded } else { 0 }),
+    labels: first_labels(is_blocked),
     label_skips: Skips.new(model.blocks.size),
     label_counts: [is_blocked.count(blocked => not blocked)],
     rich_roots: [Deque()],
@@ -391,9 +395,11 @@ fn Frontier.add_linked(edit self, fan: Fan) {
   }
 }
 
-// Gives out the labels a move at a time. Any block that's never reached is stranded.
+// Gives out the labels a move at a time. Any block that's never reached is stranded. One that's
+// stranded already stays so, since its side of the cut is settled, whichever way the search goes.
 fn Forest.relabel(edit self) {
-  var frontier = Frontier { is_seen: copy @is_blocked, skips: Skips.new(@nodes.size) }
+  is_seen = @labels.map(label => label == stranded)
+  var frontier = Frontier { is_seen, skips: Skips.new(@nodes.size) }
   for block, node in @nodes {
     if node.balance < 0 { frontier.add(block) }
   }
@@ -447,7 +453,8 @@ fn Forest.finish(edit self) {
 // Call this once the flow is at its maximum.
 fn Forest.cut(edit self, model: Model) -> Cut {
   // Every best pit has the blocks that spare money can reach, by a payment or a refund. Upside
-  // down, those are the blocks that aren't stranded.
+  // down, those are the blocks that a search of all the ground doesn't leave stranded.
+  @labels = first_labels(@is_blocked)
   @restart(:down)
   dug = model.without_air(@labels.map(label => label != stranded))
 
