@@ -45,7 +45,7 @@ With angles of 30 degrees or more, the memory is the same. These times are for 2
 | is a wide seam | up to 10 |
 | is scattered at random | up to 12 |
 
-The slowest that was found at that size, 18 seconds, is a seam 25 levels thick which pays in one half of the model and not in the other. Other shapes of model and block took up to 9 seconds for a few bodies, and up to about 30 otherwise. A seam that barely pays, under blocks 1 metre wide and 100 high, took 17 seconds at 45 degrees, and can take far longer. No time is promised for blocks as extreme as that, or for flatter angles, though both work.
+The slowest that was found at that size, 18 seconds, is a seam 25 levels thick which pays in one half of the model and not in the other. Other shapes of model and block took up to 15 seconds for one large body or a few, and up to about 30 otherwise, as for a low-grade body that fills much of the model. Ore that's scattered on hundreds or thousands of thin levels takes 5 to 15. A seam that barely pays, under blocks 1 metre wide and 100 high, took 17 seconds at 45 degrees, and can take far longer. No time is promised for blocks as extreme as that, or for flatter angles, though both work.
 
 ## The model
 
@@ -155,6 +155,7 @@ These are proved of the code around those checks:
 - That the C code digs just the cones that pay. It's compared with a plain version.
 - That the old method is quick on a long, shallow seam under a pattern, whichever way it has to dig along it. The minimum cut is timed on the same seams, and on one that nearly breaks even.
 - That both methods are quick on deep models of up to two million blocks: seams under low-grade ore, whichever corner the digging starts from, and thick layers of air, waste and ore. Each method gets 6 to 20 seconds, by the model's size.
+- That two million blocks of scattered ore on 200 to 2,000 thin levels give the known answer, with 25 seconds for each method. On smaller drawn models, at many prices, the minimum cut's work is compared with that of a plain search.
 - That two million blocks with angles give the known answer within 90 seconds, for one deep cone and for a seam under tall blocks, with and without air. The times above were measured by hand.
 - That a valid file is accepted, with its comments, its size and its pattern or angles, and that a bad one is refused with its line's number. Random models are written out untidily and read back.
 - The printed page. On random models, with and without air, a test reads the maps back as a surveyor would. Both pits have to keep the slope, leave protected ground alone, and add up to every printed figure. The legend has to list air just when there is some. The warnings have to agree with the slope rule, and with following each ore block's cover up to the surface.
