@@ -81,7 +81,7 @@ A block that requires ground outside the model is never dug, so leave room aroun
 ## Air
 Write a block of air as `~`, on its own, with a pattern or with angles. Air is open already: it's worth nothing, neither pit digs it, and it doesn't have to be dug to get at the rock below. So it's never counted in "Old blocks", "New blocks", "Added" or "Dropped". `0` is rock that costs nothing, and is counted when it's dug.
 
-Both pits' maps show air as `~`, and the map of differences shows it as `.`. The legend lists `~` only if the model has some. Levels are numbered from the top of the model, even if they're all air.
+Both pits' maps show air as `~`, and the map of differences shows it as `.`. The legend's first line ends with `~ air` if the model has some. A level that's all air keeps its number, its maps and its line of figures.
 
     Level  Old pit    New pit    Difference
         1  .#~~~~~~~  .#~~~~~~~  .=.......
