@@ -70,8 +70,6 @@ pub fn Links.of(model: Model) -> Links {
 // How many blocks the deepest level's are each linked up to.
 pub fn Links.most(self) -> Int { @up[@up.size - 1].sum(run => run.size) }
 
-pub fn Links.has_long_runs(self) -> Bool { @up.any(runs => runs.any(run => run.size > 1)) }
-
 // This is only for a block that isn't off limits.
 pub fn Links.above(self, block: Size) -> [Run] { @up[min(block / @level_size, @up.size - 1)] }
 

@@ -13,6 +13,8 @@
 // downward for money instead. That's the same algorithm upside down, with every balance negated.
 // The names and comments here describe it the right way up.
 import ./links { Fan, Links, Way }
+import ./min_cut/labels { Label, Labels }
+import ./min_cut/rich_roots { RichRoots }
 import ./model { Model }
 import ./shadow
 import ./skips { Skips }
@@ -22,9 +24,6 @@ pub data Payment { payer: Size, payee: Size, cents: Int }
 
 // The payments are the evidence that no pit is better than this one.
 pub data Cut { dug: List<Bool>, payments: List<Payment> }
-
-// Labels are read at random, so it matters how many of them fit in the cache.
-type Label = u32
 
 type Node {
   balance: Int,
@@ -41,7 +40,6 @@ type Node {
 type Forest {
   nodes: List<Node>,
   links: Links,
-  has_long_runs: Bool,
   // Whether each block starts looking for a payee at a different link. Otherwise neighbors all pay
   // the same way, and the money has to be passed on again and again. But under `five` and `nine`,
   // it's quicker on the whole to start with the block straight above.
@@ -49,20 +47,12 @@ type Forest {
   // Blocked ground is left out of the search, or its ore would pay for rock that other ore needs.
   is_blocked: List<Bool>,
   way: Way = :up,
-  // A label is a lower bound on how many moves money needs to get from a block to an unpaid cost.
   // No block's label is below its parent's.
-  labels: List<Label>,
-  label_skips: Skips,
-  label_counts: List<Size>,
-  // The roots that have money to spare, by label. There are none above `highest_label`.
-  rich_roots: List<Deque<Size>>,
-  highest_label: Size = 0,
+  labels: Labels,
+  rich_roots: RichRoots,
   // How many times a label has risen by one, which measures the work that's been done.
   rises: Int = 0,
 }
-
-// The label of a block whose money can't reach any unpaid cost. No other label comes near it.
-const stranded = u32.max_value()
 
 // Whether each block's cone has protected ground, or ground outside the model.
 fn blocked_ground(model: Model) -> List<Bool> {
@@ -74,20 +64,13 @@ fn blocked_ground(model: Model) -> List<Bool> {
   is_blocked
 }
 
-fn first_labels(is_blocked: [Bool]) -> List<Label> {
-  is_blocked.map(blocked => if blocked { stranded } else { 0 })
-}
-
 fn Forest.new(model: Model) -> Forest {
   (is_blocked, links) = (blocked_ground(model), Links.of(model))
   var forest = Forest {
     nodes: model.blocks.map(block => Node { balance: block.cents() }),
-    has_long_runs: links.has_long_runs(),
     is_scattered: model.slope is not :pattern(:five | :nine),
-    labels: first_labels(is_blocked),
-    label_skips: Skips.new(model.blocks.size),
-    label_counts: [is_blocked.count(blocked => not blocked)],
-    rich_roots: [Deque()],
+    labels: Labels.new(is_blocked),
+    rich_roots: RichRoots.new(),
     is_blocked,
     links,
   }
@@ -123,27 +106,14 @@ fn Forest.blocker_of(self, block: Size) -> Size {
   panic("a blocked block is off limits, or is linked to another")
 }
 
-fn Forest.enqueue(edit self, root: Size) {
-  @rich_roots[@labels[root]].push_back(root)
-  @highest_label = max(@highest_label, Int(@labels[root]))
-}
+fn Forest.enqueue(edit self, root: Size) { @rich_roots.push(root, @labels.at(root)) }
 
-// Returns none when the flow is at its maximum. The farthest money goes first, so that it gathers
-// up the rest on its way.
+// Returns none when the flow is at its maximum.
 fn Forest.next_rich_root(edit self) -> Size? {
   loop {
-    label = @highest_label
-    while @rich_roots[label].pop_front() is some(root) {
-      // A move lowers a label by at most 1, and unpaid costs are at 0, so no money gets past a
-      // label that no block has.
-      if label == 0 or @label_counts[label - 1] > 0 { return root }
-      @strand(root)
-    }
-
-    // The same roots pass through label after label, so empty queues mustn't keep their room.
-    @rich_roots[label].shrink_to_fit()
-    if label == 0 { return none }
-    @highest_label -= 1
+    root = try @rich_roots.pop()
+    if not @labels.has_gap_below(@labels.at(root)) { return root }
+    @strand(root)
   }
 }
 
@@ -159,24 +129,13 @@ fn Forest.add_children(self, block: Size, edit list: List<Size>) {
 fn Forest.strand(edit self, root: Size) {
   var waiting: List<Size> = [root]
   while waiting.pop() is some(block) {
-    @label_counts[@labels[block]] -= 1
-    @labels[block] = stranded
-    if @has_long_runs { @label_skips.forget(block) }
+    @labels.strand(block)
     @add_children(block, edit waiting)
   }
 }
 
 fn Forest.raise_label(edit self, block: Size) {
-  label = @labels[block] + 1
-  if label == @label_counts.size {
-    @label_counts.push(0)
-    @rich_roots.push(Deque())
-  }
-
-  @label_counts[label - 1] -= 1
-  @label_counts[label] += 1
-  @labels[block] = label
-  if @has_long_runs { @label_skips.forget(block) }
+  @labels.raise(block)
   @nodes[block].next_step = 0
   @rises += 1
 }
@@ -252,7 +211,7 @@ fn scattered(block: Size, label: Size, count: Size) -> Size {
 
 // Finds a required block that's one move nearer to an unpaid cost.
 fn Forest.find_payee(edit self, block: Size) -> Size? {
-  label = @labels[block]
+  label = @labels.at(block)
   if label == 0 { return none }
 
   fan = @links.from(block, @way)
@@ -263,12 +222,12 @@ fn Forest.find_payee(edit self, block: Size) -> Size? {
   for lap in [0, Int(count)] {
     var next = max(start + @nodes[block].next_step - lap, 0)
     stop = min(start + count - lap, count)
-    while fan.next_run(next, stop, other => @labels[other] < label) is some(at) {
+    while fan.next_run(next, stop, other => @labels.at(other) < label) is some(at) {
       (first, end) = fan.ends(fan.runs[at])
-      if @label_skips.find_below(@labels, first, end, label) is some(upper) {
+      if @labels.find_below(first, end, label) is some(upper) {
         @nodes[block].next_step = at + lap - start
         middle = first + scattered(upper + block, label, end - first)
-        return @label_skips.find_below(@labels, max(middle, upper), end, label) else upper
+        return @labels.find_below(max(middle, upper), end, label) else upper
       }
 
       next = at + 1
@@ -281,14 +240,14 @@ fn Forest.find_payee(edit self, block: Size) -> Size? {
 
 fn Forest.first_with_label(self, siblings: Size?, label: Label) -> Size? {
   var block = try siblings
-  while @labels[block] != label { block = try @nodes[block].next_sibling }
+  while @labels.at(block) != label { block = try @nodes[block].next_sibling }
   block
 }
 
 // Searches the blocks that share the root's label, depth first, for one that can pay into another
 // tree. A block's label rises once neither it nor any block under it can.
 fn Forest.spend(edit self, root: Size) {
-  label = @labels[root]
+  label = @labels.at(root)
   var block = root
   loop {
     if @find_payee(block) is some(payee) {
@@ -331,7 +290,7 @@ fn Forest.search(edit self, allowance: Int) -> Bool {
 fn Forest.cheaper_way(self) -> Way {
   var rich_less_poor = 0, waiting = List<Size>()
   for root, node in @nodes {
-    if node.balance == 0 or @labels[root] == stranded { continue }
+    if node.balance == 0 or @labels.is_stranded(root) { continue }
     waiting.push(root)
     while waiting.pop() is some(block) {
       rich_less_poor += node.balance.sign()
@@ -346,12 +305,12 @@ fn Forest.cheaper_way(self) -> Way {
 fn Forest.has_excess_money(self) -> Bool {
   var unpaid = 0, spare = 0
   for root, node in @nodes {
-    if @labels[root] != stranded { unpaid += max(-node.balance, 0) }
+    if not @labels.is_stranded(root) { unpaid += max(-node.balance, 0) }
   }
 
   // One very rich tree says nothing about the rest of the ground, so it counts for little.
   for root, node in @nodes {
-    if @labels[root] != stranded { spare += node.balance.clamp(0, unpaid.ceil_div(100)) }
+    if not @labels.is_stranded(root) { spare += node.balance.clamp(0, unpaid.ceil_div(100)) }
   }
 
   spare - unpaid > unpaid / 7
@@ -371,11 +330,9 @@ fn Forest.restart(edit self, way: Way) {
 
   @way = way
   @relabel()
-  @label_skips = Skips.new(@nodes.size)
-  @rich_roots = List.filled(@label_counts.size, Deque())
-  @highest_label = 0
+  @rich_roots = RichRoots.new()
   for block in 0..@nodes.size {
-    if @nodes[block].balance > 0 and @labels[block] != stranded { @enqueue(block) }
+    if @nodes[block].balance > 0 and not @labels.is_stranded(block) { @enqueue(block) }
   }
 }
 
@@ -398,14 +355,13 @@ fn Frontier.add_linked(edit self, fan: Fan) {
 // Gives out the labels a move at a time. Any block that's never reached is stranded. One that's
 // stranded already stays so, since its side of the cut is settled, whichever way the search goes.
 fn Forest.relabel(edit self) {
-  is_seen = @labels.map(label => label == stranded)
+  is_seen = List.filled_by(@nodes.size, block => @labels.is_stranded(block))
   var frontier = Frontier { is_seen, skips: Skips.new(@nodes.size) }
   for block, node in @nodes {
     if node.balance < 0 { frontier.add(block) }
   }
 
-  @labels.fill(stranded)
-  @label_counts.clear()
+  @labels.clear()
   loop {
     // A parent's label can't be above its child's, so it's taken at once.
     var passed = 0
@@ -414,15 +370,14 @@ fn Forest.relabel(edit self) {
       passed += 1
     }
 
+    @labels.give_next(frontier.blocks)
     var children = List<Size>()
     for block in replace(edit frontier.blocks, []) {
-      @labels[block] = u32(@label_counts.size)
       frontier.add_linked(@links.from(block, @way.opposite()))
       @add_children(block, edit children)
     }
 
     for child in children { frontier.add(child) }
-    @label_counts.push(passed)
     if frontier.blocks.is_empty() { return }
   }
 }
@@ -433,17 +388,17 @@ fn Forest.relabel(edit self) {
 // so where the ore only just pays, the other way looks cheaper than it is. And exact labels leave
 // no gaps to strand money at.
 fn Forest.finish(edit self) {
-  blocks = @label_counts.sum()
+  blocks = @labels.unstranded_count()
 
   // Most models need a few rises for each block. With few links, rises are cheap enough to allow
   // more. Each later allowance doubles the total, so restarts are a small part of a long search.
   var allowance = (2 + 18 / max(@links.most(), 1)) * blocks
   loop {
-    unsettled = @label_counts.sum()
+    unsettled = @labels.unstranded_count()
     if @search(allowance) { return }
 
     // Scattered ore strands a block for every 10 to 60 rises, and a thick seam strands almost none.
-    is_stalled = unsettled - @label_counts.sum() < allowance / 250
+    is_stalled = unsettled - @labels.unstranded_count() < allowance / 250
     way = if is_stalled or @has_excess_money() { @cheaper_way() } else { @way }
     if way != @way or (is_stalled and allowance >= 8 * blocks) { @restart(way) }
     allowance = @rises
@@ -454,9 +409,9 @@ fn Forest.finish(edit self) {
 fn Forest.cut(edit self, model: Model) -> Cut {
   // Every best pit has the blocks that spare money can reach, by a payment or a refund. Upside
   // down, those are the blocks that a search of all the ground doesn't leave stranded.
-  @labels = first_labels(@is_blocked)
+  @labels = Labels.new(@is_blocked)
   @restart(:down)
-  dug = model.without_air(@labels.map(label => label != stranded))
+  dug = model.without_air(List.filled_by(@nodes.size, block => not @labels.is_stranded(block)))
 
   var payments = List<Payment>()
   for block in 0..@nodes.size {
