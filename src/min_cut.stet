@@ -14,6 +14,7 @@
 // The names and comments here describe it the right way up.
 import ./links { Fan, Links, Way }
 import ./min_cut/labels { Label, Labels }
+import ./min_cut/payee { FirstRun }
 import ./min_cut/rich_roots { RichRoots }
 import ./model { Model }
 import ./shadow
@@ -33,17 +34,14 @@ type Node {
   first_child: Size? = none,
   previous_sibling: Size? = none,
   next_sibling: Size? = none,
-  // This many runs of links have been ruled out, until the block's label rises.
-  next_step: Size = 0,
+  // How far the search for a payee has got. In a list of its own, this would cost a cache miss.
+  runs_ruled_out: Size = 0,
 }
 
 type Forest {
   nodes: List<Node>,
   links: Links,
-  // Whether each block starts looking for a payee at a different link. Otherwise neighbors all pay
-  // the same way, and the money has to be passed on again and again. But under `five` and `nine`,
-  // it's quicker on the whole to start with the block straight above.
-  is_scattered: Bool,
+  first_run: FirstRun,
   // Blocked ground is left out of the search, or its ore would pay for rock that other ore needs.
   is_blocked: List<Bool>,
   way: Way = :up,
@@ -68,7 +66,7 @@ fn Forest.new(model: Model) -> Forest {
   (is_blocked, links) = (blocked_ground(model), Links.of(model))
   var forest = Forest {
     nodes: model.blocks.map(block => Node { balance: block.cents() }),
-    is_scattered: model.slope is not :pattern(:five | :nine),
+    first_run: FirstRun.best_for(model),
     labels: Labels.new(is_blocked),
     rich_roots: RichRoots.new(),
     is_blocked,
@@ -136,7 +134,7 @@ fn Forest.strand(edit self, root: Size) {
 
 fn Forest.raise_label(edit self, block: Size) {
   @labels.raise(block)
-  @nodes[block].next_step = 0
+  @nodes[block].runs_ruled_out = 0
   @rises += 1
 }
 
@@ -203,39 +201,9 @@ fn Forest.send_to_root(edit self, start: Size) {
   if @nodes[block].balance > 0 and not was_rich { @enqueue(block) }
 }
 
-// A number below `count` that looks random, but stays the same until the block's label rises.
-fn scattered(block: Size, label: Size, count: Size) -> Size {
-  mixed = (u64(block) +% (u64(label) <<% 40)) *% 0x9e37_79b9_7f4a_7c15
-  Int((i128(mixed) * count) >> 64)
-}
-
-// Finds a required block that's one move nearer to an unpaid cost.
 fn Forest.find_payee(edit self, block: Size) -> Size? {
-  label = @labels.at(block)
-  if label == 0 { return none }
-
   fan = @links.from(block, @way)
-  count = fan.runs.size
-  start = if @is_scattered { scattered(block, label, count) } else { 0 }
-
-  // Try the runs from `start` to the last, and then go round to the first.
-  for lap in [0, Int(count)] {
-    var next = max(start + @nodes[block].next_step - lap, 0)
-    stop = min(start + count - lap, count)
-    while fan.next_run(next, stop, other => @labels.at(other) < label) is some(at) {
-      (first, end) = fan.ends(fan.runs[at])
-      if @labels.find_below(first, end, label) is some(upper) {
-        @nodes[block].next_step = at + lap - start
-        middle = first + scattered(upper + block, label, end - first)
-        return @labels.find_below(max(middle, upper), end, label) else upper
-      }
-
-      next = at + 1
-    }
-  }
-
-  @nodes[block].next_step = count
-  none
+  payee.find(edit @labels, block, fan, @first_run, edit @nodes[block].runs_ruled_out)
 }
 
 fn Forest.first_with_label(self, siblings: Size?, label: Label) -> Size? {
@@ -320,7 +288,7 @@ fn Forest.has_excess_money(self) -> Bool {
 fn Forest.restart(edit self, way: Way) {
   for block in 0..@nodes.size {
     if way != @way { @nodes[block].balance = -@nodes[block].balance }
-    @nodes[block].next_step = 0
+    @nodes[block].runs_ruled_out = 0
 
     // Without these links, money can move both ways along each link of a tree.
     if @nodes[block].payment == 0 and @nodes[block].parent is some(parent) {
