@@ -12,7 +12,8 @@
 part essential_blocks, lemmas/best_pit
 
 import ./links { Links }
-import ./min_cut { Cut, Payment }
+import ./min_cut { Cut }
+import ./min_cut/forest { Payment }
 import ./model { Model, Place }
 import ./pit { Pit, cover_is_uncovered, is_safe, is_uncovered, worth }
 import ./skips { Skips }

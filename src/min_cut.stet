@@ -4,47 +4,27 @@
 // on upwards, and a payment can be taken back and sent elsewhere. When no spare money can reach an
 // unpaid cost, the blocks that it can still reach are the best pit.
 //
-// Payments are only made along the links of a forest, so each block stores just one, and the
-// slope's edges are never stored at all. Only the root of a tree has money to spare or a cost left
-// to pay.
-//
 // Most of the work is in trees that search and find nothing, so it matters which side searches. If
 // most blocks are in trees with money that they won't be able to spend, the unpaid costs look
 // downward for money instead. That's the same algorithm upside down, with every balance negated.
 // The names and comments here describe it the right way up.
 import ./links { Fan, Links, Way }
+import ./min_cut/blocked_ground
+import ./min_cut/forest { Forest, Payment }
 import ./min_cut/labels { Label, Labels }
 import ./min_cut/payee { FirstRun }
 import ./min_cut/rich_roots { RichRoots }
 import ./model { Model }
-import ./shadow
 import ./skips { Skips }
-import ./unreached_ore { reaches_outside }
-
-pub data Payment { payer: Size, payee: Size, cents: Int }
 
 // The payments are the evidence that no pit is better than this one.
 pub data Cut { dug: List<Bool>, payments: List<Payment> }
 
-type Node {
-  balance: Int,
-  // What the lower of this block and its parent pays the upper.
-  payment: Int = 0,
-  parent: Size? = none,
-  first_child: Size? = none,
-  previous_sibling: Size? = none,
-  next_sibling: Size? = none,
-  // How far the search for a payee has got. In a list of its own, this would cost a cache miss.
-  runs_ruled_out: Size = 0,
-}
-
-type Forest {
-  nodes: List<Node>,
+type Search {
+  forest: Forest,
   links: Links,
   first_run: FirstRun,
-  // Blocked ground is left out of the search, or its ore would pay for rock that other ore needs.
   is_blocked: List<Bool>,
-  way: Way = :up,
   // No block's label is below its parent's.
   labels: Labels,
   rich_roots: RichRoots,
@@ -52,20 +32,10 @@ type Forest {
   rises: Int = 0,
 }
 
-// Whether each block's cone has protected ground, or ground outside the model.
-fn blocked_ground(model: Model) -> List<Bool> {
-  var is_blocked = shadow.cast(model, model.blocks.map(block => block is :protected))
-  for block, edit blocked in is_blocked {
-    blocked = blocked or reaches_outside(model, model.place_of(block))
-  }
-
-  is_blocked
-}
-
-fn Forest.new(model: Model) -> Forest {
-  (is_blocked, links) = (blocked_ground(model), Links.of(model))
-  var forest = Forest {
-    nodes: model.blocks.map(block => Node { balance: block.cents() }),
+fn Search.new(model: Model) -> Search {
+  (is_blocked, links) = (blocked_ground.find(model), Links.of(model))
+  var search = Search {
+    forest: Forest.new(model),
     first_run: FirstRun.best_for(model),
     labels: Labels.new(is_blocked),
     rich_roots: RichRoots.new(),
@@ -73,41 +43,22 @@ fn Forest.new(model: Model) -> Forest {
     links,
   }
 
-  forest.write_off_blocked(model)
-  for block in 0..model.blocks.size {
-    if forest.nodes[block].balance > 0 { forest.enqueue(block) }
-  }
-
-  forest
+  blocked_ground.write_off(edit search.forest, model, search.links, search.is_blocked)
+  search.enqueue_all()
+  search
 }
 
-// Passes the blocked ore's money up to blocks that are off limits, where the check doesn't count
-// it.
-fn Forest.write_off_blocked(edit self, model: Model) {
-  for block in reverse 0..@nodes.size {
-    if not @is_blocked[block] { continue }
-    cents = replace(edit @nodes[block].balance, 0)
-    if cents <= 0 or model.is_off_limits(block) { continue }
+fn Search.enqueue(edit self, root: Size) { @rich_roots.push(root, @labels.at(root)) }
 
-    payee = @blocker_of(block)
-    @attach(block, payee, cents)
-    @nodes[payee].balance += cents
+fn Search.enqueue_all(edit self) {
+  @rich_roots = RichRoots.new()
+  for block in 0..@forest.nodes.size {
+    if @forest.nodes[block].balance > 0 and not @labels.is_stranded(block) { @enqueue(block) }
   }
 }
-
-fn Forest.blocker_of(self, block: Size) -> Size {
-  for run in @links.above(block) {
-    first = block - run.back
-    if @is_blocked[first..first + run.size].find(true) is some(at) { return first + at }
-  }
-
-  panic("a blocked block is off limits, or is linked to another")
-}
-
-fn Forest.enqueue(edit self, root: Size) { @rich_roots.push(root, @labels.at(root)) }
 
 // Returns none when the flow is at its maximum.
-fn Forest.next_rich_root(edit self) -> Size? {
+fn Search.next_rich_root(edit self) -> Size? {
   loop {
     root = try @rich_roots.pop()
     if not @labels.has_gap_below(@labels.at(root)) { return root }
@@ -115,120 +66,49 @@ fn Forest.next_rich_root(edit self) -> Size? {
   }
 }
 
-fn Forest.add_children(self, block: Size, edit list: List<Size>) {
-  var children = @nodes[block].first_child
-  while children is some(child) {
-    list.push(child)
-    children = @nodes[child].next_sibling
-  }
-}
-
 // Takes a whole tree out of the search. Its root keeps its money.
-fn Forest.strand(edit self, root: Size) {
+fn Search.strand(edit self, root: Size) {
   var waiting: List<Size> = [root]
   while waiting.pop() is some(block) {
     @labels.strand(block)
-    @add_children(block, edit waiting)
+    @forest.add_children(block, edit waiting)
   }
 }
 
-fn Forest.raise_label(edit self, block: Size) {
+fn Search.raise_label(edit self, block: Size) {
   @labels.raise(block)
-  @nodes[block].runs_ruled_out = 0
+  @forest.runs_ruled_out(block) = 0
   @rises += 1
 }
 
-fn Forest.attach(edit self, child: Size, parent: Size, payment: Int) {
-  sibling = @nodes[parent].first_child
-  if sibling is some(next) { @nodes[next].previous_sibling = child }
-  @nodes[parent].first_child = child
-
-  edit node = @nodes[child]
-  node.parent = parent
-  node.payment = payment
-  node.previous_sibling = none
-  node.next_sibling = sibling
+fn Search.find_payee(edit self, block: Size) -> Size? {
+  fan = @links.from(block, @forest.way)
+  payee.find(edit @labels, block, fan, @first_run, edit @forest.runs_ruled_out(block))
 }
 
-fn Forest.detach(edit self, child: Size, parent: Size) {
-  previous = @nodes[child].previous_sibling
-  next = @nodes[child].next_sibling
-  match previous {
-    some(sibling) => @nodes[sibling].next_sibling = next
-    none => @nodes[parent].first_child = next
-  }
-
-  if next is some(sibling) { @nodes[sibling].previous_sibling = previous }
-  @nodes[child].parent = none
-}
-
-// Hangs the payer's tree from the payee, by reversing the links from the payer to its old root.
-fn Forest.merge(edit self, payer: Size, payee: Size) {
-  var block = payer, new_parent = payee, payment = 0
-  while @nodes[block].parent is some(old_parent) {
-    old_payment = @nodes[block].payment
-    @detach(block, old_parent)
-    @attach(block, new_parent, payment)
-    (block, new_parent, payment) = (old_parent, block, old_payment)
-  }
-
-  @attach(block, new_parent, payment)
-}
-
-// Sends a block's money towards its root. Any amount can go up a level, but only a refund can go
-// down. Where that's too little, the tree splits, and the rest stays with the new root.
-fn Forest.send_to_root(edit self, start: Size) {
-  var block = start, cents = replace(edit @nodes[start].balance, 0)
-  while @nodes[block].parent is some(parent) {
-    payment = @nodes[block].payment
-    if (parent < block) == (@way is :up) {
-      @nodes[block].payment += cents
-    } else if cents <= payment {
-      @nodes[block].payment -= cents
-    } else {
-      @detach(block, parent)
-      @nodes[block].balance = cents - payment
-      @enqueue(block)
-      cents = payment
-      if cents == 0 { return }
-    }
-
-    block = parent
-  }
-
-  was_rich = @nodes[block].balance > 0
-  @nodes[block].balance += cents
-  if @nodes[block].balance > 0 and not was_rich { @enqueue(block) }
-}
-
-fn Forest.find_payee(edit self, block: Size) -> Size? {
-  fan = @links.from(block, @way)
-  payee.find(edit @labels, block, fan, @first_run, edit @nodes[block].runs_ruled_out)
-}
-
-fn Forest.first_with_label(self, siblings: Size?, label: Label) -> Size? {
+fn Search.first_with_label(self, siblings: Size?, label: Label) -> Size? {
   var block = try siblings
-  while @labels.at(block) != label { block = try @nodes[block].next_sibling }
+  while @labels.at(block) != label { block = try @forest.nodes[block].next_sibling }
   block
 }
 
 // Searches the blocks that share the root's label, depth first, for one that can pay into another
 // tree. A block's label rises once neither it nor any block under it can.
-fn Forest.spend(edit self, root: Size) {
+fn Search.spend(edit self, root: Size) {
   label = @labels.at(root)
   var block = root
   loop {
     if @find_payee(block) is some(payee) {
-      @merge(block, payee)
-      @send_to_root(root)
+      @forest.merge(block, payee)
+      @forest.send_to_root(root, rich => @rich_roots.push(rich, @labels.at(rich)))
       return
     }
 
-    var next = @first_with_label(@nodes[block].first_child, label)
+    var next = @first_with_label(@forest.nodes[block].first_child, label)
     while next is none {
       @raise_label(block)
-      parent = @nodes[block].parent else return @enqueue(root)
-      next = @first_with_label(@nodes[block].next_sibling, label)
+      parent = @forest.nodes[block].parent else return @enqueue(root)
+      next = @first_with_label(@forest.nodes[block].next_sibling, label)
       block = parent
     }
 
@@ -236,15 +116,8 @@ fn Forest.spend(edit self, root: Size) {
   }
 }
 
-fn Forest.payment_at(self, block: Size) -> Payment? {
-  parent = try @nodes[block].parent
-  cents = @nodes[block].payment
-  if cents == 0 { return none }
-  Payment { payer: max(block, parent), payee: min(block, parent), cents }
-}
-
 // Returns whether the flow reached its maximum before about this many more labels had risen.
-fn Forest.search(edit self, allowance: Int) -> Bool {
+fn Search.advance(edit self, allowance: Int) -> Bool {
   limit = @rises + allowance
   while @rises <= limit {
     root = @next_rich_root() else return true
@@ -255,29 +128,29 @@ fn Forest.search(edit self, allowance: Int) -> Bool {
 }
 
 // The way in which fewer blocks would have to search.
-fn Forest.cheaper_way(self) -> Way {
+fn Search.cheaper_way(self) -> Way {
   var rich_less_poor = 0, waiting = List<Size>()
-  for root, node in @nodes {
+  for root, node in @forest.nodes {
     if node.balance == 0 or @labels.is_stranded(root) { continue }
     waiting.push(root)
     while waiting.pop() is some(block) {
       rich_less_poor += node.balance.sign()
-      @add_children(block, edit waiting)
+      @forest.add_children(block, edit waiting)
     }
   }
 
-  if rich_less_poor > 0 { @way.opposite() } else { @way }
+  if rich_less_poor > 0 { @forest.way.opposite() } else { @forest.way }
 }
 
 // Whether there's plainly more spare money than the unpaid costs could take.
-fn Forest.has_excess_money(self) -> Bool {
+fn Search.has_excess_money(self) -> Bool {
   var unpaid = 0, spare = 0
-  for root, node in @nodes {
+  for root, node in @forest.nodes {
     if not @labels.is_stranded(root) { unpaid += max(-node.balance, 0) }
   }
 
   // One very rich tree says nothing about the rest of the ground, so it counts for little.
-  for root, node in @nodes {
+  for root, node in @forest.nodes {
     if not @labels.is_stranded(root) { spare += node.balance.clamp(0, unpaid.ceil_div(100)) }
   }
 
@@ -285,23 +158,10 @@ fn Forest.has_excess_money(self) -> Bool {
 }
 
 // Starts the search again from the payments so far, with every label as high as it can be.
-fn Forest.restart(edit self, way: Way) {
-  for block in 0..@nodes.size {
-    if way != @way { @nodes[block].balance = -@nodes[block].balance }
-    @nodes[block].runs_ruled_out = 0
-
-    // Without these links, money can move both ways along each link of a tree.
-    if @nodes[block].payment == 0 and @nodes[block].parent is some(parent) {
-      @detach(block, parent)
-    }
-  }
-
-  @way = way
+fn Search.restart(edit self, way: Way) {
+  @forest.face(way)
   @relabel()
-  @rich_roots = RichRoots.new()
-  for block in 0..@nodes.size {
-    if @nodes[block].balance > 0 and not @labels.is_stranded(block) { @enqueue(block) }
-  }
+  @enqueue_all()
 }
 
 // A search outward from the unpaid costs, and the blocks that it has just found.
@@ -322,10 +182,10 @@ fn Frontier.add_linked(edit self, fan: Fan) {
 
 // Gives out the labels a move at a time. Any block that's never reached is stranded. One that's
 // stranded already stays so, since its side of the cut is settled, whichever way the search goes.
-fn Forest.relabel(edit self) {
-  is_seen = List.filled_by(@nodes.size, block => @labels.is_stranded(block))
-  var frontier = Frontier { is_seen, skips: Skips.new(@nodes.size) }
-  for block, node in @nodes {
+fn Search.relabel(edit self) {
+  is_seen = List.filled_by(@forest.nodes.size, block => @labels.is_stranded(block))
+  var frontier = Frontier { is_seen, skips: Skips.new(@forest.nodes.size) }
+  for block, node in @forest.nodes {
     if node.balance < 0 { frontier.add(block) }
   }
 
@@ -334,15 +194,15 @@ fn Forest.relabel(edit self) {
     // A parent's label can't be above its child's, so it's taken at once.
     var passed = 0
     while frontier.blocks.get(passed) is some(block) {
-      if @nodes[block].parent is some(parent) { frontier.add(parent) }
+      if @forest.nodes[block].parent is some(parent) { frontier.add(parent) }
       passed += 1
     }
 
     @labels.give_next(frontier.blocks)
     var children = List<Size>()
     for block in replace(edit frontier.blocks, []) {
-      frontier.add_linked(@links.from(block, @way.opposite()))
-      @add_children(block, edit children)
+      frontier.add_linked(@links.from(block, @forest.way.opposite()))
+      @forest.add_children(block, edit children)
     }
 
     for child in children { frontier.add(child) }
@@ -355,7 +215,7 @@ fn Forest.relabel(edit self) {
 // A search that keeps stranding blocks is usually best left alone. Rich trees grow as they search,
 // so where the ore only just pays, the other way looks cheaper than it is. And exact labels leave
 // no gaps to strand money at.
-fn Forest.finish(edit self) {
+fn Search.finish(edit self) {
   blocks = @labels.unstranded_count()
 
   // Most models need a few rises for each block. With few links, rises are cheap enough to allow
@@ -363,35 +223,31 @@ fn Forest.finish(edit self) {
   var allowance = (2 + 18 / max(@links.most(), 1)) * blocks
   loop {
     unsettled = @labels.unstranded_count()
-    if @search(allowance) { return }
+    if @advance(allowance) { return }
 
     // Scattered ore strands a block for every 10 to 60 rises, and a thick seam strands almost none.
     is_stalled = unsettled - @labels.unstranded_count() < allowance / 250
-    way = if is_stalled or @has_excess_money() { @cheaper_way() } else { @way }
-    if way != @way or (is_stalled and allowance >= 8 * blocks) { @restart(way) }
+    way = if is_stalled or @has_excess_money() { @cheaper_way() } else { @forest.way }
+    if way != @forest.way or (is_stalled and allowance >= 8 * blocks) { @restart(way) }
     allowance = @rises
   }
 }
 
 // Call this once the flow is at its maximum.
-fn Forest.cut(edit self, model: Model) -> Cut {
+fn Search.cut(edit self, model: Model) -> Cut {
   // Every best pit has the blocks that spare money can reach, by a payment or a refund. Upside
   // down, those are the blocks that a search of all the ground doesn't leave stranded.
   @labels = Labels.new(@is_blocked)
   @restart(:down)
-  dug = model.without_air(List.filled_by(@nodes.size, block => not @labels.is_stranded(block)))
-
-  var payments = List<Payment>()
-  for block in 0..@nodes.size {
-    if @payment_at(block) is some(payment) { payments.push(payment) }
-  }
-
-  Cut { dug, payments }
+  dug = model.without_air(
+    List.filled_by(@forest.nodes.size, block => not @labels.is_stranded(block))
+  )
+  Cut { dug, payments: @forest.payments() }
 }
 
 // Proposes the smallest of the most valuable pits.
 pub fn solve(model: Model) -> Cut {
-  var forest = Forest.new(model)
-  forest.finish()
-  forest.cut(model)
+  var search = Search.new(model)
+  search.finish()
+  search.cut(model)
 }

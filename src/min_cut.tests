@@ -119,34 +119,34 @@ test "the cut is the same whichever side searches, and however often that change
 ) {
   model =
     each(with_air(medium_model(kind, seed), seed), marginal_model(kind, seed), tall_model(seed))
-  var rng = random.new(seed), forest = Forest.new(model), allowance = 1
+  var rng = random.new(seed), search = Search.new(model), allowance = 1
   loop {
-    forest.restart(Way.all[rng.below(2)])
-    if forest.search(allowance) { break }
+    search.restart(Way.all[rng.below(2)])
+    if search.advance(allowance) { break }
     allowance += 1 + rng.below(allowance)
   }
 
-  cut = forest.cut(model)
+  cut = search.cut(model)
   expect cut.dug == best_by_library(model)
   expect spare_cents(model, cut.payments) == cents_of(model, cut.dug)
 }
 
 test "the costs can search for money at the limit on money" (kind: Kind, seed: u64) {
   model = at_the_limit(marginal_model(kind, seed), seed)
-  var forest = Forest.new(model)
-  forest.restart(:down)
-  while not forest.search(100) {}
-  expect forest.cut(model).dug == solve(model).dug
+  var search = Search.new(model)
+  search.restart(:down)
+  while not search.advance(100) {}
+  expect search.cut(model).dug == solve(model).dug
 }
 
 // The work that a model takes, as a percentage of what a search that never restarts would do. It's
 // counted in rises, so it's the same on every machine.
 fn work_percent(model: Model) -> Int {
-  var forest = Forest.new(model), plain = Forest.new(model)
-  forest.finish()
-  while not plain.search(model.blocks.size) {}
-  expect forest.cut(model).dug == plain.cut(model).dug
-  100 * forest.rises / plain.rises
+  var search = Search.new(model), plain = Search.new(model)
+  search.finish()
+  while not plain.advance(model.blocks.size) {}
+  expect search.cut(model).dug == plain.cut(model).dug
+  100 * search.rises / plain.rises
 }
 
 test "restarts don't add much work for scattered ore that barely pays, or doesn't" {
