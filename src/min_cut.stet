@@ -8,14 +8,14 @@
 // most blocks are in trees with money that they won't be able to spend, the unpaid costs look
 // downward for money instead. That's the same algorithm upside down, with every balance negated.
 // The names and comments here describe it the right way up.
-import ./links { Fan, Links, Way }
+import ./links { Links, Way }
 import ./min_cut/blocked_ground
 import ./min_cut/forest { Forest, Payment }
+import ./min_cut/frontier
 import ./min_cut/labels { Label, Labels }
 import ./min_cut/payee { FirstRun }
 import ./min_cut/rich_roots { RichRoots }
 import ./model { Model }
-import ./skips { Skips }
 
 // The payments are the evidence that no pit is better than this one.
 pub data Cut { dug: List<Bool>, payments: List<Payment> }
@@ -164,50 +164,12 @@ fn Search.restart(edit self, way: Way) {
   @enqueue_all()
 }
 
-// A search outward from the unpaid costs, and the blocks that it has just found.
-type Frontier { blocks: List<Size> = [], is_seen: List<Bool>, skips: Skips }
-
-fn Frontier.add(edit self, block: Size) {
-  if not replace(edit @is_seen[block], true) { @blocks.push(block) }
-}
-
-fn Frontier.add_linked(edit self, fan: Fan) {
-  var next = 0
-  while fan.next_run(next, fan.runs.size, block => not @is_seen[block]) is some(at) {
-    (first, end) = fan.ends(fan.runs[at])
-    while @skips.find_below(@is_seen, first, end, true) is some(block) { @add(block) }
-    next = at + 1
-  }
-}
-
 // Gives out the labels a move at a time. Any block that's never reached is stranded. One that's
 // stranded already stays so, since its side of the cut is settled, whichever way the search goes.
 fn Search.relabel(edit self) {
-  is_seen = List.filled_by(@forest.nodes.size, block => @labels.is_stranded(block))
-  var frontier = Frontier { is_seen, skips: Skips.new(@forest.nodes.size) }
-  for block, node in @forest.nodes {
-    if node.balance < 0 { frontier.add(block) }
-  }
-
+  is_settled = List.filled_by(@forest.nodes.size, block => @labels.is_stranded(block))
   @labels.clear()
-  loop {
-    // A parent's label can't be above its child's, so it's taken at once.
-    var passed = 0
-    while frontier.blocks.get(passed) is some(block) {
-      if @forest.nodes[block].parent is some(parent) { frontier.add(parent) }
-      passed += 1
-    }
-
-    @labels.give_next(frontier.blocks)
-    var children = List<Size>()
-    for block in replace(edit frontier.blocks, []) {
-      frontier.add_linked(@links.from(block, @forest.way.opposite()))
-      @forest.add_children(block, edit children)
-    }
-
-    for child in children { frontier.add(child) }
-    if frontier.blocks.is_empty() { return }
-  }
+  frontier.spread(@forest, @links, :unpaid_costs, is_settled, blocks => @labels.give_next(blocks))
 }
 
 // Searches until the flow is at its maximum.
@@ -233,16 +195,16 @@ fn Search.finish(edit self) {
   }
 }
 
-// Call this once the flow is at its maximum.
+// Call this once the flow is at its maximum. Every best pit has the blocks that spare money can
+// still reach, by a payment or a refund, so those are the smallest one.
 fn Search.cut(edit self, model: Model) -> Cut {
-  // Every best pit has the blocks that spare money can reach, by a payment or a refund. Upside
-  // down, those are the blocks that a search of all the ground doesn't leave stranded.
-  @labels = Labels.new(@is_blocked)
-  @restart(:down)
-  dug = model.without_air(
-    List.filled_by(@forest.nodes.size, block => not @labels.is_stranded(block))
-  )
-  Cut { dug, payments: @forest.payments() }
+  @forest.face(:up)
+  var is_reached = List.filled(model.blocks.size, false)
+  frontier.spread(@forest, @links, :spare_money, @is_blocked, blocks => {
+    for block in blocks { is_reached[block] = true }
+  })
+
+  Cut { dug: model.without_air(is_reached), payments: @forest.payments() }
 }
 
 // Proposes the smallest of the most valuable pits.
