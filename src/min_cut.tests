@@ -1,5 +1,6 @@
 import graph
 import random
+import ./links { Way }
 import ./model { Shape }
 import ./samples {
   Kind, at_the_limit, cents_of, drawn, marginal_model, medium_model, random_model, required_above,
@@ -126,7 +127,7 @@ test "the cut is the same whichever side searches, and however often that change
     allowance += 1 + rng.below(allowance)
   }
 
-  cut = search.cut(model)
+  cut = cut_of(model, edit search)
   expect cut.dug == best_by_library(model)
   expect spare_cents(model, cut.payments) == cents_of(model, cut.dug)
 }
@@ -136,16 +137,16 @@ test "the costs can search for money at the limit on money" (kind: Kind, seed: u
   var search = Search.new(model)
   search.restart(:down)
   while not search.advance(100) {}
-  expect search.cut(model).dug == solve(model).dug
+  expect cut_of(model, edit search).dug == solve(model).dug
 }
 
 // The work that a model takes, as a percentage of what a search that never restarts would do. It's
 // counted in rises, so it's the same on every machine.
 fn work_percent(model: Model) -> Int {
   var search = Search.new(model), plain = Search.new(model)
-  search.finish()
+  turning.run_to_end(edit search)
   while not plain.advance(model.blocks.size) {}
-  expect search.cut(model).dug == plain.cut(model).dug
+  expect cut_of(model, edit search).dug == cut_of(model, edit plain).dug
   100 * search.rises / plain.rises
 }
 
