@@ -131,20 +131,20 @@ static Floor floor_of(StripList strips) {
 
 // How far a pattern's cone spreads along a row, once it has risen this far. It's negative if the
 // cone has nothing in that row.
-static int64_t half_width(int64_t blocks_required, int64_t rise, int64_t row) {
-  if (llabs(row) > (blocks_required == 3 ? 0 : rise)) return -1;
-  return blocks_required == 5 ? rise - llabs(row) : rise;
+static int64_t half_width(Pattern pattern, int64_t rise, int64_t row) {
+  if (llabs(row) > (pattern == Pattern_three ? 0 : rise)) return -1;
+  return pattern == Pattern_five ? rise - llabs(row) : rise;
 }
 
-static StripList pattern_floor(int64_t blocks_required, int64_t tip_level) {
-  int64_t rows = blocks_required == 3 ? 0 : tip_level;
+static StripList pattern_floor(Pattern pattern, int64_t tip_level) {
+  int64_t rows = pattern == Pattern_three ? 0 : tip_level;
   Strip *strips = stet_allocate(2 * (rows + 1) * (tip_level + 1) * sizeof(Strip));
   size_t size = 0;
   for (int64_t rise = 0; rise <= tip_level; rise++) {
     for (int64_t row = -rows; row <= rows; row++) {
-      int64_t level = tip_level - rise, outer = half_width(blocks_required, rise, row);
+      int64_t level = tip_level - rise, outer = half_width(pattern, rise, row);
       if (outer < 0) continue;
-      if (rise == 0 || half_width(blocks_required, rise - 1, row) < 0) {
+      if (rise == 0 || half_width(pattern, rise - 1, row) < 0) {
         strips[size++] = (Strip){.level = level, .row = row, .first = -outer, .last = outer};
       } else {
         strips[size++] = (Strip){.level = level, .row = row, .first = -outer, .last = -outer};
@@ -156,19 +156,23 @@ static StripList pattern_floor(int64_t blocks_required, int64_t tip_level) {
   return (StripList){.data = strips, .size = size};
 }
 
+static StripList floor_strips(Cones cones, int64_t tip_level) {
+  if (cones.kind == Cones_floors) return cones.floors.data[tip_level];
+  return pattern_floor(cones.pattern, tip_level);
+}
+
 // How many levels have cones that fit between the sides.
 static int64_t count_levels(Ground ground) {
-  if (ground.blocks_required == 0) return ground.floors.size;
+  if (ground.cones.kind == Cones_floors) return ground.cones.floors.size;
   int64_t width = ground.columns;
-  if (ground.blocks_required != 3) width = smaller(width, ground.rows);
+  if (ground.cones.pattern != Pattern_three) width = smaller(width, ground.rows);
   return smaller(ground.levels, (width + 1) / 2);
 }
 
 static Level new_level(Ground ground, int64_t number) {
   int64_t spots = ground.rows * ground.columns;
-  int64_t pattern = ground.blocks_required;
   Level level = {
-      .floor = floor_of(pattern == 0 ? ground.floors.data[number] : pattern_floor(pattern, number)),
+      .floor = floor_of(floor_strips(ground.cones, number)),
       .is_tip = stet_allocate(spots * sizeof(bool)),
       .cents = stet_allocate(spots * sizeof(int64_t)),
       .changes = stet_allocate((spots + 1) * sizeof(int64_t)),

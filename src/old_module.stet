@@ -1,16 +1,17 @@
 // The survey office's old module. old_module.c answers the port.
 import ./cones { Strip }
-import ./model { Model, max_stake, total_stake }
+import ./model { Model, Pattern, max_stake, total_stake }
+
+// The C code works out a pattern's cones for itself. With angles, it's given the floor of each
+// level's cone, down to the last level that can be dug.
+pub type Cones = pattern(Pattern) | floors(List<List<Strip>>)
 
 // A model as the C code takes it. Both lists have an item for each block, in reading order.
 pub data Ground {
   columns: Int,
   rows: Int,
   levels: Int,
-  // The size of a pattern, or 0 with angles.
-  blocks_required: Int,
-  // With angles, the floor of each level's cone, down to the last level that can be dug.
-  floors: List<List<Strip>>,
+  cones: Cones,
   cents: List<Int>,
   is_protected: List<Bool>,
 }
@@ -20,7 +21,7 @@ spec fn Ground.is_fit_for_c(self) -> Bool {
   @columns >= 1
     and @rows >= 1
     and @levels >= 1
-    and (@blocks_required is 3 | 5 | 9 or (@blocks_required == 0 and @floors.size >= 1))
+    and (if @cones is :floors(floors) { floors.size >= 1 })
     and @cents.size == @levels * @rows * @columns
     and @is_protected.size == @cents.size
     and total_stake(@cents) <= max_stake
@@ -30,8 +31,8 @@ spec fn Ground.is_fit_for_c(self) -> Bool {
 spec fn Ground.describes(self, model: Model) -> Bool {
   (@columns, @rows, @levels) == (model.shape.columns, model.shape.rows, model.shape.levels)
     and match model.slope {
-      :pattern(pattern) => @blocks_required == pattern.block_count
-      :angles(_) => @blocks_required == 0 and @floors == cones.floors(model)
+      :pattern(pattern) => @cones == :pattern(pattern)
+      :angles(_) => @cones == :floors(cones.floors(model))
     }
     and @cents.size == model.blocks.size
     and @is_protected.size == model.blocks.size
@@ -56,17 +57,14 @@ pub fn propose_pit(model: Model) -> List<Bool> {
     ground.describes(model) and result == model.without_air(dug)
   }
 
-  (blocks_required, floors) = match model.slope {
-    :pattern(pattern) => (pattern.block_count, List<List<Strip>>())
-    :angles(_) => (0, cones.floors(model))
-  }
-
   dug = OldModule.dig_cones(Ground {
     columns: model.shape.columns,
     rows: model.shape.rows,
     levels: model.shape.levels,
-    blocks_required,
-    floors,
+    cones: match model.slope {
+      :pattern(pattern) => :pattern(pattern)
+      :angles(_) => :floors(cones.floors(model))
+    },
     cents: model.blocks.map(block => block.cents()),
     is_protected: model.blocks.map(block => block is :protected),
   })
