@@ -245,11 +245,11 @@ static void run_totals(Mine *mine, Measure measure, int64_t level, int64_t first
   }
 }
 
-// Measures all of a level's cones together, and leaves the answers in its `cents`.
-static void add_up(Mine *mine, Level *level, Measure measure) {
-  int64_t *tips = mine->tips, *cents = level->cents, count = 0, columns = mine->ground.columns;
+// Measures all of a level's cones together, and leaves the answers in `sums`, by spot.
+static void add_up(Mine *mine, const Level *level, Measure measure, int64_t *sums) {
+  int64_t *tips = mine->tips, count = 0, columns = mine->ground.columns;
   for (int64_t spot = 0; spot < mine->spots; spot++) {
-    cents[spot] = 0;
+    sums[spot] = 0;
     if (level->is_tip[spot]) tips[count++] = spot;
   }
 
@@ -270,7 +270,7 @@ static void add_up(Mine *mine, Level *level, Measure measure) {
       int64_t first = strip->row * columns + strip->first;
       int64_t past = strip->row * columns + strip->last + 1;
       for (int64_t at = 0; at < count; at++) {
-        cents[tips[at]] += totals[tips[at] + past] - totals[tips[at] + first];
+        sums[tips[at]] += totals[tips[at] + past] - totals[tips[at] + first];
       }
     }
   }
@@ -281,15 +281,20 @@ static void remove_tip(Level *level, int64_t spot) {
   level->is_tip[spot] = false;
 }
 
-static void add_up_afresh(Mine *mine, Level *level) {
-  if (level->subtracted == NEVER && mine->has_protected) {
-    add_up(mine, level, PROTECTED_STACKS);
+// A cone that has protected ground is never dug.
+static void remove_protected_tips(Mine *mine) {
+  int64_t *protected_stacks = stet_allocate(mine->spots * sizeof(int64_t));
+  for (Level *level = mine->levels; level < mine->levels + mine->level_count; level++) {
+    if (level->tip_count == 0) continue;
+    add_up(mine, level, PROTECTED_STACKS, protected_stacks);
     for (int64_t spot = 0; spot < mine->spots; spot++) {
-      if (level->cents[spot] > 0) remove_tip(level, spot);
+      if (protected_stacks[spot] > 0) remove_tip(level, spot);
     }
   }
+}
 
-  add_up(mine, level, CENTS_LEFT);
+static void add_up_afresh(Mine *mine, Level *level) {
+  add_up(mine, level, CENTS_LEFT, level->cents);
   memset(level->changes, 0, (mine->spots + 1) * sizeof(int64_t));
   for (int64_t batch = 0; batch <= mine->spots / BATCH; batch++) add(level->to_look_at, batch);
   level->subtracted = mine->dug_count;
@@ -328,10 +333,10 @@ static inline void add_change(Level *level, int64_t spot, int64_t cents) {
 // Takes each newly dug block out of the cones on one level that have it. Their outlines must have
 // been traced.
 static void subtract_dug(Mine *mine, int64_t tip_level) {
-  Level level = mine->levels[tip_level];
-  Spread spread = level.floor.spread;
+  Level *level = &mine->levels[tip_level];
+  Spread spread = level->floor.spread;
   int64_t rows = mine->ground.rows, columns = mine->ground.columns;
-  for (int64_t next = level.subtracted; next < mine->dug_count; next++) {
+  for (int64_t next = level->subtracted; next < mine->dug_count; next++) {
     Block block = mine->dug[next];
     if (block.level > tip_level) continue;
 
@@ -343,12 +348,12 @@ static void subtract_dug(Mine *mine, int64_t tip_level) {
       int64_t first = larger(column - outline.last_columns[row - tip_row], spread.west);
       int64_t end = smaller(column - outline.first_columns[row - tip_row] + 1, columns - spread.east);
       if (first >= end) continue;
-      add_change(&level, tip_row * columns + first, -block.cents);
-      add_change(&level, tip_row * columns + end, block.cents);
+      add_change(level, tip_row * columns + first, -block.cents);
+      add_change(level, tip_row * columns + end, block.cents);
     }
   }
 
-  mine->levels[tip_level].subtracted = mine->dug_count;
+  level->subtracted = mine->dug_count;
 }
 
 static void deepen(Mine *mine, int64_t spot, int64_t depth) {
@@ -423,6 +428,7 @@ static void dig_level(Mine *mine, int64_t number) {
 
 static BoolList old_module_dig_cones(Ground ground) {
   Mine mine = survey(ground);
+  if (mine.has_protected) remove_protected_tips(&mine);
 
   // Go round and round in reading order, since digging one cone can uncover another.
   int64_t dug_before;
