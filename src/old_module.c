@@ -76,17 +76,21 @@ enum { BATCH = 64 };
 // Stands for a number of dug blocks, on a level whose cones have never been added up.
 enum { NEVER = -1 };
 
+// What has to be added to a level's cones at each spot and at every later one. So a block is taken
+// out of a whole row of cones by two entries, which have opposite signs. Like a Set, this only
+// points to its contents, and is passed by value.
+typedef struct {
+  int64_t *by_spot;
+  Set batches;  // Those that have to be looked at, since they have changes or cones that may pay.
+} Changes;
+
 // The cones whose tips are on one level. The arrays are by spot.
 typedef struct {
   Floor floor;
   bool *is_tip;  // Whether the block is ore that's still in place, and whose cone may be dug.
   int64_t tip_count;
   int64_t *cents;  // What was left in each tip's cone when it was last looked at.
-
-  // What has to be added to `cents` at this spot and at every later one. So a block is taken out of
-  // a whole row of cones by two entries, which have opposite signs.
-  int64_t *changes;
-  Set to_look_at;      // The batches that have changes, or cones that may pay.
+  Changes changes;
   int64_t subtracted;  // How many of the dug blocks these figures allow for.
 } Level;
 
@@ -175,8 +179,8 @@ static Level new_level(Ground ground, int64_t number) {
       .floor = floor_of(floor_strips(ground.cones, number)),
       .is_tip = stet_allocate(spots * sizeof(bool)),
       .cents = stet_allocate(spots * sizeof(int64_t)),
-      .changes = stet_allocate((spots + 1) * sizeof(int64_t)),
-      .to_look_at = empty_set(spots / BATCH + 1),
+      .changes.by_spot = stet_allocate((spots + 1) * sizeof(int64_t)),
+      .changes.batches = empty_set(spots / BATCH + 1),
       .subtracted = NEVER,
   };
 
@@ -295,8 +299,8 @@ static void remove_protected_tips(Mine *mine) {
 
 static void add_up_afresh(Mine *mine, Level *level) {
   add_up(mine, level, CENTS_LEFT, level->cents);
-  memset(level->changes, 0, (mine->spots + 1) * sizeof(int64_t));
-  for (int64_t batch = 0; batch <= mine->spots / BATCH; batch++) add(level->to_look_at, batch);
+  memset(level->changes.by_spot, 0, (mine->spots + 1) * sizeof(int64_t));
+  for (int64_t batch = 0; batch <= mine->spots / BATCH; batch++) add(level->changes.batches, batch);
   level->subtracted = mine->dug_count;
 }
 
@@ -325,15 +329,16 @@ static void trace_outlines(Mine *mine, int64_t tip_level) {
   }
 }
 
-static inline void add_change(Level *level, int64_t spot, int64_t cents) {
-  level->changes[spot] += cents;
-  add(level->to_look_at, (uint64_t)spot / BATCH);
+static inline void add_change(Changes changes, int64_t spot, int64_t cents) {
+  changes.by_spot[spot] += cents;
+  add(changes.batches, (uint64_t)spot / BATCH);
 }
 
 // Takes each newly dug block out of the cones on one level that have it. Their outlines must have
 // been traced.
 static void subtract_dug(Mine *mine, int64_t tip_level) {
   Level *level = &mine->levels[tip_level];
+  Changes changes = level->changes;
   Spread spread = level->floor.spread;
   int64_t rows = mine->ground.rows, columns = mine->ground.columns;
   for (int64_t next = level->subtracted; next < mine->dug_count; next++) {
@@ -348,8 +353,8 @@ static void subtract_dug(Mine *mine, int64_t tip_level) {
       int64_t first = larger(column - outline.last_columns[row - tip_row], spread.west);
       int64_t end = smaller(column - outline.first_columns[row - tip_row] + 1, columns - spread.east);
       if (first >= end) continue;
-      add_change(level, tip_row * columns + first, -block.cents);
-      add_change(level, tip_row * columns + end, block.cents);
+      add_change(changes, tip_row * columns + first, -block.cents);
+      add_change(changes, tip_row * columns + end, block.cents);
     }
   }
 
@@ -367,12 +372,17 @@ static void deepen(Mine *mine, int64_t spot, int64_t depth) {
   mine->dug_depth[spot] = depth;
 }
 
-// The cone that's `shift` spots earlier has been dug, so only the end of a long strip is left.
-static void dig_cone(Mine *mine, StripList floor, int64_t tip, int64_t shift) {
+// Stands for the last tip that was dug on a level, until there is one.
+enum { NO_TIP = -1 };
+
+// If an earlier cone on this level has just been dug, each strip is the same as one of that cone's,
+// but shifted along. So only the end of a long strip is left to dig.
+static void dig_cone(Mine *mine, StripList floor, int64_t tip, int64_t last_tip) {
+  int64_t most_left = last_tip == NO_TIP ? INT64_MAX : tip - last_tip;
   for (size_t i = 0; i < floor.size; i++) {
     Strip strip = floor.data[i];
     int64_t last = tip + strip.row * mine->ground.columns + strip.last;
-    int64_t length = smaller(strip.last - strip.first + 1, shift);
+    int64_t length = smaller(strip.last - strip.first + 1, most_left);
     for (int64_t spot = last + 1 - length; spot <= last; spot++) {
       if (mine->dug_depth[spot] <= strip.level) deepen(mine, spot, strip.level + 1);
     }
@@ -393,36 +403,56 @@ static void catch_up(Mine *mine, int64_t number) {
   }
 }
 
+// Applies a spot's change to its cone, along with those `carried` from earlier spots.
+static void apply_change(Level *level, int64_t spot, int64_t *carried) {
+  *carried += level->changes.by_spot[spot];
+  level->changes.by_spot[spot] = 0;
+  level->cents[spot] += *carried;
+}
+
+static bool pays(const Level *level, int64_t spot) {
+  return (level->cents[spot] > 0) & level->is_tip[spot];  // With &&, the branch is hard to predict.
+}
+
+// Call this once the cone at this spot has been dug and subtracted. The new changes up to here have
+// been passed already, and come to minus that cone's value. So this carries their sum on to the
+// later spots, and leaves its opposite here so that the next round doesn't carry it as well.
+static void carry_missed_changes(Level *level, int64_t spot, int64_t *carried) {
+  *carried -= level->cents[spot];
+  add_change(level->changes, spot, level->cents[spot]);
+}
+
+// Digs each cone of a batch that pays. Takes and returns the last tip that was dug on the level.
+static int64_t dig_batch(Mine *mine, int64_t number, int64_t batch, int64_t last_tip) {
+  Level *level = &mine->levels[number];
+  int64_t carried = 0, end = smaller((batch + 1) * BATCH, mine->spots);
+  for (int64_t spot = batch * BATCH; spot < end; spot++) {
+    apply_change(level, spot, &carried);
+    if (!pays(level, spot)) continue;
+
+    dig_cone(mine, level->floor.strips, spot, last_tip);
+    last_tip = spot;
+    subtract_dug(mine, number);
+    carry_missed_changes(level, spot, &carried);
+  }
+
+  // The next batch carries on from here.
+  if (carried != 0 && end < mine->spots) add_change(level->changes, end, carried);
+  return last_tip;
+}
+
 // Goes through a level in reading order, and digs each cone that pays.
 static void dig_level(Mine *mine, int64_t number) {
   Level *level = &mine->levels[number];
   if (level->tip_count == 0) return;
-  if (level->subtracted == mine->dug_count && is_empty(level->to_look_at)) return;
+  if (level->subtracted == mine->dug_count && is_empty(level->changes.batches)) return;
 
   trace_outlines(mine, number);
   catch_up(mine, number);
 
-  int64_t last_dug = -mine->ground.columns;
-  for (int64_t batch = 0; (batch = take_next(level->to_look_at, batch)) >= 0; batch++) {
-    int64_t change = 0, end = smaller((batch + 1) * BATCH, mine->spots);
-    for (int64_t spot = batch * BATCH; spot < end; spot++) {
-      change += level->changes[spot];
-      level->changes[spot] = 0;
-      int64_t cents = level->cents[spot] += change;
-      bool pays = level->is_tip[spot] & (cents > 0);  // With &&, the branch is hard to predict.
-      if (!pays) continue;
-
-      dig_cone(mine, level->floor.strips, spot, spot - last_dug);
-      last_dug = spot;
-      subtract_dug(mine, number);
-
-      // The new changes up to this spot have been passed, and come to minus the cone's value. Carry
-      // that on to the later spots now, and cancel it here so that the next round doesn't as well.
-      add_change(level, spot, cents);
-      change -= cents;
-    }
-
-    if (change != 0 && end < mine->spots) add_change(level, end, change);
+  int64_t last_tip = NO_TIP;
+  for (int64_t batch = 0; (batch = take_next(level->changes.batches, batch)) >= 0; batch++) {
+    last_tip = dig_batch(mine, number, batch, last_tip);
   }
 }
 
