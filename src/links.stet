@@ -93,7 +93,6 @@ pub inline fn Fan.ends(self, run: Run) -> (Int, Int) {
 // The first of some runs that's either long, or is a single block that passes a test. A search
 // spends most of its time here.
 pub inline fn Fan.next_run(self, start: Int, end: Int, is_wanted: fn(Int) -> Bool) -> Int? {
-  if start >= end { return none }
   for passed, run in @runs[start..end] {
     if run.size > 1 or (0 <= @spot + run.aside < @level_size and is_wanted(@block - run.back)) {
       return start + passed

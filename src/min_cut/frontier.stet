@@ -10,7 +10,7 @@ fn Frontier.add(edit self, block: Size) {
   if not replace(edit @is_seen[block], true) { @blocks.push(block) }
 }
 
-fn Frontier.add_linked(edit self, fan: Fan) {
+inline fn Frontier.add_linked(edit self, fan: Fan) {
   var next = 0
   while fan.next_run(next, fan.runs.size, block => not @is_seen[block]) is some(at) {
     (first, end) = fan.ends(fan.runs[at])
