@@ -3,6 +3,7 @@ import server/scenarios { CommandResult, run_command, start_command, write_file 
 import ./min_cut
 import ./model { Model, Shape }
 import ./old_module
+import ./reports/helpers { expect_report, figures_for, heading, legend, legend_with_air }
 import ./samples {
   Kind, at_the_limit, marginal_model, medium_model, random_model, with_air, written,
 }
@@ -15,13 +16,12 @@ const shared_cost_maps = """
       1  ....$    ####$    ++++=
       2  .oo.X    .$$.X    .++..
 
-  Pits:        $ ore dug   # waste dug   o ore left   . waste left   X protected
-  Difference:  + new only  - old only    = both       . neither
+  {legend}
 
   """
 
 const shared_cost_figures = """
-  Level  Old blocks  Old value  New blocks  New value  Added  Dropped  Difference
+  {heading}
       1           1       0.50           5  -3,999.50      4        0   -4,000.00
       2           0       0.00           2   5,000.00      2        0   +5,000.00
   Total           1       0.50           7   1,000.50      6        0   +1,000.00
@@ -58,11 +58,6 @@ test "the last line says when there's nothing to gain" with scenarios {
   })
 }
 
-// The figures that a model gives, without the spaces that line them up.
-fn figures_for(model: Str) -> List<Text> {
-  run_command("--no-maps", input: model).stdout.lines().map(line => line.words().list().join(" "))
-}
-
 test "amounts at the limit on money are printed to the cent" with scenarios {
   with_tool(() => {
     most = "92,233,720,368,547,758.07"
@@ -86,12 +81,6 @@ test "amounts at the limit on money are printed to the cent" with scenarios {
   })
 }
 
-fn expect_report(options: Str, model: Str, stdout: Str) {
-  with_tool(() => {
-    expect run_command(options, input: model) == CommandResult { stdout }
-  })
-}
-
 test "the warning follows \"No pit is worth digging.\"" with scenarios {
   model = "size 5 1 2\nslope five\n-1 -1 -1 -1 -1\n-1 900 900 900 -1\n"
   expect_report("", model, """
@@ -99,10 +88,9 @@ test "the warning follows \"No pit is worth digging.\"" with scenarios {
         1  .....    .....    .....
         2  .ooo.    .ooo.    .....
 
-    Pits:        $ ore dug   # waste dug   o ore left   . waste left   X protected
-    Difference:  + new only  - old only    = both       . neither
+    {legend}
 
-    Level  Old blocks  Old value  New blocks  New value  Added  Dropped  Difference
+    {heading}
         1           0       0.00           0       0.00      0        0        0.00
         2           0       0.00           0       0.00      0        0        0.00
     Total           0       0.00           0       0.00      0        0        0.00
@@ -116,7 +104,7 @@ test "the warning follows \"No pit is worth digging.\"" with scenarios {
 test "a cross-section with room for its ore gets no warning under `slope three`" with scenarios {
   model = "size 5 1 2\nslope three\n-1 -1 -1 -1 -1\n-1 900 900 900 -1\n"
   expect_report("--no-maps", model, """
-    Level  Old blocks  Old value  New blocks  New value  Added  Dropped  Difference
+    {heading}
         1           5      -5.00           5      -5.00      0        0        0.00
         2           3   2,700.00           3   2,700.00      0        0        0.00
     Total           8   2,695.00           8   2,695.00      0        0        0.00
@@ -134,10 +122,9 @@ test "one ore block is warned of, though it wouldn't pay for its cover" with sce
         2  ...$..   ...$..   ...=..
         3  .o....   .o....   ......
 
-    Pits:        $ ore dug   # waste dug   o ore left   . waste left   X protected
-    Difference:  + new only  - old only    = both       . neither
+    {legend}
 
-    Level  Old blocks  Old value  New blocks  New value  Added  Dropped  Difference
+    {heading}
         1           4       1.00           4       1.00      0        0        0.00
         2           1       8.00           1       8.00      0        0        0.00
         3           0       0.00           0       0.00      0        0        0.00
@@ -157,10 +144,9 @@ test "ore that protected ground holds back isn't warned of" with scenarios {
         2  o.....X  o.....X  .......
         3  oo.....  oo.....  .......
 
-    Pits:        $ ore dug   # waste dug   o ore left   . waste left   X protected
-    Difference:  + new only  - old only    = both       . neither
+    {legend}
 
-    Level  Old blocks  Old value  New blocks  New value  Added  Dropped  Difference
+    {heading}
         1           0       0.00           0       0.00      0        0        0.00
         2           0       0.00           0       0.00      0        0        0.00
         3           0       0.00           0       0.00      0        0        0.00
@@ -175,7 +161,7 @@ test "ore that protected ground holds back isn't warned of" with scenarios {
 test "under `slope five`, protected ground holds back the ore below its sides" with scenarios {
   model = "size 3 3 2\nslope five\nX -1 -1\n-1 -1 -1\n-1 -1 -1\n\n1 2 4\n8 16 32\n64 128 256\n"
   expect_report("--no-maps", model, """
-    Level  Old blocks  Old value  New blocks  New value  Added  Dropped  Difference
+    {heading}
         1           5      -5.00           5      -5.00      0        0        0.00
         2           1      16.00           1      16.00      0        0        0.00
     Total           6      11.00           6      11.00      0        0        0.00
@@ -190,7 +176,7 @@ test "under `slope nine`, protected ground holds back the ore below its corners 
     with scenarios {
   model = "size 3 3 2\nslope nine\nX -1 -1\n-1 -1 -1\n-1 -1 -1\n\n1 2 4\n8 16 32\n64 128 256\n"
   expect_report("--no-maps", model, """
-    Level  Old blocks  Old value  New blocks  New value  Added  Dropped  Difference
+    {heading}
         1           0       0.00           0       0.00      0        0        0.00
         2           0       0.00           0       0.00      0        0        0.00
     Total           0       0.00           0       0.00      0        0        0.00
@@ -204,7 +190,7 @@ test "under `slope nine`, protected ground holds back the ore below its corners 
 test "under `slope three`, only the ends of a row are out of reach" with scenarios {
   model = "size 3 2 2\nslope three\n-1 -1 -1\n-1 -1 -1\n\n-1 5 -1\n-1 2 0.01\n"
   expect_report("--no-maps", model, """
-    Level  Old blocks  Old value  New blocks  New value  Added  Dropped  Difference
+    {heading}
         1           3      -3.00           3      -3.00      0        0        0.00
         2           1       5.00           1       5.00      0        0        0.00
     Total           4       2.00           4       2.00      0        0        0.00
@@ -238,10 +224,9 @@ test "`slope three` on several rows warns of vertical walls" with scenarios {
            .$.      .$.      .=.
            XXX      XXX      ...
 
-    Pits:        $ ore dug   # waste dug   o ore left   . waste left   X protected
-    Difference:  + new only  - old only    = both       . neither
+    {legend}
 
-    Level  Old blocks  Old value  New blocks  New value  Added  Dropped  Difference
+    {heading}
         1           3      -3.00           3      -3.00      0        0        0.00
         2           1       9.00           1       9.00      0        0        0.00
     Total           4       6.00           4       6.00      0        0        0.00
@@ -255,7 +240,7 @@ test "`slope three` on several rows warns of vertical walls" with scenarios {
 test "vertical walls are warned of even if nothing is dug" with scenarios {
   model = "size 3 2 1\nblock 10 10 10\nslope three\n-1 -1 -1\n-1 ~ -1\n"
   expect_report("--no-maps", model, """
-    Level  Old blocks  Old value  New blocks  New value  Added  Dropped  Difference
+    {heading}
         1           0       0.00           0       0.00      0        0        0.00
     Total           0       0.00           0       0.00      0        0        0.00
 
@@ -268,7 +253,7 @@ test "vertical walls are warned of even if nothing is dug" with scenarios {
 test "vertical walls are warned of before a model that's too narrow" with scenarios {
   model = "size 4 2 2\nslope three\n-1 -1 -1 -1\n-1 -1 -1 -1\n7 2 2 -1\n-1 5 -1 -1\n"
   expect_report("--no-maps", model, """
-    Level  Old blocks  Old value  New blocks  New value  Added  Dropped  Difference
+    {heading}
         1           3      -3.00           3      -3.00      0        0        0.00
         2           1       5.00           1       5.00      0        0        0.00
     Total           4       2.00           4       2.00      0        0        0.00
@@ -319,10 +304,9 @@ test "at 45 degrees, a cone of cubes is round" with scenarios {
            .......  .......  .......
            .......  .......  .......
 
-    Pits:        $ ore dug   # waste dug   o ore left   . waste left   X protected
-    Difference:  + new only  - old only    = both       . neither
+    {legend}
 
-    Level  Old blocks  Old value  New blocks  New value  Added  Dropped  Difference
+    {heading}
         1          29     -29.00          29     -29.00      0        0        0.00
         2          13     -13.00          13     -13.00      0        0        0.00
         3           5      -5.00           5      -5.00      0        0        0.00
@@ -355,10 +339,9 @@ test "a cross-section's walls are flatter in the weathered rock" with scenarios 
         4  ..o.#....  ..o.#....  ....=....
         5  ....$....  ....$....  ....=....
 
-    Pits:        $ ore dug   # waste dug   o ore left   . waste left   X protected
-    Difference:  + new only  - old only    = both       . neither
+    {legend}
 
-    Level  Old blocks  Old value  New blocks  New value  Added  Dropped  Difference
+    {heading}
         1           9      -9.00           9      -9.00      0        0        0.00
         2           5      -5.00           5      -5.00      0        0        0.00
         3           3      -3.00           3      -3.00      0        0        0.00
@@ -417,10 +400,9 @@ test "each side has its own angle, on blocks that aren't cubes" with scenarios {
            .......  .......  .......
            .......  .......  .......
 
-    Pits:        $ ore dug   # waste dug   o ore left   . waste left   X protected
-    Difference:  + new only  - old only    = both       . neither
+    {legend}
 
-    Level  Old blocks  Old value  New blocks  New value  Added  Dropped  Difference
+    {heading}
         1          10     -10.00          10     -10.00      0        0        0.00
         2           2      -2.00           2      -2.00      0        0        0.00
         3           1      40.00           1      40.00      0        0        0.00
@@ -448,10 +430,9 @@ test "a block exactly on the outline is required, once the setback is rounded" w
         2  ..........  .####.....  .++++.....
         3  ..oo...o..  ..$$...o..  ..++......
 
-    Pits:        $ ore dug   # waste dug   o ore left   . waste left   X protected
-    Difference:  + new only  - old only    = both       . neither
+    {legend}
 
-    Level  Old blocks  Old value  New blocks  New value  Added  Dropped  Difference
+    {heading}
         1           0       0.00           6      -6.00      6        0       -6.00
         2           0       0.00           4      -4.00      4        0       -4.00
         3           0       0.00           2      12.00      2        0      +12.00
@@ -495,10 +476,9 @@ test "a cone takes in what its blocks require, beyond its own outline" with scen
            .$.      .$.      .=.
            ...      ...      ...
 
-    Pits:        $ ore dug   # waste dug   o ore left   . waste left   X protected
-    Difference:  + new only  - old only    = both       . neither
+    {legend}
 
-    Level  Old blocks  Old value  New blocks  New value  Added  Dropped  Difference
+    {heading}
         1           9      -9.00           9      -9.00      0        0        0.00
         2           3      -3.00           3      -3.00      0        0        0.00
         3           1      20.00           1      20.00      0        0        0.00
@@ -519,7 +499,7 @@ test "`block` changes nothing under a pattern" with scenarios {
     """
 
   expect_report("--no-maps", model, """
-    Level  Old blocks  Old value  New blocks  New value  Added  Dropped  Difference
+    {heading}
         1           3      -3.00           3      -3.00      0        0        0.00
         2           1       8.00           1       8.00      0        0        0.00
     Total           4       5.00           4       5.00      0        0        0.00
@@ -563,10 +543,9 @@ test "a hillside's air is drawn as `~`, and isn't counted" with scenarios {
         3  ...###...  ...###...  ...===...
         4  ....$....  ....$....  ....=....
 
-    Pits:        $ ore dug   # waste dug   o ore left   . waste left   X protected   ~ air
-    Difference:  + new only  - old only    = both       . neither
+    {legend_with_air}
 
-    Level  Old blocks  Old value  New blocks  New value  Added  Dropped  Difference
+    {heading}
         1           1      -1.00           1      -1.00      0        0        0.00
         2           3      -3.00           3      -3.00      0        0        0.00
         3           3      -3.00           3      -3.00      0        0        0.00
@@ -593,10 +572,9 @@ test "`0` beside air is still rock, and is counted when it's dug" with scenarios
         2  ..$....  ..$....  ..=....
         3  .......  .......  .......
 
-    Pits:        $ ore dug   # waste dug   o ore left   . waste left   X protected   ~ air
-    Difference:  + new only  - old only    = both       . neither
+    {legend_with_air}
 
-    Level  Old blocks  Old value  New blocks  New value  Added  Dropped  Difference
+    {heading}
         1           2       0.00           2       0.00      0        0        0.00
         2           1       4.00           1       4.00      0        0        0.00
         3           0       0.00           0       0.00      0        0        0.00
@@ -624,10 +602,9 @@ test "a level that's all air keeps its maps and its figures" with scenarios {
         3  .......X  ..####.X  ..++++..
         4  ...oo...  ...$$...  ...++...
 
-    Pits:        $ ore dug   # waste dug   o ore left   . waste left   X protected   ~ air
-    Difference:  + new only  - old only    = both       . neither
+    {legend_with_air}
 
-    Level  Old blocks  Old value  New blocks  New value  Added  Dropped  Difference
+    {heading}
         1           0       0.00           0       0.00      0        0        0.00
         2           0       0.00           0       0.00      0        0        0.00
         3           0       0.00           4      -8.00      4        0       -8.00
@@ -662,10 +639,9 @@ test "air is drawn in a model of several rows" with scenarios {
            .$.o.    .$.o.    .=...
            .....    .....    .....
 
-    Pits:        $ ore dug   # waste dug   o ore left   . waste left   X protected   ~ air
-    Difference:  + new only  - old only    = both       . neither
+    {legend_with_air}
 
-    Level  Old blocks  Old value  New blocks  New value  Added  Dropped  Difference
+    {heading}
         1           1      -1.00           1      -1.00      0        0        0.00
         2           1       2.50           1       2.50      0        0        0.00
     Total           2       1.50           2       1.50      0        0        0.00
@@ -686,7 +662,7 @@ test "air isn't counted with angles either" with scenarios {
     """
 
   expect_report("--no-maps", model, """
-    Level  Old blocks  Old value  New blocks  New value  Added  Dropped  Difference
+    {heading}
         1           2      -2.00           2      -2.00      0        0        0.00
         2           5      -5.00           5      -5.00      0        0        0.00
         3           1      12.25           1      12.25      0        0        0.00
@@ -709,10 +685,9 @@ test "a model that's all air has no pit" with scenarios {
     Level  Old pit  New pit  Difference
         1  ~~~      ~~~      ...
 
-    Pits:        $ ore dug   # waste dug   o ore left   . waste left   X protected   ~ air
-    Difference:  + new only  - old only    = both       . neither
+    {legend_with_air}
 
-    Level  Old blocks  Old value  New blocks  New value  Added  Dropped  Difference
+    {heading}
         1           0       0.00           0       0.00      0        0        0.00
     Total           0       0.00           0       0.00      0        0        0.00
 
@@ -729,10 +704,9 @@ test "a cone carries on through air, to a cliff that has to come off" with scena
         2  .~~~~    .~~~~    .....
         3  ..o..    ..o..    .....
 
-    Pits:        $ ore dug   # waste dug   o ore left   . waste left   X protected   ~ air
-    Difference:  + new only  - old only    = both       . neither
+    {legend_with_air}
 
-    Level  Old blocks  Old value  New blocks  New value  Added  Dropped  Difference
+    {heading}
         1           0       0.00           0       0.00      0        0        0.00
         2           0       0.00           0       0.00      0        0        0.00
         3           0       0.00           0       0.00      0        0        0.00
@@ -777,7 +751,7 @@ test "a seam under low-grade ore is dug from its richest block in the south-east
   })
 
   expect_report("--no-maps", model, """
-    Level  Old blocks  Old value  New blocks  New value  Added  Dropped  Difference
+    {heading}
         1         256    -128.00         256    -128.00      0        0        0.00
         2         196     -98.00         196     -98.00      0        0        0.00
         3         144     -72.00         144     -72.00      0        0        0.00
@@ -801,7 +775,7 @@ test "a cross-section's seam is dug from its richest block in the east" with sce
   })
 
   expect_report("--no-maps", model, """
-    Level  Old blocks  Old value  New blocks  New value  Added  Dropped  Difference
+    {heading}
         1          40     -20.00          40     -20.00      0        0        0.00
         2          38     -18.00          38     -18.00      0        0        0.00
         3          36     -18.00          36     -18.00      0        0        0.00
@@ -825,7 +799,7 @@ test "a thick seam pays under angles, though none of its cones does" with scenar
   slope = "block 10 10 10\nslope 35\nslope 50 42 48 45 from 3"
   model = model_of(shape, slope, (level, _, _) => if level <= 3 { -1 } else { 2 })
   expect_report("--no-maps", model, """
-    Level  Old blocks  Old value  New blocks  New value  Added  Dropped  Difference
+    {heading}
         1           0       0.00         542    -542.00    542        0     -542.00
         2           0       0.00         438    -438.00    438        0     -438.00
         3           0       0.00         330    -330.00    330        0     -330.00
@@ -844,7 +818,7 @@ test "a deep seam pays in a cross-section, though none of its cones does" with s
   shape = Shape { columns: 40, rows: 1, levels: 14 }
   model = model_of(shape, "slope three", (level, _, _) => if level < 14 { -1 } else { 42 })
   expect_report("--no-maps", model, """
-    Level  Old blocks  Old value  New blocks  New value  Added  Dropped  Difference
+    {heading}
         1           0       0.00          40     -40.00     40        0      -40.00
         2           0       0.00          38     -38.00     38        0      -38.00
         3           0       0.00          36     -36.00     36        0      -36.00
@@ -879,7 +853,7 @@ fn scattered_ore(shape: Shape, slope: Str) -> Text {
 test "scattered ore is dug in shafts, under very flat blocks" with scenarios {
   shape = Shape { columns: 5, rows: 5, levels: 80 }
   expect_report("--no-maps", scattered_ore(shape, "block 25 25 1\nslope 70"), """
-    Level  Old blocks  Old value  New blocks  New value  Added  Dropped  Difference
+    {heading}
         1          24    -106.00          24    -106.00      0        0        0.00
         2          24      35.00          24      35.00      0        0        0.00
         3          22     -47.00          22     -47.00      0        0        0.00
@@ -971,7 +945,7 @@ test "scattered ore is dug in shafts, under very flat blocks" with scenarios {
 test "scattered ore is dug on many thin levels" with scenarios {
   shape = Shape { columns: 8, rows: 8, levels: 40 }
   expect_report("--no-maps", scattered_ore(shape, "block 20 20 2\nslope 70"), """
-    Level  Old blocks  Old value  New blocks  New value  Added  Dropped  Difference
+    {heading}
         1          53     -96.00          53     -96.00      0        0        0.00
         2          52      84.00          52      84.00      0        0        0.00
         3          51     130.00          51     130.00      0        0        0.00
@@ -1023,7 +997,7 @@ test "scattered ore is dug on many thin levels" with scenarios {
 test "scattered ore shares its cover, where the cones are wider" with scenarios {
   shape = Shape { columns: 12, rows: 12, levels: 14 }
   expect_report("--no-maps", scattered_ore(shape, "block 10 10 2.5\nslope 55"), """
-    Level  Old blocks  Old value  New blocks  New value  Added  Dropped  Difference
+    {heading}
         1          98     100.00         104      70.00      6        0      -30.00
         2          83     539.00          91     499.00      8        0      -40.00
         3          71     417.00          80     372.00      9        0      -45.00
@@ -1088,10 +1062,9 @@ test "scattered ore is dug in a cross-section with air and protected ground" wit
        15  o....#......o...o.............  o....#......o...o.............  .....=........................
        16  .....$............o...oo.o..o.  .....$............o...oo.o..o.  .....=........................
 
-    Pits:        $ ore dug   # waste dug   o ore left   . waste left   X protected   ~ air
-    Difference:  + new only  - old only    = both       . neither
+    {legend_with_air}
 
-    Level  Old blocks  Old value  New blocks  New value  Added  Dropped  Difference
+    {heading}
         1          14      37.00          14      37.00      0        0        0.00
         2          15     -13.00          15     -13.00      0        0        0.00
         3          16     170.00          16     170.00      0        0        0.00
