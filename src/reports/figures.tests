@@ -1,6 +1,6 @@
 // The table of figures, and the sentence under it.
-import server/scenarios { run_command }
-import ./helpers { figures_for, with_tool }
+import server/scenarios { CommandResult, run_command }
+import ./helpers { expect_report, figures_for, with_tool }
 
 test "the last line says when there's nothing to gain" with scenarios {
   with_tool(() => {
@@ -31,5 +31,28 @@ test "amounts at the limit on money are printed to the cent" with scenarios {
       "",
       "The new pit is worth 0.01, which is 0.01 more than the old pit.",
     ]
+  })
+}
+
+test "the table widens for a model that's just within the limit on money" with scenarios {
+  model = "size 3 1 2\nslope three\n-0.01 -0.02 -0.04\n0 92233720368547758.00 0\n"
+  expect_report("--no-maps", model, """
+    Level  Old blocks                  Old value  New blocks                  New value  Added  Dropped  Difference
+        1           3                      -0.07           3                      -0.07      0        0        0.00
+        2           1  92,233,720,368,547,758.00           1  92,233,720,368,547,758.00      0        0        0.00
+    Total           4  92,233,720,368,547,757.93           4  92,233,720,368,547,757.93      0        0        0.00
+
+    The new pit is worth 92,233,720,368,547,757.93, which is the same as the old pit.
+
+    """)
+}
+
+test "a model that's a cent over the limit on money exits with 1" with scenarios {
+  model = "size 3 1 2\nslope three\n-0.01 -0.02 -0.05\n0 92233720368547758.00 0\n"
+  with_tool(() => {
+    expect run_command("--no-maps", input: model) == CommandResult {
+      exit_code: 1,
+      stderr: "pit: line 4: the profits and costs are too large to add up exactly\n",
+    }
   })
 }
