@@ -2,12 +2,7 @@
 # Runs the built program, $PROGRAM, on two million blocks with angles, in models whose best pit is
 # known.
 set -eu
-
-# Fails if either process is too slow, or if the figures for the file `model` aren't these.
-expect_total() {
-  (ulimit -t 90 && exec "$PROGRAM" --no-maps model) > out
-  test "$(grep '^Total' out | tr -s ' ')" = "Total $1"
-}
+. "$(dirname "$0")/helpers.sh"
 
 # One rich block lies under 49 levels of waste, and another too near the side. At 45 degrees on
 # cubes, the cone has the 126,634 points that are within n of the middle, for each n up to 49.
@@ -22,8 +17,9 @@ awk 'BEGIN {
     print ""
   }
 }' > model
+dig_within 90
 expect_total '126,634 73,367.00 126,634 73,367.00 0 0 0.00'
-test "$(tail -n 1 out)" = 'Warning: the model is too narrow to reach 1 ore block, worth 200,000.00.'
+expect_unreached '1 ore block, worth 200,000.00'
 
 # A flat seam lies under tall blocks. The setback is 34,641 millimetres, so each ore block requires
 # 949 others. The 17 blocks along each side can't be reached, and the rock above those is free. So
@@ -40,12 +36,14 @@ awk 'BEGIN {
   for (row = 0; row < 1000; row++) print (row < 17 || row >= 983 ? free : waste)
   for (row = 0; row < 1000; row++) print ore
 }' > model
+dig_within 90
 expect_total '0 0.00 1,932,880 3,545,992.80 1,932,880 0 +3,545,992.80'
-test "$(tail -n 1 out)" = 'Warning: the model is too narrow to reach 66,844 ore blocks, worth 320,851.20.'
+expect_unreached '66,844 ore blocks, worth 320,851.20'
 
 # With air in place of the free rock, the pit is worth the same, but has just 966 by 966 blocks on
 # each level.
 sed 's/ 0/ ~/g' model > with_air
 mv with_air model
+dig_within 90
 expect_total '0 0.00 1,866,312 3,545,992.80 1,866,312 0 +3,545,992.80'
-test "$(tail -n 1 out)" = 'Warning: the model is too narrow to reach 66,844 ore blocks, worth 320,851.20.'
+expect_unreached '66,844 ore blocks, worth 320,851.20'

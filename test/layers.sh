@@ -2,15 +2,7 @@
 # Runs the built program, $PROGRAM, on thick layers of ore and waste, where the minimum cut has to
 # move a lot of money a long way.
 set -eu
-
-# Leaves the figures for the file `model` in `out`, or fails if either process takes this many seconds.
-dig_within() {
-  (ulimit -t "$1" && exec "$PROGRAM" --no-maps model) > out
-}
-
-expect_total() {
-  test "$(grep '^Total' out | tr -s ' ')" = "Total $1"
-}
+. "$(dirname "$0")/helpers.sh"
 
 # Takes the size, the slope, how many levels of air and of waste there are, and the ore below them.
 write_layers() {
@@ -39,8 +31,7 @@ expect_total '0 0.00 1,103,222 60,424.00 1,103,222 0 +60,424.00'
 # Draws a deep model with or without air, whose ore is thin or thick, and pays for its cover from
 # just once to four times over.
 draw_layers() {
-  awk -v state="$1" '
-    function below(limit) { state = state * 48271 % 2147483647; return state % limit }
+  awk -v state="$1" "$awk_random"'
     BEGIN {
       split("three 45 nine five", slopes)
       slope = slopes[1 + state % 4]

@@ -2,16 +2,7 @@
 # Runs the built program, $PROGRAM, on long, shallow seams. Each takes well under a second, but
 # would take minutes if the time grew with the square of its length.
 set -eu
-
-# Leaves the figures for the file `seam` in `out`, or fails if either process is too slow.
-dig_in_time() {
-  (ulimit -t 10 && exec "$PROGRAM" --no-maps seam) > out
-}
-
-expect_total() {
-  dig_in_time
-  test "$(grep '^Total' out | tr -s ' ')" = "Total $1"
-}
+. "$(dirname "$0")/helpers.sh"
 
 # Writes a cross-section of ore under a level of waste. Its last ore block has a value of its own.
 write_section() {
@@ -23,23 +14,24 @@ write_section() {
     printf "\n0 "
     for (column = 3; column < columns; column++) printf "%s ", ore
     print last_ore, 0
-  }' > seam
+  }' > model
 }
 
 # Each cone pays only after the one to its right has been dug.
 write_section -1 1.5 4
+dig_within 10
 expect_total '399,998 99,999.50 399,998 99,999.50 0 0 0.00'
 
 # Each ore block has a cent to spare, and the minimum cut has to carry them all to the two ends.
 write_section -10000 10000.01 10000.01
+dig_within 10
 expect_total '0 0.00 0 0.00 0 0 0.00'
 
 # Writes a strip with room for one line of ore, which pays for its cover if the cone beside it has
 # been dug. The digging can only start from one or two rich blocks. The seed picks their places, the
 # slope, the depth, and whether the strip runs along the rows or the columns.
 write_strip() {
-  awk -v state="$1" '
-    function below(limit) { state = state * 48271 % 2147483647; return state % limit }
+  awk -v state="$1" "$awk_random"'
     BEGIN {
       split("three five nine", slopes)
       slope = slopes[1 + state % 3]
@@ -61,13 +53,13 @@ write_strip() {
         }
         print ""
       }
-    }' > seam
+    }' > model
 }
 
 # Wherever the old method starts, it has to dig the whole seam in time, as the new one does.
 for seed in $(seq 24); do
   write_strip "$seed"
-  echo "seed $seed:" $(head -n 2 seam)
-  dig_in_time
+  echo "seed $seed:" $(head -n 2 model)
+  dig_within 10
   grep -q 'which is the same as the old pit' out
 done

@@ -2,16 +2,7 @@
 # Runs the built program, $PROGRAM, on deep models that the old method has to go round many times,
 # since each cone only pays once a later one has been dug.
 set -eu
-
-# Leaves the figures for the file `model` in `out`, or fails if either process takes this many seconds.
-dig_within() {
-  (ulimit -t "$1" && exec "$PROGRAM" --no-maps model) > out
-}
-
-expect_total() {
-  dig_within 20
-  test "$(grep '^Total' out | tr -s ' ')" = "Total $1"
-}
+. "$(dirname "$0")/helpers.sh"
 
 # A seam lies under low-grade ore, and the digging can only start in the south-east.
 awk 'BEGIN {
@@ -25,6 +16,7 @@ awk 'BEGIN {
     print ""
   }
 }' > model
+dig_within 20
 expect_total '1,181,700 20,420,352.00 1,181,700 20,420,352.00 0 0 0.00'
 
 # In this cross-section it starts in the east, and gets one column farther in each round.
@@ -40,14 +32,14 @@ awk 'BEGIN {
     print ""
   }
 }' > model
+dig_within 20
 expect_total '750,500 426,000.00 750,500 426,000.00 0 0 0.00'
 
 # Writes a seam whose blocks each pay for the edge of a cone, and one of which, near a corner, pays
 # for a whole cone. The seed picks the shape, the slope and the ore above. If `is_turned` is 1, it's
 # the same ground from the opposite corner.
 write_seam() {
-  awk -v state="$1" -v is_turned="$2" '
-    function below(limit) { state = state * 48271 % 2147483647; return state % limit }
+  awk -v state="$1" -v is_turned="$2" "$awk_random"'
     BEGIN {
       split("nine five 45 three 48", slopes)
       slope = slopes[1 + state % 5]
