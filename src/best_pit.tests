@@ -1,4 +1,5 @@
-import ./samples { Kind, at_the_limit, cents_of, marginal_model, medium_model, section }
+import ./plain_rules { cents_of }
+import ./samples { Kind, at_the_limit, marginal_model, medium_model, section }
 
 fn shared_cost() -> Model { section(["-1 -1 -1 -1", "0 2.5 2.5 0"]) }
 

@@ -1,6 +1,7 @@
 import ./angles { Angles, BlockSize, Walls }
 import ./model { Block, Shape }
-import ./samples { medium_model, plain_cone, plain_outline }
+import ./plain_rules { plain_cone, plain_outline }
+import ./samples { medium_model }
 
 fn places_in(strips: [Strip]) -> List<Place> {
   strips.flat_map(strip => List.filled_by(strip.last - strip.first + 1, passed => {

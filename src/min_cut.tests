@@ -2,9 +2,10 @@ import graph
 import random
 import ./links { Way }
 import ./model { Shape }
+import ./plain_rules { cents_of, required_above }
 import ./samples {
-  Kind, at_the_limit, cents_of, drawn, marginal_model, medium_model, random_model, required_above,
-  scattered_model, section, sparse_model, tall_model, with_air, with_nugget,
+  Kind, at_the_limit, drawn, marginal_model, medium_model, random_model, scattered_model, section,
+  sparse_model, tall_model, with_air, with_nugget,
 }
 
 fn best_pit(levels: [Str]) -> Text {

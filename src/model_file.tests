@@ -1,4 +1,5 @@
-import ./samples { Kind, at_the_limit, medium_model, with_air, written }
+import ./samples { Kind, at_the_limit, medium_model, with_air }
+import ./untidy_file { written }
 
 const sample = "# Two levels\nsize 3 1 2\nslope three\n\n-1 X 0.5  # the top\n2.25\t-3 x\n"
 

@@ -1,8 +1,9 @@
 // These tests call the real C code, in its sandbox.
 import ./model_file
+import ./plain_rules { cents_of, required_above }
 import ./samples {
-  Kind, at_the_limit, cents_of, drawn, marginal_model, medium_model, required_above, section,
-  sparse_model, spreading_model, tall_model, with_air,
+  Kind, at_the_limit, drawn, marginal_model, medium_model, section, sparse_model, spreading_model,
+  tall_model, with_air,
 }
 
 fn old_pit(levels: [Str]) -> Text {

@@ -1,4 +1,5 @@
-import ./samples { medium_model, plain_outline }
+import ./plain_rules { plain_outline }
+import ./samples { medium_model }
 
 test "an outline has the places that the plain rule requires" (seed: u64) {
   model = medium_model(:angles, seed)

@@ -1,7 +1,8 @@
 import sim
 import ./angles { Angles, BlockSize, Walls }
 import ./old_module
-import ./samples { Kind, cents_of, medium_model, required_above, section, with_air }
+import ./plain_rules { cents_of, required_above }
+import ./samples { Kind, medium_model, section, with_air }
 
 // Judges a pit that's drawn with a # for each dug block.
 fn value_of(model: Model, picture: Str) -> Money? {

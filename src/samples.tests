@@ -1,8 +1,9 @@
-// Models for the tests to share, and a plain version of the slope rule to judge pits by.
+// Models for the tests to share.
 import random
 import ./angles { Angle, Angles, BlockSize, Length, Walls, Zone }
 import ./model { Block, Extent, Model, Money, Place, Shape, Slope }
 import ./model_file
+import ./plain_rules { plain_cone }
 
 // A model with one row on each level, such as `section(["-1 -1 -1", "0 5 0"])`.
 pub fn section(levels: [Str]) -> Model {
@@ -270,225 +271,4 @@ pub fn at_the_limit(model: Model, seed: u64) -> Model {
   })
 
   Model.of(model.shape, model.slope, blocks) else panic("the limit itself is allowed")
-}
-
-fn pick(edit rng: random.Rng, choices: [Str]) -> Text { choices[rng.below(choices.size)] }
-
-fn written_block(block: Block, edit rng: random.Rng) -> Text {
-  if block is :air { return "~" }
-  :rock(value) = block else return pick(edit rng, ["X", "x"])
-  cents = value.units.abs()
-  sign = if value < 0 { "-" } else { pick(edit rng, ["", "", "+"]) }
-  digits = "{cents / 100}.{(cents % 100).zero_pad(2)}"
-  sign + pick(edit rng, [digits, digits.without_trailing_zeros()])
-}
-
-fn written_walls(walls: Walls, edit rng: random.Rng) -> Text {
-  sides = [walls.north, walls.east, walls.south, walls.west].map(
-    angle => angle.text().without_trailing_zeros()
-  )
-  if sides.all(side => side == sides[0]) and rng.below(4) > 0 { sides[0] } else { sides.join(" ") }
-}
-
-fn slope_lines(slope: Slope, edit rng: random.Rng) -> List<Text> {
-  match slope {
-    :pattern(pattern) if rng.below(4) == 0 => ["block 1 100 2.5", "slope {pattern.name}"]
-    :pattern(pattern) => ["slope {pattern.name}"]
-    :angles(Angles { block, top, deeper }) => {
-      var lines: List<Text> = [
-        "block {block.west_to_east} {block.north_to_south}\t{block.height}",
-        " slope {written_walls(top, edit rng)}",
-      ]
-      for zone in deeper {
-        lines.push("slope {written_walls(zone.walls, edit rng)}  from {zone.first_level + 1}")
-      }
-
-      lines
-    }
-  }
-}
-
-// A model's file, laid out as untidily as README.md allows. The comments look like blocks.
-pub fn written(model: Model, seed: u64) -> Text {
-  Shape { columns, rows, levels } = model.shape
-  var rng = random.new(seed)
-  var lines: List<Text> = ["size {columns} {rows} {levels}"]
-  lines.append(slope_lines(model.slope, edit rng))
-  for row in model.blocks.chunks(columns) {
-    var line = pick(edit rng, ["", " ", "\t"])
-    for column, block in row {
-      if column > 0 { line.add(pick(edit rng, [" ", " ", "   ", "\t"])) }
-      line.add(written_block(block, edit rng))
-    }
-
-    lines.push(line)
-  }
-
-  var text = ""
-  for line in lines {
-    text.add(pick(edit rng, ["", "", "\n", " \t\r\n", "# 9 X 9\n", "  # 9 # 9\n"]))
-    text.add(line)
-    text.add(pick(edit rng, ["\n", "\r\n", " \n", "#X\n", " # 9 # 9\n"]))
-  }
-
-  text
-}
-
-// The reaches to the north, east, south and west, in millimetres.
-fn plain_reaches(angles: Angles, lower: Int, upper: Int) -> List<Int> {
-  var reaches = List.filled(4, 0), walls = angles.top
-  for level in 0..lower {
-    for zone in angles.deeper {
-      if zone.first_level == level { walls = zone.walls }
-    }
-
-    if level < upper { continue }
-    for side, angle in [walls.north, walls.east, walls.south, walls.west] {
-      setback = F64(angles.block.height.units) / (F64(angle.units) / 10.0).to_radians().tan()
-      reaches[side] += setback.round().to_int() else panic("a setback is less than 600 metres")
-    }
-  }
-
-  reaches
-}
-
-// Where the places that a block requires on a higher level are, in rows to its south and columns to
-// its east. They may be outside the model.
-pub fn plain_outline(model: Model, lower: Int, upper: Int) -> List<(Int, Int)> {
-  var offsets = List<(Int, Int)>()
-  match model.slope {
-    :pattern(pattern) => for down in -1..=1 {
-      for across in -1..=1 {
-        if pattern is :three and down != 0 { continue }
-        if pattern is :five and down != 0 and across != 0 { continue }
-        if upper == lower - 1 { offsets.push((down, across)) }
-      }
-    }
-    :angles(angles) => {
-      [north, east, south, west] = plain_reaches(angles, lower, upper) else panic("there are four")
-      (length, width) = (angles.block.west_to_east.units, angles.block.north_to_south.units)
-      for down in -(north / width)..=south / width {
-        for across in -(west / length)..=east / length {
-          if model.shape.rows == 1 and down != 0 { continue }
-          (x, a) = (i128(across * length), i128(if across > 0 { east } else { west }))
-          (y, b) = (i128(down * width), i128(if down > 0 { south } else { north }))
-          if x * x * b * b + y * y * a * a <= a * a * b * b { offsets.push((down, across)) }
-        }
-      }
-    }
-  }
-
-  offsets
-}
-
-// The blocks that each block requires directly, or none if it's protected or too near a side.
-fn directly_above(model: Model) -> List<List<Int>?> {
-  Shape { columns, rows, levels } = model.shape
-  var required = List<List<Int>?>()
-  for level in 0..levels {
-    outlines = List.filled_by(level, upper => plain_outline(model, level, upper))
-    for spot in 0..rows * columns {
-      var uppers = List<Int>(), is_allowed = model.blocks[required.size] is not :protected
-      for upper, offsets in outlines {
-        for (down, across) in offsets {
-          (row, column) = (spot / columns + down, spot % columns + across)
-          if not (0 <= row < rows and 0 <= column < columns) { is_allowed = false }
-          if not is_allowed { break }
-          uppers.push((upper * rows + row) * columns + column)
-        }
-      }
-
-      required.push(if is_allowed { uppers } else { none })
-    }
-  }
-
-  required
-}
-
-// Replaces any air among some blocks with what that air requires.
-fn past_air(model: Model, required: [List<Int>?], uppers: [Int]) -> List<Int>? {
-  var ground = Set<Int>()
-  for upper in uppers {
-    if model.blocks[upper] is :air { ground.extend(try required[upper]) } else { ground.add(upper) }
-  }
-
-  ground.keys()
-}
-
-// The ground that each block requires, directly or through air, or none for one that may never be
-// dug. So the plain versions never dig air, even for a moment.
-pub fn required_above(model: Model) -> List<List<Int>?> {
-  var required = List<List<Int>?>()
-  for direct in directly_above(model) {
-    required.push(if direct is some(uppers) { past_air(model, required, uppers) } else { none })
-  }
-
-  for index, block in model.blocks {
-    if block is :air { required[index] = none }
-  }
-
-  required
-}
-
-// Follows everything that a block on this level requires up to the surface, through the ground
-// outside the model too. The block is at row 0 and column 0. To bound the work, ground that's
-// farther than just outside the model, wherever the block is, isn't followed.
-pub fn plain_cone(model: Model, level: Int) -> List<Place> {
-  Shape { columns, rows, .. } = model.shape
-  var layers = List.filled(level + 1, Set<(Int, Int)>()), cone = List<Place>()
-  layers[level].add((0, 0))
-  for lower in reverse 0..=level {
-    layer = layers[lower].keys()
-    cone.extend(layer.map(((row, column)) => Place { level: lower, row, column }))
-    for upper in 0..lower {
-      for (down, across) in plain_outline(model, lower, upper) {
-        for (row, column) in layer {
-          if (row + down).abs() <= rows and (column + across).abs() <= columns {
-            layers[upper].add((row + down, column + across))
-          }
-        }
-      }
-    }
-  }
-
-  cone
-}
-
-// Whether some of a block's cone is outside the model, and none of it is protected.
-fn is_blocked_only_by_the_side(model: Model, block: Int, cone: [Place]) -> Bool {
-  Shape { columns, rows, .. } = model.shape
-  var is_outside = false
-  for offset in cone {
-    (row, column) = (block / columns % rows + offset.row, block % columns + offset.column)
-    if not (0 <= row < rows and 0 <= column < columns) {
-      is_outside = true
-    } else if model.blocks[(offset.level * rows + row) * columns + column] is :protected {
-      return false
-    }
-  }
-
-  is_outside
-}
-
-// The cents in each block that counts toward the warning that the model is too narrow.
-pub fn unreached_amounts(model: Model) -> List<Int> {
-  cones = List.filled_by(model.shape.levels, level => plain_cone(model, level))
-  var amounts = List<Int>()
-  for index, block in model.blocks {
-    cone = cones[index / (model.shape.rows * model.shape.columns)]
-    if block is :rock(value) and value > 0 and is_blocked_only_by_the_side(model, index, cone) {
-      amounts.push(value.units)
-    }
-  }
-
-  amounts
-}
-
-pub fn cents_of(model: Model, dug: [Bool]) -> Int {
-  var cents = 0
-  for index, block in model.blocks {
-    if dug[index] and block is :rock(value) { cents += value.units }
-  }
-
-  cents
 }

@@ -1,5 +1,6 @@
 import random
-import ./samples { Kind, medium_model, plain_cone }
+import ./plain_rules { plain_cone }
+import ./samples { Kind, medium_model }
 
 test "a block is shaded if its cone has standing ground in it" (kind: Kind, seed: u64) {
   model = medium_model(kind, seed)

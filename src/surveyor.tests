@@ -1,7 +1,7 @@
 // Reads what the command prints as a surveyor would, and judges it against the model. None of the
 // code that finds, counts or draws a pit is used here.
 import ./model { Model }
-import ./samples { plain_outline, required_above, unreached_amounts }
+import ./plain_rules { plain_outline, required_above, unreached_amounts }
 
 // The marks of the three maps, each in reading order.
 data Maps { old_pit: Text = "", new_pit: Text = "", difference: Text = "" }

@@ -2,7 +2,8 @@ import random
 import ./best_pit
 import ./model { Block, Pattern, Shape }
 import ./model_file
-import ./samples { Kind, at_the_limit, medium_model, section, unreached_amounts, with_air }
+import ./plain_rules { unreached_amounts }
+import ./samples { Kind, at_the_limit, medium_model, section, with_air }
 
 test "ore counts if its cone leaves the model on any level" {
   expect find(section(["1 2 4 8 16", "0 0 0 0 0", "0 0 0 0 0"])) == UnreachedOre {}

@@ -3,10 +3,9 @@ import server/scenarios { run_command }
 import ../min_cut
 import ../model { Model, Shape }
 import ../old_module
-import ../samples {
-  Kind, at_the_limit, marginal_model, medium_model, random_model, with_air, written,
-}
+import ../samples { Kind, at_the_limit, marginal_model, medium_model, random_model, with_air }
 import ../surveyor { PrintedPits }
+import ../untidy_file { written }
 import ./helpers { with_tool }
 
 // Takes a model from its file to the printed page, which has to show each method's own pit.
