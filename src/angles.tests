@@ -1,3 +1,5 @@
+import ./samples { all_round }
+
 test "a setback is rounded to the nearest millimetre" {
   expect setback(10, 45) == 10_000
   expect setback(10, 60) == 5_774   // It's 5,773.503.
@@ -35,10 +37,6 @@ test "every height and angle gives the setback that 24 digits do" {
 
     expect mistakes == 0
   }
-}
-
-fn all_round(angle: Angle) -> Walls {
-  Walls { north: angle, east: angle, south: angle, west: angle }
 }
 
 test "a zone holds from its level until the next one starts" {

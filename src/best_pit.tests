@@ -1,3 +1,4 @@
+import ./pictures { dug_in }
 import ./plain_rules { cents_of }
 import ./samples { Kind, at_the_limit, marginal_model, medium_model, section }
 
@@ -9,7 +10,7 @@ fn is_certified(picture: Str, payments: [(Size, Size, Int)]) -> Bool {
 
 fn is_certified_in(model: Model, picture: Str, payments: [(Size, Size, Int)]) -> Bool {
   cut = Cut {
-    dug: picture.replace(" ", "").bytes.map(mark => mark == '#'),
+    dug: dug_in(picture),
     payments: payments.map(((payer, payee, cents)) => Payment { payer, payee, cents }),
   }
 

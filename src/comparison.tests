@@ -1,5 +1,6 @@
 import ./old_module { OldModule }
-import ./samples { Kind, drawn, medium_model, section }
+import ./pictures { drawn }
+import ./samples { Kind, medium_model, section }
 
 test "the new pit gains the ore that shares a cost" {
   comparison = Comparison.of(section(["-1 -1 -1 -1 2", "0 2.5 2.5 0 0"]))

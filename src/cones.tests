@@ -1,7 +1,7 @@
-import ./angles { Angles, BlockSize, Walls }
-import ./model { Block, Shape }
+import ./angles { Angles, BlockSize }
+import ./model { Shape }
 import ./plain_rules { plain_cone, plain_outline }
-import ./samples { medium_model }
+import ./samples { all_round, medium_model, uniform_model }
 
 fn places_in(strips: [Strip]) -> List<Place> {
   strips.flat_map(strip => List.filled_by(strip.last - strip.first + 1, passed => {
@@ -13,11 +13,7 @@ fn places_in(strips: [Strip]) -> List<Place> {
 fn roomy_model(seed: u64) -> Model {
   model = medium_model(:angles, seed)
   shape = Shape { ..model.shape, columns: 17, rows: if model.shape.rows == 1 { 1 } else { 15 } }
-  Model.of(
-    shape,
-    model.slope,
-    List.filled(shape.columns * shape.rows * shape.levels, Block.rock(0)),
-  ) else panic("there's a block for each place")
+  uniform_model(shape, model.slope, :rock(0))
 }
 
 test "a cone's floor has the lowest block of each stack, once" (seed: u64) {
@@ -62,16 +58,11 @@ test "a level has a cone if any of its blocks keeps within the sides" (seed: u64
 }
 
 test "at 45 degrees, nine levels of cubes take just 25 steps" {
-  walls = Walls { north: 45, east: 45, south: 45, west: 45 }
   angles = Angles {
     block: BlockSize { west_to_east: 10, north_to_south: 10, height: 10 },
-    top: walls,
+    top: all_round(45),
   }
 
-  model = Model.of(
-    Shape { columns: 19, rows: 19, levels: 10 },
-    :angles(angles),
-    List.filled(3610, Block.rock(0)),
-  ) else panic("there's a block for each place")
+  model = uniform_model(Shape { columns: 19, rows: 19, levels: 10 }, :angles(angles), :rock(0))
   expect places_in(by_level(model)[9].steps).size == 25
 }

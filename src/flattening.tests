@@ -2,7 +2,7 @@ import random
 import ./angles { Angle, Walls }
 import ./best_pit
 import ./model_file
-import ./samples { marginal_model, medium_model, with_air }
+import ./samples { marginal_model, medium_model, model_of, with_air }
 
 fn flattened(walls: Walls, edit rng: random.Rng) -> Walls {
   var flat = walls
@@ -26,8 +26,7 @@ test "flattening one wall of one zone never raises the new pit's value" (seed: u
   edit walls = if zone == 0 { changed.top } else { changed.deeper[zone - 1].walls }
   walls = flattened(walls, edit rng)
 
-  flat =
-    Model.of(steep.shape, :angles(changed), steep.blocks) else panic("only the slope has changed")
+  flat = model_of(steep.shape, :angles(changed), steep.blocks)
   expect best_pit.find(flat).value <= best_pit.find(steep).value
 }
 

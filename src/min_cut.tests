@@ -2,9 +2,10 @@ import graph
 import random
 import ./links { Way }
 import ./model { Shape }
+import ./pictures { drawn }
 import ./plain_rules { cents_of, required_above }
 import ./samples {
-  Kind, at_the_limit, drawn, marginal_model, medium_model, random_model, scattered_model, section,
+  Kind, at_the_limit, marginal_model, medium_model, random_model, scattered_model, section,
   sparse_model, tall_model, with_air, with_nugget,
 }
 

@@ -1,8 +1,8 @@
 import ./angles { BlockSize, Walls, Zone }
+import ./samples { all_round, uniform_model }
 
 fn waste(columns: Extent, rows: Extent, levels: Extent, slope: Slope) -> Model {
-  blocks = List.filled(columns * rows * levels, Block.rock(-1))
-  Model.of(Shape { columns, rows, levels }, slope, blocks) else panic("the blocks fill the shape")
+  uniform_model(Shape { columns, rows, levels }, slope, :rock(-1))
 }
 
 fn off_limits(model: Model) -> List<Int> {
@@ -101,7 +101,7 @@ test "each quarter of an outline has its own two reaches" {
 }
 
 test "a reach adds up the setbacks of the levels above the block, and not its own" {
-  steep = Walls { north: 85, east: 85, south: 85, west: 85 }
+  steep = all_round(85)
   deeper: List<Zone> = [
     Zone { first_level: 1, walls: lopsided },
     Zone { first_level: 2, walls: steep },

@@ -1,8 +1,9 @@
 // These tests call the real C code, in its sandbox.
 import ./model_file
+import ./pictures { drawn }
 import ./plain_rules { cents_of, required_above }
 import ./samples {
-  Kind, at_the_limit, drawn, marginal_model, medium_model, section, sparse_model, spreading_model,
+  Kind, at_the_limit, marginal_model, medium_model, section, sparse_model, spreading_model,
   tall_model, with_air,
 }
 

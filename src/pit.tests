@@ -1,14 +1,11 @@
 import sim
-import ./angles { Angles, BlockSize, Walls }
+import ./angles { Angles, BlockSize }
 import ./old_module
+import ./pictures { dug_in }
 import ./plain_rules { cents_of, required_above }
-import ./samples { Kind, medium_model, section, with_air }
+import ./samples { Kind, all_round, medium_model, model_of, section, with_air }
 
-// Judges a pit that's drawn with a # for each dug block.
-fn value_of(model: Model, picture: Str) -> Money? {
-  dug = picture.replace(" ", "").bytes.map(mark => mark == '#')
-  Pit.checked(model, dug)?.value
-}
+fn value_of(model: Model, picture: Str) -> Money? { Pit.checked(model, dug_in(picture))?.value }
 
 test "a safe pit is worth the exact sum of its blocks" {
   model = section(["-0.1 -0.2 -0.3 X", "9 0.7 9 9"])
@@ -66,15 +63,13 @@ test "changing one block of a pit is judged as the plain rule judges it" (kind: 
 
 // The setback is 7 metres, so it takes two levels to reach the next column.
 test "with angles, a wall is judged against every level above" {
-  walls = Walls { north: 65, east: 65, south: 65, west: 65 }
   angles = Angles {
     block: BlockSize { west_to_east: 10, north_to_south: 10, height: 15 },
-    top: walls,
+    top: all_round(65),
   }
 
   flat = section(["0 0 0", "0 0 0", "0 9 0"])
-  model =
-    Model.of(flat.shape, :angles(angles), flat.blocks) else panic("only the slope has changed")
+  model = model_of(flat.shape, :angles(angles), flat.blocks)
   expect value_of(model, "### .#. .#.") == 9
   expect value_of(model, each(".#. .#. .#.", "##. .#. .#.", "### ... .#.", "### #.. #..")) is none
 }

@@ -5,21 +5,23 @@ import ./model { Block, Extent, Model, Money, Place, Shape, Slope }
 import ./model_file
 import ./plain_rules { plain_cone }
 
+pub fn model_of(shape: Shape, slope: Slope, take blocks: List<Block>) -> Model {
+  Model.of(shape, slope, blocks) else panic("the blocks fill the shape, within the limit on money")
+}
+
+// A model in which every block is the same.
+pub fn uniform_model(shape: Shape, slope: Slope, block: Block) -> Model {
+  model_of(shape, slope, List.filled(shape.levels * shape.rows * shape.columns, block))
+}
+
+pub fn all_round(angle: Angle) -> Walls {
+  Walls { north: angle, east: angle, south: angle, west: angle }
+}
+
 // A model with one row on each level, such as `section(["-1 -1 -1", "0 5 0"])`.
 pub fn section(levels: [Str]) -> Model {
   columns = levels[0].words().count()
   model_file.parse("size {columns} 1 {levels.size}\nslope three\n{levels.join("\n")}")
-}
-
-// Draws a pit with a # for each block that's dug, and a space between rows.
-pub fn drawn(model: Model, dug: [Bool]) -> Text {
-  var picture = ""
-  for block, is_dug in dug {
-    if block > 0 and block % model.shape.columns == 0 { picture.push(' ') }
-    picture.push(if is_dug { '#' } else { '.' })
-  }
-
-  picture
 }
 
 // Half of the angles are round ones, since those put blocks exactly on an outline.
@@ -32,10 +34,7 @@ fn random_angle(edit rng: random.Rng) -> Angle {
 
 fn random_walls(edit rng: random.Rng) -> Walls {
   sides = List.filled_by(4, _ => random_angle(edit rng))
-  if rng.below(3) == 0 {
-    return Walls { north: sides[0], east: sides[0], south: sides[0], west: sides[0] }
-  }
-
+  if rng.below(3) == 0 { return all_round(sides[0]) }
   Walls { north: sides[0], east: sides[1], south: sides[2], west: sides[3] }
 }
 
@@ -76,9 +75,7 @@ fn Kind.slope(self, levels: Int, seed: u64) -> Slope {
 
 // How many blocks the cone of a block on this level has, without the block itself.
 fn cover_size(shape: Shape, slope: Slope, level: Int) -> Int {
-  blocks = List.filled(shape.levels * shape.rows * shape.columns, Block.rock(0))
-  model = Model.of(shape, slope, blocks) else panic("there's a block for each place")
-  plain_cone(model, level).size - 1
+  plain_cone(uniform_model(shape, slope, :rock(0)), level).size - 1
 }
 
 // The values are small, so that pits often tie, and the seed also decides how rich the ground is.
@@ -93,8 +90,7 @@ pub fn random_model(shape: Shape, kind: Kind, seed: u64) -> Model {
     blocks.push(if is_protected { :protected } else { :rock(Money.units(cents)) })
   }
 
-  Model.of(shape, kind.slope(shape.levels, seed), blocks)
-    else panic("there's a block for each place")
+  model_of(shape, kind.slope(shape.levels, seed), blocks)
 }
 
 // A model of up to 14 by 14 by 7 blocks.
@@ -121,7 +117,7 @@ pub fn marginal_model(kind: Kind, seed: u64) -> Model {
     }
   }
 
-  Model.of(shape, slope, blocks) else panic("there's a block for each place")
+  model_of(shape, slope, blocks)
 }
 
 // A wide, shallow model with lone ore blocks, each of which nearly pays for its cone, or only just
@@ -143,7 +139,7 @@ pub fn sparse_model(kind: Kind, seed: u64) -> Model {
     }
   }
 
-  Model.of(shape, slope, blocks) else panic("there's a block for each place")
+  model_of(shape, slope, blocks)
 }
 
 // A model of tall blocks, whose cones are many columns wide and overlap by all but their edges. Its
@@ -173,7 +169,7 @@ pub fn tall_model(seed: u64) -> Model {
     }
   }
 
-  Model.of(shape, slope, blocks) else panic("there's a block for each place")
+  model_of(shape, slope, blocks)
 }
 
 // A seam under low-grade ore. Each of its blocks pays for about the edge of a cone, and a few pay
@@ -201,7 +197,7 @@ pub fn spreading_model(kind: Kind, seed: u64) -> Model {
     blocks.push(:rock(Money.units(cents)))
   }
 
-  Model.of(shape, slope, blocks) else panic("there's a block for each place")
+  model_of(shape, slope, blocks)
 }
 
 // Ore that's scattered through some 60,000 flat blocks, on hundreds of levels. On average it pays
@@ -210,10 +206,9 @@ pub fn scattered_model(percent: Int, seed: u64) -> Model {
   var rng = random.new(seed), blocks = List<Block>()
   side = 12 + rng.below(5)
   shape = Shape { columns: side, rows: side, levels: 60_000 / (side * side) }
-  angle = Angle.units(780 + rng.below(71))
   slope = Slope.angles(Angles {
     block: BlockSize { west_to_east: 25, north_to_south: 25, height: 1 },
-    top: Walls { north: angle, east: angle, south: angle, west: angle },
+    top: all_round(Angle.units(780 + rng.below(71))),
   })
 
   one_in = [2, 3, 10, 20][rng.below(4)]
@@ -222,7 +217,7 @@ pub fn scattered_model(percent: Int, seed: u64) -> Model {
     blocks.push(:rock(Money.units(cents)))
   }
 
-  Model.of(shape, slope, blocks) else panic("there's a block for each place")
+  model_of(shape, slope, blocks)
 }
 
 // The same ground, with one deep block that's worth more than all the rest.
@@ -231,7 +226,7 @@ pub fn with_nugget(model: Model) -> Model {
   var blocks = copy model.blocks
   nugget = model.index_of(Place { level: levels * 4 / 5, row: rows / 2, column: columns / 2 })
   blocks[nugget] = :rock(Money.units(1 + blocks.sum(block => block.cents().abs())))
-  Model.of(model.shape, model.slope, blocks) else panic("the amounts are small")
+  model_of(model.shape, model.slope, blocks)
 }
 
 // The same ground, with air above a rugged surface and in caves below it. Protected ground is kept,
@@ -246,7 +241,7 @@ pub fn with_air(model: Model, seed: u64) -> Model {
     if block is :rock(_) and (is_sky or rng.below(100) < cave_percent) { block = :air }
   }
 
-  Model.of(model.shape, model.slope, blocks) else panic("air adds nothing to the amounts")
+  model_of(model.shape, model.slope, blocks)
 }
 
 // The same ground, scaled up until its profits and costs come to exactly the most that's allowed.
@@ -270,5 +265,5 @@ pub fn at_the_limit(model: Model, seed: u64) -> Model {
     :air => :air
   })
 
-  Model.of(model.shape, model.slope, blocks) else panic("the limit itself is allowed")
+  model_of(model.shape, model.slope, blocks)
 }

@@ -3,7 +3,7 @@ import ./best_pit
 import ./model { Block, Pattern, Shape }
 import ./model_file
 import ./plain_rules { unreached_amounts }
-import ./samples { Kind, at_the_limit, medium_model, section, with_air }
+import ./samples { Kind, at_the_limit, medium_model, model_of, section, with_air }
 
 test "ore counts if its cone leaves the model on any level" {
   expect find(section(["1 2 4 8 16", "0 0 0 0 0", "0 0 0 0 0"])) == UnreachedOre {}
@@ -68,7 +68,7 @@ fn widened(model: Model, seed: u64) -> Model {
     levels,
   }
 
-  Model.of(shape, model.slope, blocks) else panic("there's a block for each place")
+  model_of(shape, model.slope, blocks)
 }
 
 test "widening with waste gains no more than the unreached ore" (kind: Kind, seed: u64) {
