@@ -6,9 +6,8 @@ import ./angles {
   Angles, Direction, flatter_is_set_back_farther, larger_ellipse_has_the_point, setback,
 }
 import ./comparison { Comparison }
-import ./model { Model, Place }
+import ./model { Model, Place, is_in_cone }
 import ./pit { is_safe, is_uncovered, worth }
-import ./shadow { is_in_cone }
 
 // The ground is the same, and no wall on any level is steeper than it was.
 pub spec fn is_flattened(steep: Model, flat: Model) -> Bool {

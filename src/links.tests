@@ -1,5 +1,5 @@
+import ./model { reaches_outside }
 import ./samples { Kind, medium_model, tall_model }
-import ./unreached_ore { reaches_outside }
 
 // Each link that's found by going one way, as its lower block and its upper one.
 fn pairs(model: Model, way: Way) -> List<(Int, Int)> {

@@ -1,9 +1,8 @@
 // What makes a pit safe, and what it's worth. Both methods' answers have to come through here.
 part lemmas/pit
 
-import ./model { Model, Money, Place, places_are_distinct }
-import ./shadow { is_in_cone }
-import ./unreached_ore { reaches_outside }
+import ./model { Model, Money, Place, is_in_cone, places_are_distinct, reaches_outside }
+import ./shadow
 
 // `dug` says for each block of the model whether it's dug.
 pub type Pit { pub readonly dug: List<Bool>, pub readonly value: Money }

@@ -5,19 +5,10 @@
 part lemmas/shadow
 
 import ./model {
-  Model, Place, levels_are_runs, nearer_ground_is_required, outlines_grow, places_are_distinct,
+  Model, Place, is_in_cone, levels_are_runs, outlines_grow, places_are_distinct, pulled_in,
+  pulling_in_keeps_a_cone, pulling_in_keeps_a_requirement,
 }
 import ./outline { Span, is_outline }
-
-// A block's cone is the block and all the ground that it requires, directly or through other
-// blocks, in the model or outside it.
-pub spec fn is_in_cone(model: Model, tip: Place, upper: Place) -> Bool {
-  decreases tip.level
-
-  upper == tip or any middle: Place {
-    model.requires(tip, middle) and is_in_cone(model, middle, upper)
-  }
-}
 
 pub spec fn is_under(model: Model, is_standing: [Bool], tip: Place) -> Bool {
   require is_standing.size == model.blocks.size

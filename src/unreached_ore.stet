@@ -1,13 +1,6 @@
 // Finds the ore that the sides of the model keep out of reach.
-part lemmas/unreached_ore
-
-import ./angles { reaches_add_up, ellipse_is_in_its_box }
-import ./model { Model, Money, Pattern, Place, Step }
-import ./shadow { is_in_cone }
-
-pub spec fn needs_outside_ground(model: Model, tip: Place) -> Bool {
-  any upper: Place { is_in_cone(model, tip, upper) and not model.contains(upper) }
-}
+import ./model { Model, Money, Place, is_in_cone, needs_outside_ground, reaches_outside }
+import ./shadow
 
 pub spec fn needs_protected_ground(model: Model, tip: Place) -> Bool {
   any upper: Place {
@@ -41,33 +34,6 @@ pub spec fn UnreachedOre.describes(self, model: Model, end: Int) -> Bool {
 
   @blocks == range_list(0, end).count(block => is_unreached(model, block))
     and @value.units == range_list(0, end).sum(block => unreached_cents(model, block))
-}
-
-// A pattern's cone is widest at the surface, where it has spread by a step for each level that it
-// has risen.
-fn rim(tip: Place, step: Step) -> Place {
-  Place {
-    level: 0,
-    row: tip.row + step.rows * tip.level,
-    column: tip.column + step.columns * tip.level,
-  }
-}
-
-pub fn reaches_outside(model: Model, tip: Place) -> Bool {
-  require model.contains(tip)
-  claim result == needs_outside_ground(model, tip)
-
-  match model.slope {
-    :pattern(pattern) => {
-      proof rim_decides(model, pattern, tip)
-      pattern.steps().any(step => not model.contains(rim(tip, step)))
-    }
-    // Setbacks add up, so no way through other blocks leads farther than the block's own reach.
-    :angles(_) => {
-      proof own_reach_decides(model, tip)
-      model.runs_past_side(tip)
-    }
-  }
 }
 
 pub fn find(model: Model) -> UnreachedOre {

@@ -6,12 +6,12 @@
 part lemmas/widening
 
 import ./comparison { Comparison }
-import ./model { Model, Place, places_are_distinct }
-import ./pit { is_open, is_safe, is_uncovered, worth, worth_between }
-import ./shadow { is_in_cone, pulled_in, pulling_in_keeps_a_cone, pulling_in_keeps_a_requirement }
-import ./unreached_ore {
-  UnreachedOre, needs_outside_ground, needs_protected_ground, unreached_cents,
+import ./model {
+  Model, Place, is_in_cone, needs_outside_ground, places_are_distinct, pulled_in,
+  pulling_in_keeps_a_cone, pulling_in_keeps_a_requirement,
 }
+import ./pit { is_open, is_safe, is_uncovered, worth, worth_between }
+import ./unreached_ore { UnreachedOre, needs_protected_ground, unreached_cents }
 
 // A model, and a wider one that has `rows_before` more rows before its first, and `columns_before`
 // more columns. It may have more after the last ones too.

@@ -1,45 +1,5 @@
-// The facts about cones and casters that shadow.stet's proofs use.
+// The facts about casters that shadow.stet's proofs use.
 part of shadow
-
-// The nearest place that's between the sides of the model.
-pub spec fn pulled_in(model: Model, place: Place) -> Place {
-  Place {
-    level: place.level,
-    row: max(0, min(place.row, model.shape.rows - 1)),
-    column: max(0, min(place.column, model.shape.columns - 1)),
-  }
-}
-
-pub proof fn pulling_in_keeps_a_requirement(model: Model, lower: Place, upper: Place) {
-  require model.requires(lower, upper)
-  claim model.requires(pulled_in(model, lower), pulled_in(model, upper))
-
-  (near_lower, near_upper) = (pulled_in(model, lower), pulled_in(model, upper))
-  nearer_ground_is_required(
-    model,
-    lower.level,
-    upper.level,
-    upper.row - lower.row,
-    upper.column - lower.column,
-    near_upper.row - near_lower.row,
-    near_upper.column - near_lower.column,
-  )
-}
-
-pub proof fn pulling_in_keeps_a_cone(model: Model, tip: Place, upper: Place) {
-  require is_in_cone(model, tip, upper), model.contains(upper)
-  claim is_in_cone(model, pulled_in(model, tip), upper)
-  decreases tip.level
-
-  prove every middle: Place {
-    if model.requires(tip, middle) and is_in_cone(model, middle, upper) {
-      is_in_cone(model, pulled_in(model, tip), upper)
-    }
-  } by {
-    pulling_in_keeps_a_cone(model, middle, upper)
-    pulling_in_keeps_a_requirement(model, tip, middle)
-  }
-}
 
 // Whether a place is one of those that are enough to shade a level.
 spec fn is_caster(model: Model, is_standing: [Bool], level: Int, place: Place) -> Bool {

@@ -1,9 +1,8 @@
 // Ground is blocked if its cone has protected ground, or ground outside the model. It's left out of
 // the search, or its ore would pay for rock that other ore needs.
 import ../links { Links }
-import ../model { Model }
+import ../model { Model, reaches_outside }
 import ../shadow
-import ../unreached_ore { reaches_outside }
 import ./forest { Forest }
 
 // Whether each block is blocked.

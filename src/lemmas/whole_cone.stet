@@ -1,5 +1,45 @@
-// The facts about how far a cone spreads that unreached_ore.stet's proofs use.
-part of unreached_ore
+// The facts about a block's whole cone that the proofs use.
+part of model
+
+// The nearest place that's between the sides of the model.
+pub spec fn pulled_in(model: Model, place: Place) -> Place {
+  Place {
+    level: place.level,
+    row: max(0, min(place.row, model.shape.rows - 1)),
+    column: max(0, min(place.column, model.shape.columns - 1)),
+  }
+}
+
+pub proof fn pulling_in_keeps_a_requirement(model: Model, lower: Place, upper: Place) {
+  require model.requires(lower, upper)
+  claim model.requires(pulled_in(model, lower), pulled_in(model, upper))
+
+  (near_lower, near_upper) = (pulled_in(model, lower), pulled_in(model, upper))
+  nearer_ground_is_required(
+    model,
+    lower.level,
+    upper.level,
+    upper.row - lower.row,
+    upper.column - lower.column,
+    near_upper.row - near_lower.row,
+    near_upper.column - near_lower.column,
+  )
+}
+
+pub proof fn pulling_in_keeps_a_cone(model: Model, tip: Place, upper: Place) {
+  require is_in_cone(model, tip, upper), model.contains(upper)
+  claim is_in_cone(model, pulled_in(model, tip), upper)
+  decreases tip.level
+
+  prove every middle: Place {
+    if model.requires(tip, middle) and is_in_cone(model, middle, upper) {
+      is_in_cone(model, pulled_in(model, tip), upper)
+    }
+  } by {
+    pulling_in_keeps_a_cone(model, middle, upper)
+    pulling_in_keeps_a_requirement(model, tip, middle)
+  }
+}
 
 // Whether a place is no farther from a tip, along the rows and along the columns, than the slope
 // carries it over the levels between them.
