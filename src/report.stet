@@ -45,7 +45,7 @@ fn wall_warning(model: Model) -> Text {
 }
 
 // A whole line, or nothing if the model is wide enough.
-fn warning(model: Model) -> Text {
+fn narrow_warning(model: Model) -> Text {
   claim (result != "") == any block in 0..model.blocks.size { is_unreached(model, block) }
   claim result == "" or any ore: UnreachedOre {
     (count, sum) = (ore.blocks.with_noun("ore block"), ore.value.text().with_commas())
@@ -69,13 +69,14 @@ pub fn figures(comparison: Comparison) -> Text {
     ""
   }
 
-  claim result.ends_with("\n{verdict(comparison)}\n{walls}{warning(model)}")
+  claim result.ends_with("\n{verdict(comparison)}\n{walls}{narrow_warning(model)}")
 
   // Unless the report warns of it, no pattern lets a pit go straight down beside another row.
   claim if model.slope is :pattern(_) and model.shape.rows > 1 {
-    result.ends_with("\n{vertical_walls}{warning(model)}") or every level in 1..model.shape.levels {
-      model.requires_at(level, level - 1, -1, 0) and model.requires_at(level, level - 1, 1, 0)
-    }
+    result.ends_with("\n{vertical_walls}{narrow_warning(model)}")
+      or every level in 1..model.shape.levels {
+        model.requires_at(level, level - 1, -1, 0) and model.requires_at(level, level - 1, 1, 0)
+      }
   }
 
   var rows: List<List<Text>> = [headings]
@@ -85,5 +86,5 @@ pub fn figures(comparison: Comparison) -> Text {
 
   rows.push(figures_row("Total", comparison.total()))
   grid = unicode.format_table(rows, List.filled(headings.size, unicode.Align.right))
-  "{grid}\n{verdict(comparison)}\n{wall_warning(comparison.model)}{warning(comparison.model)}"
+  "{grid}\n{verdict(comparison)}\n{wall_warning(comparison.model)}{narrow_warning(comparison.model)}"
 }

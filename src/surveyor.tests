@@ -94,7 +94,7 @@ fn ignores_other_rows(model: Model) -> Bool {
     and plain_outline(model, 1, 0).all(((down, _)) => down == 0)
 }
 
-fn warning(model: Model) -> Text? {
+fn narrow_warning(model: Model) -> Text? {
   amounts = unreached_amounts(model)
   if amounts.is_empty() { return none }
   blocks = if amounts.size == 1 { "1 ore block" } else { "{amounts.size.with_commas()} ore blocks" }
@@ -133,7 +133,7 @@ pub fn audit(model: Model, printed: Str) -> PrintedPits {
     )
   }
 
-  if warning(model) is some(line) { expected.push(line) }
+  if narrow_warning(model) is some(line) { expected.push(line) }
   expect lines[legend_at + 2..].map(line => line.words().list().join(" ")) == expected
   pits
 }

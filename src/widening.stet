@@ -32,7 +32,7 @@ spec fn Widening.former(self, place: Place) -> Place {
 }
 
 // The old ground is as it was, and none of the new ground is ore.
-pub spec fn Widening.adds_only_waste(self) -> Bool {
+pub spec fn Widening.adds_no_ore(self) -> Bool {
   @fits() and every index, block in @wide.blocks {
     former = @former(@wide.place_of(index))
     if @narrow.contains(former) {
@@ -50,7 +50,7 @@ pub proof fn gain_is_bounded(
   after: Comparison,
   ore: UnreachedOre,
 ) {
-  require widening.adds_only_waste(), before.model == widening.narrow, after.model == widening.wide
+  require widening.adds_no_ore(), before.model == widening.narrow, after.model == widening.wide
   require ore.describes(before.model, before.model.blocks.size)
   claim after.new_pit.value.units <= before.new_pit.value.units + ore.value.units
   claim if ore.blocks == 0 { after.new_pit.value <= before.new_pit.value }

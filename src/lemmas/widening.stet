@@ -26,7 +26,7 @@ spec fn Widening.kept(self, dug: [Bool]) -> [Bool] {
 }
 
 proof fn twin_is_the_same(widening: Widening, place: Place) {
-  require widening.adds_only_waste(), widening.narrow.contains(place)
+  require widening.adds_no_ore(), widening.narrow.contains(place)
 
   spec block = widening.narrow.index_of(place)
   claim widening.narrow.place_of(block) == place
@@ -82,7 +82,7 @@ proof fn cones_nest(model: Model, tip: Place, middle: Place, upper: Place) {
 }
 
 proof fn kept_cover_is_kept(widening: Widening, dug: [Bool], block: Int, upper: Place) {
-  require widening.adds_only_waste(),
+  require widening.adds_no_ore(),
     is_safe(widening.wide, dug),
     0 <= block < widening.narrow.blocks.size
   require widening.kept(dug)[block],
@@ -102,7 +102,7 @@ proof fn kept_cover_is_kept(widening: Widening, dug: [Bool], block: Int, upper: 
 }
 
 proof fn kept_pit_is_safe(widening: Widening, dug: [Bool]) {
-  require widening.adds_only_waste(), is_safe(widening.wide, dug)
+  require widening.adds_no_ore(), is_safe(widening.wide, dug)
   claim is_safe(widening.narrow, widening.kept(dug))
 
   model = widening.narrow
@@ -135,7 +135,7 @@ spec fn Widening.twin_cents(self, dug: [Bool], end: Int, block: Int) -> Int {
 }
 
 proof fn new_ground_adds_nothing(widening: Widening, dug: [Bool], end: Int) {
-  require widening.adds_only_waste(), dug.size == widening.wide.blocks.size, 0 <= end <= dug.size
+  require widening.adds_no_ore(), dug.size == widening.wide.blocks.size, 0 <= end <= dug.size
 
   spec blocks = range_list(0, widening.narrow.blocks.size)
   claim worth_between(widening.wide, dug, 0, end)
@@ -166,7 +166,7 @@ proof fn new_ground_adds_nothing(widening: Widening, dug: [Bool], end: Int) {
 }
 
 proof fn lost_ore_is_unreached(widening: Widening, dug: [Bool], block: Int) {
-  require widening.adds_only_waste(),
+  require widening.adds_no_ore(),
     is_safe(widening.wide, dug),
     0 <= block < widening.narrow.blocks.size
   claim widening.twin_cents(dug, dug.size, block)
@@ -188,7 +188,7 @@ proof fn lost_ore_is_unreached(widening: Widening, dug: [Bool], block: Int) {
 }
 
 proof fn little_is_lost(widening: Widening, dug: [Bool]) {
-  require widening.adds_only_waste(), is_safe(widening.wide, dug)
+  require widening.adds_no_ore(), is_safe(widening.wide, dug)
 
   spec model = widening.narrow
   spec blocks = range_list(0, model.blocks.size)
