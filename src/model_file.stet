@@ -84,6 +84,12 @@ fn parse_block_size(text: Str) -> BlockSize? {
   }
 }
 
+// Returns none if this isn't a `block` line, since a model needn't have one.
+fn parse_block_line(line: Line) -> BlockSize? {
+  if not line.starts_with("block") { return none }
+  parse_block_size(line.text) else fail line.invalid(:bad_block_size)
+}
+
 fn parse_angle(word: Str) -> Angle? { Angle.of(try Degrees.read(word)) }
 
 fn parse_walls(words: [Str]) -> Walls? {
@@ -115,22 +121,16 @@ fn parse_zone(line: Line, after: Int, levels: Extent) -> Zone {
   Zone { first_level: level - 1, walls }
 }
 
-// Reads any `block` line, and the `slope` lines, of which there has to be at least one.
-fn parse_slope(lines: [Line], levels: Extent) -> Slope {
-  var block: BlockSize? = none
-  if lines[0].starts_with("block") {
-    block = parse_block_size(lines[0].text) else fail lines[0].invalid(:bad_block_size)
-  }
-
-  slope_lines = if block is none { lines } else { lines[1..] }
-  (first, words) = (slope_lines[0], slope_lines[0].text.words().list())
+// Reads the `slope` lines, of which there has to be at least one.
+fn parse_slope(lines: [Line], block: BlockSize?, levels: Extent) -> Slope {
+  (first, words) = (lines[0], lines[0].text.words().list())
   ["slope", name, ..] = words else fail first.invalid(:bad_slope)
   if Pattern.from_name(name) is some(pattern) {
     if words.size > 2 {
       fail first.invalid(if words.has("from") { :pattern_not_alone } else { :bad_slope })
     }
 
-    if slope_lines.get(1) is some(second) { fail second.invalid(:pattern_not_alone) }
+    if lines.get(1) is some(second) { fail second.invalid(:pattern_not_alone) }
     return :pattern(pattern)
   }
 
@@ -141,7 +141,7 @@ fn parse_slope(lines: [Line], levels: Extent) -> Slope {
     block: block else fail first.invalid(:no_block_size),
   }
 
-  for line in slope_lines[1..] {
+  for line in lines[1..] {
     after = (angles.deeper.last()?.first_level else 0) + 1
     angles.deeper.push(parse_zone(line, after, levels))
   }
@@ -219,7 +219,8 @@ spec fn spells_model(lines: [Line], model: Model) -> Bool {
   start = lines.size - levels * rows
   start >= 2
     and parse_size(lines[0].text) == model.shape
-    and parse_slope(lines[1..start], levels) returns slope
+    and parse_block_line(lines[1]) returns block
+    and parse_slope(lines[(if block is none { 1 } else { 2 })..start], block, levels) returns slope
     and slope == model.slope
     and every place: Place {
       if model.contains(place) {
@@ -237,14 +238,15 @@ pub fn parse(text: Str) -> Model {
 
   size_line = lines.get(0) else end
   shape = parse_size(size_line.text) else fail size_line.invalid(:bad_size)
-  var start = if lines.get(1) is some(second) and second.starts_with("block") { 3 } else { 2 }
+  block = parse_block_line(lines.get(1) else end)
+
+  first_slope = if block is none { 1 } else { 2 }
+  var start = first_slope + 1
   while lines.get(start) is some(line) and line.starts_with("slope") { start += 1 }
 
   // If the file ends too soon, its end stands for the missing `slope` line, and is refused.
-  slope = parse_slope(
-    if start <= lines.size { lines[1..start] } else { lines[1..] + [end] },
-    shape.levels,
-  )
+  slope_lines = if start <= lines.size { lines[first_slope..start] } else { [end] }
+  slope = parse_slope(slope_lines, block, shape.levels)
   blocks = parse_blocks(lines[start..], shape)
   Model.of(shape, slope, blocks) else fail end.invalid(:too_few_rows)
 }
