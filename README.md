@@ -1,9 +1,22 @@
 # The Pit Worth Digging
 
-Finds the most valuable outline for an open pit, by minimum cut. It also runs the survey office's old C module, which judges each cone of rock alone, and prints both pits level by level with their values and differences.
+This program helps a mine's survey office decide what to dig. It reads a model of the ground as blocks, each with a profit or a cost, and finds the most valuable open pit whose walls keep to a given slope. It does that by a minimum cut. It also runs the office's old C module, which judges each cone of rock alone, and prints both pits level by level with their values and differences.
+
+## A first model
+This model is a cross-section, with one line for each of its three levels. Each number is a block's profit or cost, and `X` is protected ground. `slope three` says that a block can only be dug once the three above it are gone.
+
+    $ cat examples/section.txt
+    # A cross-section. On the left, the old method digs too much. On the right, it digs nothing,
+    # because neither ore block pays for the rock above it alone.
+    size 12 1 3  # columns, rows, levels
+    slope three
+
+    -2 -2 -2 -2 -2  X -1 -1 -1 -1 -1 -1
+    -2  5  5 -1 -2  9 -1 -1  3  3 -1 -1
+    -3 -3  2 -3 -3 -3 -3 -3 -3 -3 -3 -3
 
 ## Running it
-Build it with `stet build -o tmp/pit`, which needs a C compiler. Keep the folder tmp/pit.foreign beside the program.
+Build the program with `stet build -o tmp/pit`, which needs a C compiler. Keep the folder tmp/pit.foreign beside the program. Then give it a model's file:
 
     $ tmp/pit examples/section.txt
     Level  Old pit       New pit       Difference
@@ -22,7 +35,7 @@ Build it with `stet build -o tmp/pit`, which needs a C compiler. Keep the folder
 
     The new pit is worth 4.00, which is 3.00 more than the old pit.
 
-"Added" counts the blocks that only the new pit digs, and "Dropped" those that only the old one does. examples/road.txt is a model in three dimensions, examples/angles.txt has wall angles, and examples/hillside.txt has air. `--no-maps` prints only the figures. With no file, or with `-`, the model is read from standard input.
+"Added" counts the blocks that only the new pit digs, and "Dropped" those that only the old one does. `--no-maps` prints only the figures. With no file, or with `-`, the model is read from standard input. For a model in three dimensions, try examples/road.txt.
 
 | Exit code | Meaning |
 |-|-|
@@ -35,30 +48,8 @@ Build it with `stet build -o tmp/pit`, which needs a C compiler. Keep the folder
 
 With 1, 2, 4 or 101, nothing is written to standard output.
 
-Two million blocks take about 220 MB. They take a few seconds if the ore lies in a few bodies, and up to 30 if it's a wide seam or scattered at random. A cross-section of 2,000 columns takes a few seconds, at any depth under `slope three`. A very long seam that pays for its cover by a few cents can take longer, since the time then grows with the square of its length: under a second for 10,000 columns on two levels, but 7 seconds for 100,000, and 20 for 200,000.
-
-With angles of 30 degrees or more, the memory is the same. These times are for 200 by 200 by 50 blocks, of 10 by 10 by 10 or 15 metres:
-
-| The ore | Seconds with angles |
-|-|-|
-| lies in a few bodies | 2 to 7 |
-| is a wide seam | up to 10 |
-| is scattered at random | up to 12 |
-
-The slowest that was found at that size, 18 seconds, is a seam 25 levels thick which pays in one half of the model and not in the other. Other shapes of model and block took up to 15 seconds for one large body or a few, and up to about 30 otherwise, as for a low-grade body that fills much of the model. Ore that's scattered on hundreds or thousands of thin levels takes 5 to 15. A seam that barely pays, under blocks 1 metre wide and 100 high, took 17 seconds at 45 degrees, and can take far longer. No time is promised for blocks as extreme as that, or for flatter angles, though both work.
-
-## The model
-
-    # A cross-section. On the left, the old method digs too much. On the right, it digs nothing,
-    # because neither ore block pays for the rock above it alone.
-    size 12 1 3  # columns, rows, levels
-    slope three
-
-    -2 -2 -2 -2 -2  X -1 -1 -1 -1 -1 -1
-    -2  5  5 -1 -2  9 -1 -1  3  3 -1 -1
-    -3 -3  2 -3 -3 -3 -3 -3 -3 -3 -3 -3
-
-After the size and the slope, which is a pattern or [angles](#wall-angles), there's a line for each row of blocks: all the rows of the top level, then those of the next, and so on. Blank lines and anything after a `#` are ignored.
+## Writing a model
+A model starts with `size` and its numbers of columns, rows and levels. Next comes its slope, which is a pattern or [angles](#wall-angles). After that, there's a line for each row of blocks: all the rows of the top level, then those of the next, and so on. Blank lines and anything after a `#` are ignored.
 
 A block is a profit or, if it's negative, a cost, in whole cents. A point is always a decimal point, so `12.000` is twelve, and `12.345` and `12,000` are refused. `X` or `x` is protected ground. A pit may dig right beside it, even straight down if the blocks are flat enough, so a margin beside protected ground has to be marked `X` too. `~` is [air](#air). The profits and costs together, without their signs, can't be more than 92,233,720,368,547,758.07.
 
@@ -76,6 +67,7 @@ A block that requires ground outside the model is never dug, so leave room aroun
 
 **`three` is for one row.** It requires nothing to the north or south, so with several rows, each is dug as if the others weren't there. The wall between two rows can then be vertical at any depth, and the pit's value can be too high. For such a model, use [angles](#wall-angles), `five` or `nine`. Under `three` it still gets its pits and exit code 0, but whatever is dug, with or without `--no-maps`, this line follows the sentence under the table:
 
+    $ printf 'size 1 2 1\nslope three\n5\n5\n' | tmp/pit | tail -n 1
     Warning: slope three is for one row, so the north and south walls here can be vertical.
 
 ## Air
@@ -83,24 +75,46 @@ Write a block of air as `~`, on its own, with a pattern or with angles. Air is o
 
 Both pits' maps show air as `~`, and the map of differences shows it as `.`. The legend's first line ends with `~ air` if the model has some. A level that's all air keeps its number, its maps and its line of figures.
 
+    $ cat examples/hillside.txt
+    # A hillside that falls to the east. The air above it is never dug or counted.
+    size 9 1 4
+    slope three
+
+    -1 -1  ~  ~  ~  ~  ~  ~  ~
+    -1 -1 -1 -1 -1  ~  ~  ~  ~
+    -1 -1 -1 -1 -1 -1 -1 -1 -1
+    -2 -2 -2 -2  9 -2 -2 -2 -2
+
+    $ tmp/pit examples/hillside.txt | head -n 8
     Level  Old pit    New pit    Difference
         1  .#~~~~~~~  .#~~~~~~~  .=.......
         2  ..###~~~~  ..###~~~~  ..===....
         3  ...###...  ...###...  ...===...
         4  ....$....  ....$....  ....=....
 
+    Pits:        $ ore dug   # waste dug   o ore left   . waste left   X protected   ~ air
+    Difference:  + new only  - old only    = both       . neither
+
 **The slope carries on through air, up to level 1.** So changing `0` to `~` only takes that block out of the pits. Their other blocks, their values and any warnings stay the same. A cliff or a cave's roof in a block's cone still has to come off, and protected ground there still holds the block back. Levels of air count toward the room that ore needs at the sides. So top levels which are all air can be left out, to need less room. If you do that, lower the number after each `from` to match.
 
 ## Wall angles
 In place of a pattern, a model may give the size of its blocks and the angles of its walls:
 
-    size 200 200 50
-    block 10 10 15            # metres from west to east, from north to south, and high
-    slope 35                  # levels 1 to 4, in every direction
-    slope 50 42 48 45 from 5  # north, east, south and west, from level 5 down
+    $ cat examples/angles.txt
+    # A cross-section, with flatter walls in the weathered rock of the top level.
+    size 9 1 5
+    block 10 10 15  # metres from west to east, from north to south, and high
+    slope 35
+    slope 65 from 2
 
-- `block` comes directly after `size`. Each length is from 1 to 100 metres, with at most three decimal places. Angles need this line. With a pattern it's allowed, and changes nothing.
-- A `slope` line has one angle or four. Each is from 10 to 85 degrees above the horizontal, with at most one decimal place. The first row is the northernmost, and the first column the westernmost.
+    -1 -1 -1 -1 -1 -1 -1 -1 -1
+    -1 -1 -1 -1 -1 -1 -1 -1 -1
+    -1 -1 -1 -1 -1 -1 -1 -1 -1
+    -1 -1  4 -1 -1 -1 -1 -1 -1
+    -1 -1 -1 -1 30 -1 -1 -1 -1
+
+- `block` comes directly after `size`, and gives a block's length from west to east, its length from north to south, and its height. Each length is from 1 to 100 metres, with at most three decimal places. Angles need this line. With a pattern it's allowed, and changes nothing.
+- A `slope` line has one angle for every direction, or four for the north, east, south and west, as in `slope 50 42 48 45`. Each is from 10 to 85 degrees above the horizontal, with at most one decimal place. The first row is the northernmost, and the first column the westernmost.
 - The first `slope` line starts at level 1. Each later one ends with `from` and a deeper level of the model, and holds until the next one starts. One that starts on the last level changes nothing, since a block's reach comes from the levels above it.
 - A pattern can't be mixed with angles, or have `from`.
 
@@ -108,18 +122,33 @@ A level's *setback* in each direction is the block height divided by the tangent
 
 A model of one row is a cross-section, and requires nothing to the north or south.
 
-**Leave room around the ore.** On each side, divide the block's reach on level 1 by a block's length in that direction, and round down. That many blocks have to lie between it and that side. Above, the setback is 21.422 m on levels 1 to 4, and 16.659 m to the east below them. So ore on level 10 reaches 4 × 21.422 + 5 × 16.659 = 168.983 m east, and needs 16 blocks on that side. It needs 14 to the north, 15 to the south and 16 to the west.
+**Leave room around the ore.** On each side, divide the block's reach on level 1 by a block's length in that direction, and round down. That many blocks have to lie between it and that side. For example, take blocks of 10 by 10 by 15 metres, under `slope 35` and `slope 50 42 48 45 from 5`. The setback is 21.422 m on levels 1 to 4, and 16.659 m to the east below them. So ore on level 10 reaches 4 × 21.422 + 5 × 16.659 = 168.983 m east, and needs 16 blocks on that side. It needs 14 to the north, 15 to the south and 16 to the west.
 
 ## When the model is too narrow
 If the side of the model keeps ore out of reach, the report ends with one more line, with or without `--no-maps`. The exit code is still 0.
 
-    Warning: the model is too narrow to reach 1,204 ore blocks, worth 2,700.00.
+    $ tmp/pit examples/angles.txt | tail -n 2
+    The new pit is worth 12.00, which is the same as the old pit.
+    Warning: the model is too narrow to reach 1 ore block, worth 4.00.
 
 An ore block is one that's worth more than zero. It counts toward the warning if, of all the ground that it requires up to the surface, some is outside the model and none is protected. Ore that protected ground holds back doesn't count, since a wider model wouldn't free it.
 
 The pit's value may then be too low. **Widen the model, or use `slope three` for a cross-section.** A block on level 10 needs 9 blocks between it and each side, or under `three`, each end of its row. With angles, leave the room that's worked out above, and widen a cross-section only along its row, since with a second row it's no longer a cross-section.
 
 The amount is the sum of those ore blocks alone, whether or not they'd pay for their cover. So widening the model with waste can gain no more than that, and may gain nothing.
+
+## Time and memory
+Two million blocks take about 220 MB. These times are for that many, with a pattern or with angles of 30 degrees or more, and were measured by hand.
+
+| The model | Seconds |
+|-|-|
+| Its ore lies in one body or a few. | usually 2 to 7, and up to 15 |
+| It has angles and a wide seam or scattered ore, in 200 by 200 by 50 blocks of 10 by 10 by 10 or 15 metres. | up to 10 for a seam and 12 for scattered ore, but 18 for a thick seam of which only half pays |
+| Its ore is scattered on hundreds or thousands of thin levels. | 5 to 15 |
+| It's a cross-section of 2,000 columns under `slope three`, at any depth. | a few |
+| It has any other seam or scattered ore, or a low-grade body that fills much of it. | up to about 30 |
+
+A very long seam that pays for its cover by a few cents can take longer, since the time grows with the square of its length: on two levels, 100,000 columns take 7 seconds, and 200,000 take 20. No time is promised for flatter angles, or for blocks as extreme as 1 metre wide and 100 high. Both work, but can take far longer.
 
 ## What's proved
 The C code and the minimum cut only propose pits. Their answers are **checked on every run**, and if either fails, there's no report. It's proved that two pits which pass keep these rules, for any model, with a pattern or with angles:
@@ -149,15 +178,14 @@ These are proved of the code around those checks:
 | Printing | The report is written once, only after both pits have passed their checks, and is made from the pits of the model that was read. A run that fails doesn't exit with 0. | Apart from the warnings, it doesn't say what the report looks like. |
 
 ## What's only tested
-- That the minimum cut finishes and passes its check. It's compared with trying every pit, and with another flow algorithm, whether it searches from the ore, from the waste or from each in turn.
-- That a setback is right to the nearest millimetre. Every height and every angle is compared with a calculation to 24 digits.
-- That the old method's cones have the right shape under angles. They're compared with following each block's outlines up to the surface.
-- That the C code digs just the cones that pay. It's compared with a plain version.
-- That the old method is quick on a long, shallow seam under a pattern, whichever way it has to dig along it. The minimum cut is timed on the same seams, and on one that nearly breaks even.
-- That both methods are quick on deep models of up to two million blocks: seams under low-grade ore, whichever corner the digging starts from, and thick layers of air, waste and ore. Each method gets 6 to 20 seconds, by the model's size.
-- That two million blocks of scattered ore on 200 to 2,000 thin levels give the known answer, with 25 seconds for each method. On smaller drawn models, at many prices, the minimum cut's work is compared with that of a plain search.
-- That two million blocks with angles give the known answer within 90 seconds, for one deep cone and for a seam under tall blocks, with and without air. The times above were measured by hand.
-- That a valid file is accepted, with its comments, its size and its pattern or angles, and that a bad one is refused with its line's number. Random models are written out untidily and read back.
-- The printed page. On random models, with and without air, a test reads the maps back as a surveyor would. Both pits have to keep the slope, leave protected ground alone, and add up to every printed figure. The legend has to list air just when there is some. The warnings have to agree with the slope rule, and with following each ore block's cover up to the surface.
-- That amounts at the limit on money pass through the C code, the minimum cut and the report to the cent.
-- Exit codes 1 to 4, and 101 when the C code dies, for which a script gives it too little memory. Bad cuts are tested against the check, but no test sends one through the whole program. None tests exit code 102, or how much memory is used.
+These have tests but no proof. `stet prove --thorough` checks the proofs, and `stet test --thorough --scripts` runs the tests.
+
+- The minimum cut finishes and passes its check. It's compared with trying every pit, and with another flow algorithm, whether it searches from the ore, from the waste or from each in turn.
+- A setback is right to the nearest millimetre. Every height and every angle is compared with a calculation to 24 digits.
+- The old method's cones have the right shape under angles. They're compared with following each block's outlines up to the surface.
+- The C code digs just the cones that pay. It's compared with a plain version.
+- Both methods are quick. The scripts in test/ set a time limit on long, shallow seams, and on up to two million blocks of deep seams, thick layers, scattered ore and wide cones. Where the answer is known, they check it. On smaller models, at many prices, the minimum cut's work is compared with that of a plain search.
+- A valid file is accepted, with its comments, its size and its pattern or angles, and a bad one is refused with its line's number. Random models are written out untidily and read back.
+- The printed page is true. On random models, with and without air, a test reads the maps back as a surveyor would. Both pits have to keep the slope, leave protected ground alone, and add up to every printed figure. The legend has to list air just when there is some. The warnings have to agree with the slope rule, and with following each ore block's cover up to the surface.
+- Amounts at the limit on money pass through the C code, the minimum cut and the report to the cent.
+- The program exits with 1 to 4 when it should, and with 101 when the C code dies, for which a script gives it too little memory. Bad cuts are tested against the check, but no test sends one through the whole program. None tests exit code 102, or how much memory is used.
